@@ -1,0 +1,34 @@
+# Notes
+
+## Open questions about the spec
+- **Should a move get credit for a district that another crew is already driving to cover?** The spec says that a crew in transit covers nothing, so today it does. The board says who is already on the way, and of two moves with the same benefit it prefers the one that doubles up least.
+- **Does "the districts it would leave uncovered" include those that are only uncovered during the drive?** Today it doesn't: a benefit compares now with the moment of arrival. The board lists those districts beside the move, without subtracting them.
+- **When does transit begin?** Today it begins at the request, since the spec has no step for setting off. The board may so show less cover than there is, and never more.
+
+## Rules that always hold
+
+### Who may see and do what
+- A visitor sees only the sign-in form.
+- Someone who has joined sees only their own account, until a supervisor gives them a role.
+- A crew member sees their own crew, the posts, and the districts that their own post or move is for. They report for their own crew, and for no other.
+- A dispatcher also sees the board and its log, requests moves and calls them back, and can mark a crew busy or off duty.
+- A supervisor can do all that a dispatcher can. Only a supervisor lists districts, posts and crews, gives roles, puts people on crews, or sees email addresses.
+
+### Cover
+- A district is covered only by crews that are free at a post which reaches it.
+- A crew that is busy, on a break, off duty or in transit covers nothing.
+- Only a crew itself can say that it's free, that it's on a break, or that it has arrived.
+- A crew can always say that it's busy, however old its screen is.
+
+### Moves
+- A move's benefit is the districts it would cover, less the districts it would leave uncovered.
+- No move of a free crew has a greater benefit than the one that the board suggests.
+- The board never suggests a move that would leave as many districts uncovered as there are now, or more.
+- Only a dispatcher moves a crew, and only a crew that is free.
+- A request is refused if the crew has since become busy, or another dispatcher has already moved it.
+- A request is refused if the move would no longer gain and lose the districts that the dispatcher saw.
+
+### What's kept
+- The board holds nothing about calls or patients. A report is a choice from a list, and has nowhere to type.
+- Every change of a crew's status is in the log, with who made it. Nobody can rewrite the log.
+- A post can't be removed while a crew is at it, or is moving to or from it.
