@@ -1,0 +1,67 @@
+// What the screens share.
+import avatar { Avatar }
+import icons { Icon }
+import router
+import widgets/dialog
+import widgets/menus
+import widgets/toasts
+import ../../src/account { Me }
+import ./sign_in { SignInAgain }
+
+// Goes around every screen.
+view Layout(children: view()) {
+  <title>"Who Covers the Valley"</title>
+  if Server.session_ended { <SignInAgain/> }
+
+  // An invisible screen keeps its typing and its scroll position.
+  <div class.signed-out={Server.session_ended}>children()</div>
+
+  // The last title wins, and the screen's may be private.
+  if Server.session_ended { <title>"Sign in again"</title> }
+}
+
+// Goes around the screens that need no account.
+pub view Porch(children: view()) in Layout { <main class="flow narrow">children()</main> }
+
+// Goes around the screens that need one.
+pub view Shell(children: view()) in Layout {
+  live me = await Server.account.me()
+
+  task live { await Server.follow_changes() }
+
+  <div class="shell">
+    <header>
+      <a class="brand" href="/"><Icon name={icons.ambulance}/>"Who Covers the Valley"</a>
+      <nav>
+        if @me.may_supervise {
+          <a href="/people" aria-current={current_if("people")}>
+            <Icon name={icons.users}/>"People"
+          </a>
+        }
+      </nav>
+      <AccountMenu me={@me}/>
+    </header>
+    <main class="flow">children()</main>
+  </div>
+  <dialog.ConfirmDialog/>
+  <toasts.ToastList/>
+}
+
+fn current_if(section: Str) -> Literal? {
+  if router.segments().first() == section { "page" } else { none }
+}
+
+view AccountMenu(me: Me) {
+  <menus.Menu class="ghost" aria-label="Account">
+    view label() {
+      <Avatar name={me.name}/>
+      <span class="wide-only">{me.name}</span>
+    }
+    <menus.MenuLink href="/account">"Your account"</menus.MenuLink>
+    <menus.MenuItem on.click={Server.sign_out("/")}>"Sign out"</menus.MenuItem>
+  </menus.Menu>
+}
+
+// An input and its label. If what's typed is refused, Stet puts the reason after the label, inside
+// the div.
+pub view Field(label: Str, ...input) {<div><label>{label} <input .../></label></div>}

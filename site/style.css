@@ -1,0 +1,17 @@
+@import "stet/look";
+
+/* Red, amber and green are kept for cover, so everything else is blue. */
+@palette { color: #1d4f91; gray: cool }
+
+.slim { max-width: 28rem }
+
+/* Signing in */
+.welcome { margin-top: 8vh; text-align: center }
+.welcome > svg { width: 3rem; height: 3rem; margin-inline: auto; color: var(--primary-text) }
+.sign-in { width: 100%; max-width: 24rem; margin-inline: auto }
+.signed-out { visibility: hidden }
+.sign-in-again { width: 26rem; border: 0; background: none; box-shadow: none }
+.sign-in-again[open] { display: grid; gap: 1rem }
+.sign-in-again > .row { order: -1 }
+.sign-in-again::backdrop { background: var(--background) }
+fieldset[name=code] { display: contents }

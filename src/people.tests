@@ -1,0 +1,59 @@
+import test_tabs { open_tab }
+import server/scenarios { TestClient, anonymous, checkpoint }
+import ./account { mailed_code, signed_in }
+import ./main { play }
+import ./people
+import ./reset
+import ./roles { Role }
+
+// Returns someone whom the first supervisor has invited, and their account's id.
+pub fn invited(name: Str, role: Role = :crew) -> (TestClient, Text) {
+  (admin, since) = (signed_in("admin"), checkpoint())
+  admin.send(Server.people.invite(name, "{name}@example.com", role))
+  anonymous().send(Server.reset.set_password(mailed_code(name, since), "a-password"))
+  (signed_in(name), id_of(admin, name))
+}
+
+fn id_of(staff: TestClient, name: Str) -> Text {
+  everyone = staff.send(Server.people.list())
+  copy (everyone.first_where(it => it.email == "{name}@example.com") else panic("not listed")).id
+}
+
+test "a supervisor invites another, demotes them, and disables them" with scenarios, test_tabs {
+  play(() => {
+    (office, since) = (signed_in("admin").open_tab("/people"), checkpoint())
+    office.type("Their name", "ann")
+    office.type("Their email", "ann@example.com")
+    office.type("Their role", "supervisor")
+    office.click("Invite")
+    anonymous().send(Server.reset.set_password(mailed_code("ann", since), "a-password"))
+
+    ann = signed_in("ann")
+    expect ann.send(Server.people.list()).size == 2
+    office.click("Make ann@example.com crew")
+    expect ann.send(Server.people.list()) fails e and e.kind is :forbidden
+    office.click("Disable ann@example.com")
+    expect ann.send(Server.people.list()) fails e and e.kind is :signed_out
+  })
+}
+
+test "a dispatcher can't invite anyone, give a role or disable an account" with scenarios {
+  play(() => {
+    ((ann, ann_id), (_, bo_id)) = (invited("ann", :dispatcher), invited("bo"))
+    inviting = Server.people.invite("cy", "cy@example.com", :crew)
+    expect ann.send(inviting) fails e and e.kind is :forbidden
+    for id in [ann_id, bo_id] {
+      expect ann.send(Server.people.set_role(id, :supervisor)) fails e and e.kind is :forbidden
+      expect ann.send(Server.people.set_disabled(id, true)) fails e and e.kind is :forbidden
+    }
+  })
+}
+
+test "a supervisor can disable another, even the first, but not themselves" with scenarios {
+  play(() => {
+    ((ann, ann_id), first) = (invited("ann", :supervisor), signed_in("admin"))
+    ann.send(Server.people.set_disabled(id_of(ann, "admin"), true))
+    expect first.send(Server.people.list()) fails e and e.kind is :signed_out
+    expect ann.send(Server.people.set_disabled(ann_id, true)) fails e and e.kind is :forbidden
+  })
+}
