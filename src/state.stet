@@ -1,10 +1,14 @@
-// What the server saves, and the rules that every change has to follow. Rows are held in memory,
-// and each change is synced to a log on disk before the reply is sent.
+// What the server saves. Rows are held in memory, and each change is synced to the disk before the
+// reply is sent.
+part rules
+
 import unicode
 import server/members
+import server/private_rows { Private }
 import server/saved_state
 import server/store
 import ./roles { Role }
+import ./status { LogEntry, Report }
 
 // A form shows the message that follows each `where`.
 pub type UserName = Text
@@ -16,19 +20,43 @@ pub type Name = Text
 
 pub data District { name: Name }
 
+// `districts` has the ids of those that a crew can reach quickly from this post.
+pub data Post { name: Name, districts: Set<Text> }
+
+pub data Crew { name: Name }
+
 // People say these names over the radio, so no two rows of a table may share one.
 pub data ByName { name: store.Index<Text> }
 
 pub ByName is store.Indexes<Text, District> {
-  fn add_keys(edit self, _id: Text, district: District) {
-    @name.add_unique(unicode.name_key(district.name))
-  }
+  fn add_keys(edit self, _id: Text, row: District) { @name.add_unique(unicode.name_key(row.name)) }
 }
+
+pub ByName is store.Indexes<Text, Post> {
+  fn add_keys(edit self, _id: Text, row: Post) { @name.add_unique(unicode.name_key(row.name)) }
+}
+
+pub ByName is store.Indexes<Text, Crew> {
+  fn add_keys(edit self, _id: Text, row: Crew) { @name.add_unique(unicode.name_key(row.name)) }
+}
+
+// The time of a report, the crew's id and the report's revision.
+pub type LogKey = (Moment, Text, Int)
+
+pub const log_lifetime = 168h
 
 pub type State {
   // By user id. Show these to others, and not email addresses.
   pub names: store.Table<Text, UserName> = store.Table(),
   pub districts: store.Table<Text, District, store.InMemory, ByName> = store.Table(),
+  pub posts: store.Table<Text, Post, store.InMemory, ByName> = store.Table(),
+  pub crews: store.Table<Text, Crew, store.InMemory, ByName> = store.Table(),
+  pub roster: store.Table<Text, Text> = store.Table(),  // each person's crew, by user id
+
+  // These two say where the ambulances are and have been, so only access.stet can look inside their
+  // rows. A row's owner is its crew, whose id is also a report's key.
+  pub reports: store.Table<Text, Private<Report>> = store.Table(),
+  pub log: store.Table<LogKey, Private<LogEntry>> = store.Table(),
 }
 
 pub State is store.Tables
@@ -42,24 +70,4 @@ pub const store_options: saved_state.Options = saved_state.Options {
     names: :confirmed_emails,
     top_role: Role.supervisor.rank(),  // so that a supervisor who leaves can be removed by another
   },
-}
-
-pub State is saved_state.Stored {
-  keeps_members = true
-  keeps_jobs = true
-  staff_role = Role.supervisor.rank()
-
-  // This runs after every change, and if a rule is broken, nothing is saved. Each `proved require`
-  // has `stet prove` show that no mutation can break its rule.
-  fn rules(before: State, after: State, edit tx: saved_state.Tx) {
-    State { names, districts } = after
-    is_supervisor = tx.role >= Role.supervisor.rank()
-
-    only_own_name = names.all_changes(before.names, (member_id, _, _) => member_id == tx.user_id)
-    tx.guard_rule("only a supervisor can set someone else's name", is_supervisor or only_own_name)
-
-    same_setup = districts.all_changes(before.districts, (_, _, _) => false)
-    kept_setup = tx.keeps_rule("only a supervisor sets up the valley", is_supervisor or same_setup)
-    proved require kept_setup
-  }
 }

@@ -1,14 +1,51 @@
 // These tests break each rule on purpose. The mutations never do, so nothing else would notice if a
 // rule were weakened or removed.
+import ./status { Status, Trip }
 
-// Returns whether the rules let `user_id` make this edit.
-fn is_allowed(user_id: Str, role: Role, make_edit: fn(edit State)) -> Bool {
-  var before = State {}
-  before.districts.insert("mill", District { name: "Mill" })
-  var after = copy before, tx = saved_state.fake_tx(user_id, Moment.epoch(), role.rank())
+const now = Moment.epoch() + 1000h
+const recent: LogKey = (now - log_lifetime, "one", 1)
+const expired: LogKey = (now - log_lifetime - 1ms, "one", 0)
+const outward = Status.moving(Trip { from: "north", to: "south" })
+const homeward = Status.moving(Trip { from: "south", to: "north", is_return: true })
+
+fn entry_by(author_id: Str) -> Private<LogEntry> {
+  Private("one", LogEntry { crew: "One", author_id, event: :became_busy })
+}
+
+// Ann is on crew One, which has this status, and Bo is on crew Two.
+fn valley(status: Status) -> State {
+  var db = State {}
+  db.districts.insert("mill", District { name: "Mill" })
+  db.posts.insert("north", Post { name: "North", districts: Set.of(["mill"]) })
+  db.posts.insert("south", Post { name: "South", districts: Set() })
+  db.crews.insert("one", Crew { name: "One" })
+  db.crews.insert("two", Crew { name: "Two" })
+  db.roster.insert("ann", "one")
+  db.roster.insert("bo", "two")
+  db.reports.insert("one", Private("one", Report { status, revision: 1 }))
+  db.log.insert(recent, entry_by("ann"))
+  db.log.insert(expired, entry_by("ann"))
+  db
+}
+
+fn is_allowed(
+  user_id: Str,
+  role: Role,
+  was: Status = :free("north"),
+  make_edit: fn(edit State),
+) -> Bool {
+  before = valley(was)
+  var after = copy before, tx = saved_state.fake_tx(user_id, now, role.rank())
   make_edit(edit after)
   saved_state.run_rules(before, after, edit tx)
   tx.broken_rule is none
+}
+
+fn may_set(user_id: Str, role: Role, was: Status, status: Status) -> Bool {
+  is_allowed(user_id, role, was, db => {
+    db.reports.put("one", Private("one", Report { status, revision: 2 }))
+    db.log.insert((now, "one", 2), entry_by(user_id))
+  })
 }
 
 test "only a supervisor can set someone else's name" {
@@ -21,5 +58,66 @@ test "only a supervisor sets up the valley" {
   role = each(Role.waiting, Role.crew, Role.dispatcher, Role.supervisor)
   may = role is :supervisor
   expect may == is_allowed("bo", role, db => db.districts.put("weir", District { name: "Weir" }))
-  expect may == is_allowed("bo", role, db => db.districts.remove("mill"))
+  expect may == is_allowed("bo", role, db => db.posts.remove("south"))
+  expect may == is_allowed("bo", role, db => db.crews.put("two", Crew { name: "Deux" }))
+  expect may == is_allowed("bo", role, db => db.roster.put("bo", "one"))
+}
+
+test "only a crew itself can say that it's free, on a break or has arrived" {
+  (was, status) = (each(Status.busy, outward), each(Status.free("south"), Status.on_break))
+  expect may_set("ann", :crew, was, status)
+  expect not may_set("ann", :waiting, was, status)
+  expect not may_set("bo", each(Role.crew, Role.dispatcher, Role.supervisor), was, status)
+}
+
+test "a crew or a dispatcher can take it out of cover, but another crew can't" {
+  status = each(Status.busy, Status.off_duty)
+  expect may_set("ann", :crew, :free("north"), status)
+  expect may_set("dee", :dispatcher, :free("north"), status)
+  expect not may_set("bo", :crew, :free("north"), status)
+}
+
+test "only a dispatcher sends a crew, and only from the post where it's free" {
+  expect may_set("dee", :dispatcher, :free("north"), outward)
+  expect not may_set("ann", :crew, :free("north"), outward)
+  was = each(Status.busy, Status.on_break, Status.off_duty, Status.free("south"), outward, homeward)
+  expect not may_set("dee", :dispatcher, was, outward)
+}
+
+test "only a crew that's on its way out is called back" {
+  expect may_set("dee", :dispatcher, outward, homeward)
+  expect not may_set("dee", :dispatcher, each(Status.busy, Status.free("south")), homeward)
+  again = Status.moving(Trip { from: "north", to: "south", is_return: true })
+  expect not may_set("dee", :dispatcher, homeward, again)
+}
+
+test "every change of status has a new revision, and is in the log" {
+  expect not is_allowed("ann", :crew, db => {
+    db.reports.put("one", Private("one", Report { status: :busy, revision: 2 }))
+  })
+
+  expect not is_allowed("ann", :crew, db => {
+    db.reports.put("one", Private("one", Report { status: :busy, revision: 1 }))
+    db.log.insert((now, "one", 1), entry_by("ann"))
+  })
+
+  expect not is_allowed("sue", :supervisor, db => db.reports.remove("one"))
+}
+
+test "the log names who did each thing, and only loses what's over a week old" {
+  expect not is_allowed("sue", :supervisor, db => db.log.put((now, "one", 2), entry_by("ann")))
+  expect not is_allowed("sue", :supervisor, db => db.log.put(recent, entry_by("sue")))
+  expect not is_allowed("sue", :supervisor, db => db.log.remove(recent))
+  expect is_allowed("ann", :crew, db => db.log.remove(expired))
+}
+
+test "nothing is left referring to a row that isn't there" {
+  astray = Post { name: "East", districts: Set.of(["nowhere"]) }
+  expect not is_allowed("sue", :supervisor, db => db.posts.put("east", astray))
+  expect not is_allowed("sue", :supervisor, db => db.districts.remove("mill"))
+  expect not is_allowed("sue", :supervisor, db => db.posts.remove("north"))
+  expect not is_allowed("sue", :supervisor, outward, db => db.posts.remove(each("north", "south")))
+  expect not is_allowed("sue", :supervisor, db => db.crews.remove("two"))
+  expect not is_allowed("sue", :supervisor, db => db.roster.put("cy", "three"))
+  expect not may_set("ann", :crew, :busy, :free("nowhere"))
 }

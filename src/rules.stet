@@ -1,0 +1,118 @@
+// The rules that run after every change. If one is broken, nothing is saved. Each `proved require`
+// has `stet prove` show that no mutation can break its rule, including any that's added later.
+part of state
+
+import server/private_rows
+import ./status { Status }
+
+pub State is saved_state.Stored {
+  keeps_members = true
+  keeps_jobs = true
+  staff_role = Role.supervisor.rank()
+
+  fn rules(before: State, after: State, edit tx: saved_state.Tx) {
+    State { names, districts, posts, crews, roster, reports, log } = after
+    is_supervisor = tx.role >= Role.supervisor.rank()
+    is_dispatcher = tx.role >= Role.dispatcher.rank()
+    own_crew = if tx.role >= Role.crew.rank() { before.roster.get(tx.user_id) } else { none }
+
+    only_own_name = names.all_changes(before.names, (member_id, _, _) => member_id == tx.user_id)
+    tx.guard_rule("only a supervisor can set someone else's name", is_supervisor or only_own_name)
+
+    same_setup = districts.all_changes(before.districts, (_, _, _) => false)
+      and posts.all_changes(before.posts, (_, _, _) => false)
+      and crews.all_changes(before.crews, (_, _, _) => false)
+      and roster.all_changes(before.roster, (_, _, _) => false)
+    kept_setup = tx.keeps_rule("only a supervisor sets up the valley", is_supervisor or same_setup)
+    proved require kept_setup
+
+    by_right_person = reports.all_changes(before.reports, (crew_id, _, new_row) => {
+      match opened(new_row).status {
+        :free(_) | :on_break => own_crew == crew_id
+        :busy | :off_duty => own_crew == crew_id or is_dispatcher
+        :moving(_) => is_dispatcher
+      }
+    })
+
+    kept_people =
+      tx.keeps_rule("only the right person can give a crew each status", by_right_person)
+    proved require kept_people
+
+    only_free_move = reports.all_changes(before.reports, (_, old_row, new_row) => {
+      can_follow(opened(old_row).status, opened(new_row).status)
+    })
+
+    kept_moves =
+      tx.keeps_rule("only a free crew is sent, from the post where it is", only_free_move)
+    proved require kept_moves
+
+    // A report goes only when its crew is removed, which has to be off duty.
+    is_logged = reports.all_changes(before.reports, (crew_id, old_row, new_row) => {
+      if new_row is none { return opened(old_row).status is :off_duty }
+      revision = opened(new_row).revision
+      revision > opened(old_row).revision and log.has((tx.now, crew_id, revision))
+    })
+
+    kept_logging = tx.keeps_rule("every change of status is in the log", is_logged)
+    proved require kept_logging
+
+    is_honest = log.all_changes(before.log, (key, old_row, new_row) => {
+      added = new_row else return key.0 < tx.now - log_lifetime
+      old_row is none and added.read(private_rows.read_as(added.owner))?.author_id == tx.user_id
+    })
+
+    tx.guard_rule("the log names who did each thing, and isn't rewritten", is_honest)
+  }
+
+  // Nothing refers to a row that isn't there. A release also tests these on the rows it starts
+  // with.
+  fn invariants(before: State, after: State, edit checks: saved_state.Checks) {
+    State { districts, posts, crews, roster, reports, .. } = after
+
+    districts_exist = posts.all_changes(before.posts, (_, _, new_post) => {
+      post = new_post else return true
+      post.districts.all(id => districts.has(id))
+    })
+      and districts.all_changes(before.districts, (id, _, district) => {
+        district is not none or posts.all().values().all(post => not post.districts.has(id))
+      })
+
+    checks.guard_rule("a post reaches only districts that exist", districts_exist)
+
+    posts_exist = reports.all_changes(before.reports, (_, _, row) => match opened(row).status {
+      :free(post_id) => posts.has(post_id)
+      :moving(trip) => posts.has(trip.from) and posts.has(trip.to)
+      :off_duty | :busy | :on_break => true
+    })
+      and posts.all_changes(before.posts, (id, _, post) => {
+        post is not none or reports.all().values().all(row => not opened(row).status.involves(id))
+      })
+
+    checks.guard_rule("a crew is only at or between posts that exist", posts_exist)
+
+    crews_exist = roster.all_new_values(before.roster, id => copy id, id => crews.has(id))
+      and reports.all_changes(before.reports, (id, _, row) => {
+        row is none or (crews.has(id) and row?.owner == id)
+      })
+      and crews.all_changes(before.crews, (id, _, crew) => {
+        crew is not none or not (reports.has(id) or roster.all().values().has(id))
+      })
+
+    checks.guard_rule("people and reports belong to crews that exist", crews_exist)
+  }
+}
+
+// A move starts where the crew is free. A return turns a move round, once.
+fn can_follow(earlier: Status, later: Status) -> Bool {
+  :moving(trip) = later else return true
+  if not trip.is_return { return earlier == :free(trip.from) }
+  earlier is :moving(first)
+    and not first.is_return
+    and first.from == trip.to
+    and first.to == trip.from
+}
+
+fn opened(row: Private<Report>?) -> Report {
+  stored = row else return Report {}
+  stored.read(private_rows.read_as(stored.owner)) else panic("that's its own owner")
+}

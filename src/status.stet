@@ -1,0 +1,33 @@
+// What a crew is doing. Nothing here is typed by anyone, so nothing can be about a call or a
+// patient.
+
+// `from` and `to` are posts' ids. A return is a move that a dispatcher has called back.
+pub data Trip { from: Text, to: Text, is_return: Bool = false } where from != to
+
+pub type Status = off_duty | free(post_id: Text) | busy | on_break | moving(Trip)
+
+// `revision` goes up with each report, so a crew that has left a post and come back is still known
+// to have changed. The defaults are those of a crew that has never reported.
+pub data Report { status: Status = :off_duty, since: Moment? = none, revision: Int = 0 }
+
+// Whether the crew is at this post, or is moving to or from it.
+pub fn Status.involves(self, post_id: Str) -> Bool {
+  match self {
+    :free(id) => id == post_id
+    :moving(trip) => trip.from == post_id or trip.to == post_id
+    :off_duty | :busy | :on_break => false
+  }
+}
+
+// What the log says happened. It has posts' names, since a post may be removed later.
+pub type Event =
+  | went_off_duty
+  | became_free(post: Text)
+  | became_busy
+  | took_break
+  | was_sent(from: Text, to: Text)
+  | was_called_back(to: Text)
+  | arrived(post: Text)
+
+// `never_reached` is the post that the crew was moving to, if this ended the move somewhere else.
+pub data LogEntry { crew: Text, author_id: Text, event: Event, never_reached: Text? = none }
