@@ -1,0 +1,128 @@
+// Which districts are covered, and what a move would change. This is plain arithmetic on a snapshot
+// of the valley, and knows nothing of the store or of who is asking.
+part coverage_spec
+
+import ./status { Report }
+
+// `posts` has the ids of those that reach it.
+pub data District { id: Text, name: Text, posts: Set<Text> }
+pub data Post { id: Text, name: Text }
+pub data Crew { id: Text, name: Text, report: Report }
+
+pub fn Crew.covers(self, district: District) -> Bool {
+  @report.status is :free(post_id) and district.posts.has(post_id)
+}
+
+pub fn Crew.is_coming_to(self, district: District) -> Bool {
+  @report.status is :moving(trip) and district.posts.has(trip.to)
+}
+
+// `is_awaited` says that a crew in transit will cover the district once it arrives.
+pub data Cover { district: District, free_crews: Int, is_awaited: Bool }
+
+pub type Valley {
+  pub readonly posts: List<Post>,
+  pub readonly crews: List<Crew>,
+  pub readonly covers: List<Cover>,
+}
+  claim every cover in @covers { cover.free_crews == free_crews_near(@crews, cover.district) }
+
+pub fn Valley.new(districts: [District], take posts: List<Post>, take crews: List<Crew>) -> Valley {
+  claim result.posts == posts and result.crews == crews
+  claim result.covers.map(cover => cover.district) == districts
+
+  covers = districts.map(district => Cover {
+    district,
+    free_crews: crews.count(crew => crew.covers(district)),
+    is_awaited: crews.any(crew => crew.is_coming_to(district)),
+  })
+
+  Valley { posts, crews, covers }
+}
+
+// What a move does to one district.
+pub type Change =
+  | gained       // It has no crew, and would have one.
+  | lost         // It has only this crew, and would have none.
+  | interrupted  // It has only this crew, and would have none until that arrives.
+  | backed_up    // It has one other crew, and would have two.
+  | thinned      // It has two crews, and would have one.
+  | unchanged
+
+table change_for(free_crews: Int, old_post_reaches: Bool, new_post_reaches: Bool) -> Change {
+  0 | _     | true  => :gained
+  1 | true  | false => :lost
+  1 | true  | true  => :interrupted
+  1 | false | true  => :backed_up
+  2 | true  | false => :thinned
+  _ | _     | _     => :unchanged
+}
+
+// `crew` is a position in the valley's crews, and `from` and `to` are posts' ids.
+pub data Move { crew: Size, from: Text, to: Text }
+
+pub fn Move.change_to(self, cover: Cover) -> Change {
+  posts = cover.district.posts
+  change_for(cover.free_crews, posts.has(@from), posts.has(@to))
+}
+
+fn Valley.count(self, move: Move, change: Change) -> Int {
+  @covers.count(cover => move.change_to(cover) == change)
+}
+
+pub fn Valley.benefit(self, move: Move) -> Int {
+  claim if @allows(move) { result == @covered_after(move) - @covered_now() }
+
+  proof {
+    if @allows(move) { changes_add_up(self, move, @covers.size) }
+  }
+
+  @count(move, :gained) - @count(move, :lost)
+}
+
+// Every move that this crew could make, which is none unless it's free.
+pub fn Valley.moves_of(self, crew: Size) -> List<Move> {
+  require crew < @crews.size
+  claim every move: Move { result.has(move) == (move.crew == crew and @allows(move)) }
+
+  :free(from) = @crews[crew].report.status else return []
+  @posts.filter(post => post.id != from).map(post => Move { crew, from, to: post.id })
+}
+
+// The moves that would leave fewer districts uncovered, with the best first.
+pub fn Valley.helpful_moves(self) -> List<Move> {
+  // Each is a move that a free crew could make, and none leaves the valley worse off.
+  claim every move in result { @allows(move) and @covered_after(move) > @covered_now() }
+
+  // If any move would help, the first one here helps at least as much.
+  claim every move: Move {
+    if @allows(move) and @covered_after(move) > @covered_now() {
+      result.size > 0 and @covered_after(result[0]) >= @covered_after(move)
+    }
+  }
+
+  var moves = List<Move>()
+  for crew in 0..@crews.size {
+    invariant every move: Move {
+      moves.has(move) == (move.crew < crew and @allows(move) and @benefit(move) > 0)
+    }
+
+    moves.append(@moves_of(crew).filter(move => @benefit(move) > 0))
+  }
+
+  @best_first(moves)
+}
+
+pub fn Valley.best_first(self, moves: [Move]) -> List<Move> {
+  claim is_permutation(result, moves)
+  claim every move in result { @benefit(result[0]) >= @benefit(move) }
+
+  moves.sorted_by(move => (-@benefit(move), @drawbacks(move)))
+}
+
+// This chooses between moves that have the same benefit, and the first number matters most.
+fn Valley.drawbacks(self, move: Move) -> (Int, Int, Int, Int) {
+  doubled_up = @covers.count(cover => cover.is_awaited and move.change_to(cover) is :gained)
+  backup_lost = @count(move, :thinned) - @count(move, :backed_up)
+  (doubled_up, @count(move, :lost), @count(move, :interrupted), backup_lost)
+}

@@ -1,0 +1,99 @@
+import ./status { Status, Trip }
+
+// Each post is written as its letter and the districts that it reaches, as in "A123".
+fn valley_of(posts: [Str], statuses: [Status]) -> Valley {
+  districts = ["1", "2", "3", "4", "5", "6"].map(name => District {
+    id: name,
+    name,
+    posts: Set.of(posts.filter(post => post.contains(name)).map(post => Text(post[..1]))),
+  })
+
+  crews = statuses.map(status => Crew { id: "", name: "", report: Report { status } })
+  Valley(districts, posts.map(post => Post { id: post[..1], name: post[..1] }), crews)
+}
+
+fn advice(valley: Valley) -> List<Text> {
+  valley.helpful_moves().map(move => "{move.from} to {move.to}: {valley.benefit(move)}")
+}
+
+test "only free crews cover a district" {
+  moving = Status.moving(Trip { from: "A", to: "C" })
+  statuses = [Status.free("A"), :free("B"), :busy, :on_break, :off_duty, moving]
+  valley = valley_of(["A12", "B23", "C45"], statuses)
+  expect valley.covers.map(cover => cover.free_crews) == [1, 2, 1, 0, 0, 0]
+  expect valley.covers.map(cover => cover.is_awaited) == [false, false, false, true, true, false]
+}
+
+test "a move's benefit subtracts the districts that it leaves uncovered" {
+  expect advice(valley_of(["A12", "B345"], [:free("A")])) == ["A to B: 1"]
+  expect advice(valley_of(["A12", "B34"], [:free("A")])).is_empty()
+  expect advice(valley_of(["A12", "B34"], [:free("A"), :free("A")])) == ["A to B: 2", "A to B: 2"]
+}
+
+test "a district that both posts reach is neither gained nor lost" {
+  valley = valley_of(["A12", "B234"], [:free("A")])
+  move = Move { crew: 0, from: "A", to: "B" }
+  expect valley.covers.map(cover => move.change_to(cover))
+    == [:lost, :interrupted, :gained, :gained, :unchanged, :unchanged]
+}
+
+test "of two moves with the same benefit, the one that doesn't double up comes first" {
+  moving = Status.moving(Trip { from: "A", to: "B" })
+  expect advice(valley_of(["A", "B12", "C34"], [:free("A"), moving])) == ["A to C: 2", "A to B: 2"]
+}
+
+test "then the one that leaves no district uncovered, even for the drive" {
+  expect advice(valley_of(["A1", "B23", "C12"], [:free("A")])) == ["A to C: 1", "A to B: 1"]
+  expect advice(valley_of(["A1", "B", "C12"], [:free("A"), :free("B")]))
+    == ["B to C: 1", "A to C: 1"]
+}
+
+test "then the one that leaves the most districts with a second crew" {
+  expect advice(valley_of(["A1", "B", "C2"], [:free("A"), :free("A"), :free("B")]))[0]
+    == "B to C: 1"
+}
+
+test "a valley with no posts or no crews has no moves" {
+  expect advice(valley_of([], [:busy])).is_empty()
+  expect advice(valley_of(["A1", "B2"], [])).is_empty()
+}
+
+// ## Against a slow model, which makes each move and counts again
+
+type Letter = a | b | c | d
+
+fn count_covered(reach: [[Bool; 6]; 4], places: [Letter?]) -> Int {
+  var covered = Set<Int>()
+  for place in places {
+    post = place else continue
+    for district in 0..6 {
+      if reach[Int(post)][district] { covered.add(district) }
+    }
+  }
+
+  covered.size
+}
+
+test "the first move is as good as any" (reach: [[Bool; 6]; 4], places: [Letter?; 4]) {
+  var posts = List<Text>()
+  for post in Letter.all {
+    posts.push(post.name)
+    for district in 0..6 {
+      if reach[Int(post)][district] { posts[Int(post)].add("{district + 1}") }
+    }
+  }
+
+  var best = 0
+  for crew, place in places {
+    if place is none { continue }
+    for post in Letter.all {
+      var moved = places
+      moved[crew] = post
+      best = max(best, count_covered(reach, moved) - count_covered(reach, places))
+    }
+  }
+
+  statuses = places.map(place => if place is some(post) { Status.free(post.name) } else { :busy })
+  valley = valley_of(posts.map(post => post[..]), statuses)
+  expect (valley.helpful_moves().first().map(move => valley.benefit(move)) else 0) == best
+}

@@ -1,0 +1,71 @@
+// What the brief means by cover, for the claims in coverage.stet. These definitions never run, and
+// on purpose share no code with what they judge.
+part of coverage
+
+spec fn is_free_near(crew: Crew, district: District) -> Bool {
+  match crew.report.status {
+    :free(post_id) => district.posts.has(post_id)
+    :moving(_) | :busy | :on_break | :off_duty => false
+  }
+}
+
+spec fn free_crews_near(crews: [Crew], district: District) -> Int {
+  crews.count(crew => is_free_near(crew, district))
+}
+
+// The move takes a free crew from the post where it is to another one.
+spec fn Valley.allows(self, move: Move) -> Bool {
+  move.crew < @crews.size
+    and @crews[move.crew].report.status == :free(move.from)
+    and move.to != move.from
+    and any post in @posts { post.id == move.to }
+}
+
+spec fn Valley.is_covered(self, district: District) -> Bool {
+  any crew in @crews { is_free_near(crew, district) }
+}
+
+// Once the crew has arrived, either it's near the district or some other free crew is.
+spec fn Valley.is_covered_after(self, move: Move, district: District) -> Bool {
+  district.posts.has(move.to)
+    or any other in 0..@crews.size { other != move.crew and is_free_near(@crews[other], district) }
+}
+
+spec fn Valley.covered_now(self) -> Int { @covers.count(cover => @is_covered(cover.district)) }
+
+spec fn Valley.covered_after(self, move: Move) -> Int {
+  @covers.count(cover => @is_covered_after(move, cover.district))
+}
+
+// A district's count of crews is enough to tell whether a move gains it or loses it.
+proof fn changes_are_right(valley: Valley, move: Move, cover: Cover) {
+  require valley.allows(move), cover.free_crews == free_crews_near(valley.crews, cover.district)
+
+  spec (now, after) =
+    (valley.is_covered(cover.district), valley.is_covered_after(move, cover.district))
+  claim (move.change_to(cover) == :gained) == (after and not now)
+  claim (move.change_to(cover) == :lost) == (now and not after)
+
+  (crews, district) = (valley.crews, cover.district)
+  others = crews[..move.crew] + crews[move.crew + 1..]
+  prove free_crews_near(crews, district)
+    == free_crews_near(others, district) + Int(district.posts.has(move.from))
+  prove now == (cover.free_crews > 0)
+  prove after == (district.posts.has(move.to) or free_crews_near(others, district) > 0)
+}
+
+// Over the first `size` districts, gains less losses is the change in how many are covered.
+proof fn changes_add_up(valley: Valley, move: Move, size: Int) {
+  require valley.allows(move), 0 <= size <= valley.covers.size
+
+  spec covers = valley.covers[..size]
+  claim covers.count(cover => move.change_to(cover) == :gained)
+      - covers.count(cover => move.change_to(cover) == :lost)
+    == covers.count(cover => valley.is_covered_after(move, cover.district))
+      - covers.count(cover => valley.is_covered(cover.district))
+
+  if size > 0 {
+    changes_add_up(valley, move, size - 1)
+    changes_are_right(valley, move, valley.covers[size - 1])
+  }
+}
