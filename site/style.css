@@ -15,3 +15,10 @@
 .sign-in-again > .row { order: -1 }
 .sign-in-again::backdrop { background: var(--background) }
 fieldset[name=code] { display: contents }
+
+/* Lists and forms */
+.badges { display: inline-flex; flex-wrap: wrap; gap: .25rem }
+.row-buttons { display: inline-flex }
+.add-name { max-width: 28rem; align-items: start }
+.add-name > div { flex: 1 }
+.field { --gap: .375rem }

@@ -1,3 +1,4 @@
+import test_tabs { css }
 import server/scenarios
 import ./account { signed_in }
 import ./main { play }
@@ -12,5 +13,20 @@ test "a crew is renamed, but not to another's name, and then removed" with scena
     _ = admin.send(Server.crews.rename(one, Edit.of("Medic 1", "MEDIC 1")))
     admin.send(Server.crews.remove(Seen.of(admin.send(Server.crews.list())[1])))
     expect admin.send(Server.crews.list()).map(crew => Text(crew.name)) == ["MEDIC 1"]
+  })
+}
+
+test "a supervisor adds, renames and removes a crew on the page" with scenarios, test_tabs {
+  play(() => {
+    tab = signed_in("admin").open_tab("/setup?part=crews")
+    tab.type("New call sign", "Medic 1")
+    tab.click("Add")
+    tab.click("Edit Medic 1")
+    tab.type("Name", "Rescue 1")
+    tab.click("Save")
+    expect tab.texts(css("td strong")) == ["Rescue 1"]
+    tab.click("Remove Rescue 1")
+    tab.click("Remove")
+    expect tab.count(css("td strong")) == 0
   })
 }

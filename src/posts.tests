@@ -1,3 +1,4 @@
+import test_tabs { css, role }
 import server/scenarios { TestClient }
 import ./account { signed_in }
 import ./districts
@@ -42,5 +43,33 @@ test "two posts can't share a name" with scenarios {
     _ = admin.send(Server.posts.add(Details { name: "Depot", districts: [] }))
     expect admin.send(Server.posts.add(Details { name: "DEPOT", districts: [] })) fails e
       and e.message == "There's already a post called Depot."
+  })
+}
+
+test "a supervisor chooses the districts that a post reaches" with scenarios, test_tabs {
+  play(() => {
+    admin = signed_in("admin")
+    for name in ["Mill", "Abbey", "Weir"] { _ = admin.send(Server.districts.add(Name(name))) }
+    tab = admin.open_tab("/setup?part=posts")
+    tab.click("Add a post")
+    tab.type("Name", "Depot")
+    for name in ["Weir", "Abbey"] {
+      tab.type("Districts that it reaches quickly", name)
+      tab.click(role(:option, name))
+    }
+
+    tab.click("Save")
+    expect tab.texts(css("td .badge")) == ["Abbey", "Weir"]
+
+    tab.click("Edit Depot")
+    tab.click("Remove: Abbey")
+    tab.click("Save")
+    tab.click(role(:tab, "Districts"))
+    expect tab.texts(css("td .badge")) == ["No post reaches it", "No post reaches it", "Depot"]
+
+    tab.click(role(:tab, "Posts"))
+    tab.click("Remove Depot")
+    tab.click("Remove")
+    expect admin.send(Server.posts.list()).is_empty()
   })
 }

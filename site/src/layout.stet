@@ -34,6 +34,7 @@ pub view Shell(children: view()) in Layout {
       <a class="brand" href="/"><Icon name={icons.ambulance}/>"Who Covers the Valley"</a>
       <nav>
         if @me.may_supervise {
+          <a href="/setup" aria-current={current_if("setup")}><Icon name={icons.map}/>"Setup"</a>
           <a href="/people" aria-current={current_if("people")}>
             <Icon name={icons.users}/>"People"
           </a>
