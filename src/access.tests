@@ -3,7 +3,7 @@ import server/scenarios { anonymous }
 import server/two_worlds
 import ./account { joined, signed_in }
 import ./main { play }
-import ./people { invited }
+import ./people { Details, invited }
 
 // This fails if a user can see or change what's another's, or use what's above their role. It finds
 // each export by itself. Whatever the app is meant to share is listed here.
@@ -21,11 +21,12 @@ test "only a supervisor can tell what a member's email address is" with scenario
   set_time_limit(5m)
   two_worlds.run(play, worlds => {
     (admin, (bo, _)) = (signed_in("admin"), invited("bo", :dispatcher))
+    ann = Details { name: "Ann", role: :crew, crew_id: none }
     _ = worlds.secretly_either(
       owner: admin,
       outsiders: [bo, anonymous()],
-      () => admin.post_call(Server.people.invite("Ann", "ann@example.com", :crew)),
-      () => admin.post_call(Server.people.invite("Ann", "amy@example.com", :crew)),
+      () => admin.post_call(Server.people.invite("ann@example.com", ann)),
+      () => admin.post_call(Server.people.invite("amy@example.com", ann)),
     )
   })
 }

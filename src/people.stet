@@ -1,8 +1,10 @@
 // What supervisors do to other people's accounts. They can demote or disable each other, but nobody
-// can change their own account, so a supervisor is always left.
+// can do that to themselves, so a supervisor is always left.
 //
 // Nothing here sets a password or an address, since whoever can do that can sign in as anyone, and
 // read what's private to them. People choose their own passwords, by a link that's mailed to them.
+import calls { Edit }
+import extra/text_order
 import server/backend { After, Staff, Tx }
 import server/members
 import server/password_reset
@@ -25,43 +27,86 @@ pub fn add_first_supervisor() {
   )
 }
 
+// `crew_id` is the crew that they report for.
+pub data Details { name: UserName, role: Role, crew_id: Text? }
+
 pub data Person {
   key id: Text,
-  name: Text,
   email: Text,
-  role: Role,
+  details: Details,
   is_invited: Bool,
   is_disabled: Bool,
-  may_change: Bool,
+  is_self: Bool,
 }
 
+// Those who are waiting for a role come first.
 export query list(staff: Staff) -> List<Person> {
-  database.members().list().items.map(member => Person {
+  var everyone = database.members().list().items.map(member => Person {
     id: member.id,
-    name: account.name_of(database.state(), member.id),
     email: member.name,
-    role: roles.with_rank(member.role),
+    details: details_of(database.state(), member),
     is_invited: member.invited,
     is_disabled: member.disabled,
-    may_change: member.id != staff.id,
+    is_self: member.id == staff.id,
   })
+
+  text_order.sort_by(edit everyone, person => person.details.name)
+  everyone.sorted_by(person => person.is_disabled or person.details.role is not :waiting)
+}
+
+fn details_of(db: State, member: members.Member) -> Details {
+  name = db.names.get(member.id) else "Unknown"
+  Details { name, role: roles.with_rank(member.role), crew_id: db.roster.get(member.id) }
+}
+
+export mutation update(
+  staff: Staff,
+  edit db: State,
+  edit tx: Tx,
+  id: Text,
+  change: Edit<Details>,
+) -> Details {
+  member = tx.members.get(id) else fail calls.not_found("That account has been removed.")
+  saved = details_of(db, member)
+  details = change.over(saved)
+  if details.role != saved.role {
+    if id == staff.id {
+      fail calls.forbidden("Only another supervisor can change your role.")
+    }
+
+    members.set_role(edit tx, id, details.role.rank(), members.as_staff(staff), database)
+  }
+
+  save_name_and_crew(edit db, id, details)
+  details
+}
+
+fn save_name_and_crew(edit db: State, id: Str, details: Details) {
+  db.names.put(id, details.name)
+  crew_id = details.crew_id else return db.roster.remove(id)
+  if details.role is :waiting {
+    fail calls.invalid("Give them a role before you put them on a crew.")
+  }
+
+  if not db.crews.has(crew_id) { fail calls.invalid("That crew has been removed.") }
+  db.roster.put(id, crew_id)
 }
 
 // Adds a member, and mails them a link. Until they've used it, inviting them again sends a new one.
 // Checking the mail settings needs a port, which a transaction can't use. So this returns `After`,
 // and Invitation's `save` is the transaction.
-export mutation invite(_: Staff, name: UserName, email: Text, role: Role) -> After<Invitation, ()> {
+export mutation invite(_: Staff, email: Text, details: Details) -> After<Invitation, ()> {
   account_mail.check_can_send()
-  After(Invitation { name, email, role })
+  After(Invitation { email, details })
 }
 
-data Invitation { name: UserName, email: Text, role: Role }
+data Invitation { email: Text, details: Details }
 
 Invitation is backend.Change {
   fn save(self, staff: Staff, edit db: State, edit tx: Tx) {
     member = password_reset.invite(edit tx, @email, members.as_staff(staff), database)
-    members.set_role(edit tx, member.id, @role.rank(), members.as_staff(staff), database)
-    db.names.put(member.id, @name)
+    members.set_role(edit tx, member.id, @details.role.rank(), members.as_staff(staff), database)
+    save_name_and_crew(edit db, member.id, @details)
   }
 }
 
@@ -69,22 +114,20 @@ Invitation is backend.Change {
 export mutation withdraw(staff: Staff, edit db: State, edit tx: Tx, id: Text) {
   members.withdraw_invitation(edit tx, id, members.as_staff(staff), database)
   db.names.remove(id)
+  db.roster.remove(id)
 }
 
-export mutation set_role(staff: Staff, edit _db: State, edit tx: Tx, id: Text, role: Role) {
-  members.set_role(edit tx, id, role.rank(), members.as_staff(staff), database)
-}
-
-// For someone who has left. They're signed out and can't sign in, and their rows stay.
+// For someone who has left. They're signed out and taken off their crew, and can't sign in.
 export mutation set_disabled(
   staff: Staff,
-  edit _db: State,
+  edit db: State,
   edit tx: Tx,
   id: Text,
   is_disabled: Bool,
 ) {
   if is_disabled {
     members.disable(edit tx, id, members.as_staff(staff), database)
+    db.roster.remove(id)
   } else {
     members.enable(edit tx, id, members.as_staff(staff), database)
   }

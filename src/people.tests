@@ -1,18 +1,21 @@
-import test_tabs { open_tab }
+import test_tabs { css, open_tab }
 import server/scenarios { TestClient, anonymous, checkpoint }
-import ./account { mailed_code, signed_in }
+import ./account { joined, mailed_code, signed_in }
+import ./crews
 import ./main { play }
 import ./people
 import ./reset
 import ./roles { Role }
 
 // Returns someone whom the first supervisor has invited, and their account's id.
-pub fn invited(name: Str, role: Role = :crew) -> (TestClient, Text) {
+pub fn invited(name: Str, role: Role = :crew, crew_id: Text? = none) -> (TestClient, Text) {
   (admin, since) = (signed_in("admin"), checkpoint())
-  admin.send(Server.people.invite(name, "{name}@example.com", role))
+  admin.send(Server.people.invite("{name}@example.com", Details { name, role, crew_id }))
   anonymous().send(Server.reset.set_password(mailed_code(name, since), "a-password"))
   (signed_in(name), id_of(admin, name))
 }
+
+fn details(name: UserName, role: Role) -> Details { Details { name, role, crew_id: none } }
 
 fn id_of(staff: TestClient, name: Str) -> Text {
   everyone = staff.send(Server.people.list())
@@ -22,17 +25,21 @@ fn id_of(staff: TestClient, name: Str) -> Text {
 test "a supervisor invites another, demotes them, and disables them" with scenarios, test_tabs {
   play(() => {
     (office, since) = (signed_in("admin").open_tab("/people"), checkpoint())
-    office.type("Their name", "ann")
-    office.type("Their email", "ann@example.com")
-    office.type("Their role", "supervisor")
+    office.click("Invite someone")
+    office.type("Name", "ann")
+    office.type("Email", "ann@example.com")
+    office.type("Role", "Supervisor")
     office.click("Invite")
     anonymous().send(Server.reset.set_password(mailed_code("ann", since), "a-password"))
 
     ann = signed_in("ann")
     expect ann.send(Server.people.list()).size == 2
-    office.click("Make ann@example.com crew")
+    office.click("Edit ann@example.com")
+    office.type("Role", "Dispatcher")
+    office.click("Save")
     expect ann.send(Server.people.list()) fails e and e.kind is :forbidden
-    office.click("Disable ann@example.com")
+    office.click("More for ann@example.com")
+    office.click("Disable")
     expect ann.send(Server.people.list()) fails e and e.kind is :signed_out
   })
 }
@@ -40,10 +47,11 @@ test "a supervisor invites another, demotes them, and disables them" with scenar
 test "a dispatcher can't invite anyone, give a role or disable an account" with scenarios {
   play(() => {
     ((ann, ann_id), (_, bo_id)) = (invited("ann", :dispatcher), invited("bo"))
-    inviting = Server.people.invite("cy", "cy@example.com", :crew)
+    inviting = Server.people.invite("cy@example.com", details("cy", :crew))
     expect ann.send(inviting) fails e and e.kind is :forbidden
-    for id in [ann_id, bo_id] {
-      expect ann.send(Server.people.set_role(id, :supervisor)) fails e and e.kind is :forbidden
+    for (id, was) in [(ann_id, details("ann", :dispatcher)), (bo_id, details("bo", :crew))] {
+      promotion = Edit.of(was, details("cy", :supervisor))
+      expect ann.send(Server.people.update(id, promotion)) fails e and e.kind is :forbidden
       expect ann.send(Server.people.set_disabled(id, true)) fails e and e.kind is :forbidden
     }
   })
@@ -55,5 +63,44 @@ test "a supervisor can disable another, even the first, but not themselves" with
     ann.send(Server.people.set_disabled(id_of(ann, "admin"), true))
     expect first.send(Server.people.list()) fails e and e.kind is :signed_out
     expect ann.send(Server.people.set_disabled(ann_id, true)) fails e and e.kind is :forbidden
+    demotion = Edit.of(details("ann", :supervisor), details("ann", :crew))
+    expect ann.send(Server.people.update(ann_id, demotion)) fails e
+      and e.message == "Only another supervisor can change your role."
+  })
+}
+
+test "someone who has joined is listed first, and is put on a crew" with scenarios, test_tabs {
+  play(() => {
+    (zoe, admin) = (joined("zoe"), signed_in("admin"))
+    _ = admin.send(Server.crews.add("Medic 1"))
+    office = admin.open_tab("/people")
+    expect office.texts(css("td strong")) == ["zoe", "Supervisor"]
+    office.click("Edit zoe@example.com")
+    office.type("Crew", "Medic 1")
+    office.click("Save")
+    expect office.is_visible("Give them a role before you put them on a crew.")
+    office.type("Role", "Crew member")
+    office.click("Save")
+    expect zoe.send(Server.account.me()).role is :crew
+    expect office.has_text(css("tr", showing: "zoe"), "Medic 1")
+    office.visit("/setup?part=crews")
+    expect office.texts(css("td .badge")) == ["zoe"]
+  })
+}
+
+test "nobody stays on a crew once they're disabled, or it's removed" with scenarios {
+  play(() => {
+    admin = signed_in("admin")
+    one = admin.send(Server.crews.add("Medic 1"))
+    ((_, ann_id), _) = (invited("ann", :crew, one), invited("bo", :crew, one))
+    admin.send(Server.people.set_disabled(ann_id, true))
+    crew = copy admin.send(Server.crews.list())[0]
+    expect crew.members == ["bo"]
+
+    admin.send(Server.crews.remove(calls.Seen.of(crew)))
+    expect admin.send(Server.people.list()).all(person => person.details.crew_id is none)
+    late = Details { name: "cy", role: :crew, crew_id: one }
+    expect admin.send(Server.people.invite("cy@example.com", late)) fails e
+      and e.message == "That crew has been removed."
   })
 }
