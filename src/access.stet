@@ -5,7 +5,7 @@ import server/backend { User }
 import server/private_rows
 import ./roles { Role }
 import ./state { State }
-import ./status { Report }
+import ./status { Report, Status }
 
 pub fn may_supervise(user: User) -> Bool { user.role >= Role.supervisor.rank() }
 pub fn may_dispatch(user: User) -> Bool { user.role >= Role.dispatcher.rank() }
@@ -21,10 +21,25 @@ pub fn report(db: State, user: User, crew_id: Str) -> Report {
     == (user.role >= Role.dispatcher.rank()
       or (user.role >= Role.crew.rank() and db.roster.row(user.id) == crew_id))
 
+  check_may_see(db, user, crew_id)
+  stored = db.reports.get(crew_id) else return Report {}
+  stored.read(private_rows.read_as(stored.owner)) else panic("that's its own owner")
+}
+
+fn check_may_see(db: State, user: User, crew_id: Str) {
   if not may_dispatch(user) and own_crew(db, user) != crew_id {
     fail calls.forbidden("You aren't on that crew.")
   }
+}
 
-  stored = db.reports.get(crew_id) else return Report {}
-  stored.read(private_rows.read_as(stored.owner)) else panic("that's its own owner")
+// A dispatcher can take a crew out of cover, as when it calls in by radio, but can't put it back.
+pub fn check_may_set(db: State, user: User, crew_id: Str, status: Status) {
+  check_may_see(db, user, crew_id)
+  if own_crew(db, user) != crew_id and status is not (:busy | :off_duty) {
+    fail calls.forbidden("Only the crew itself can say that it's free or on a break.")
+  }
+}
+
+pub fn crew_name(db: State, crew_id: Str) -> Text {
+  db.crews.get(crew_id)?.name else fail calls.not_found("That crew has been removed.")
 }

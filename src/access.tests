@@ -2,6 +2,8 @@ import server/access_test { Customer }
 import server/scenarios { anonymous }
 import server/two_worlds
 import ./account { joined, signed_in }
+import ./crews { Name }
+import ./fixture { say }
 import ./main { play }
 import ./people { Details, invited }
 
@@ -31,17 +33,31 @@ test "only a supervisor can tell what a member's email address is" with scenario
   })
 }
 
-// This is called for each of two users, on one server. If the test can't make an export work, it
+// This is called for each of two crews, on one server. If the test can't make an export work, it
 // prints a line to add here, and a release waits for that.
 fn set_up_users(name: Str) -> Customer {
-  (user, signed_out, admin) = (joined(name), joined("old-{name}"), signed_in("admin"))
+  admin = signed_in("admin")
+  crew_id = admin.send(Server.crews.add(Name("Crew {name}")))
+  (member, _) = invited(name, :crew, crew_id)
+  (signed_out, newcomer) = (joined("old-{name}"), joined("new-{name}"))
   expect signed_out.post("/_calls/sign_out", "").status() == 204
-  (leaver, leaver_id) = invited("left-{name}", :supervisor)
+  (leaver, leaver_id) = invited("left-{name}", :supervisor, crew_id)
+  (dispatcher, _) = invited("desk-{name}", :dispatcher)
+  say(member, :busy)
   Customer {
-    people: [user],
-    staff: [copy admin],  // They may see every user's data.
+    people: [member],
+    staff: [copy admin, copy dispatcher],  // They may see every crew.
     staff_only: ["/_calls/people/*", "/_calls/districts/*", "/_calls/posts/*", "/_calls/crews/*"],
-    refused: [(signed_out, "/_calls/account/me")],
+    refused: [
+      (signed_out, "/_calls/account/me"),
+      (newcomer, "/_calls/* except {open_to_all}"),
+      (dispatcher, "/_calls/* except {open_to_all} /_calls/reports/*"),
+    ],
     leavers: [(leaver, admin.new_call(Server.people.set_disabled(leaver_id, true)))],
   }
 }
+
+// Each role is refused whatever isn't listed for it, which includes a route that's added later.
+const open_to_all = """
+  /_calls/account/* /_calls/reset/* /_calls/session /_calls/sign_out /_calls/reports/own_crew
+  """

@@ -1,0 +1,58 @@
+// The valley that most scenes begin with. Its posts reach these districts, and none reaches Tarn:
+//
+//     Depot    Abbey Bridge
+//     Ford           Bridge Cross
+//     Summit                      Dale Edge Fell
+import server/scenarios { TestClient }
+import ../share/standing { ShownCrew }
+import ./account { signed_in }
+import ./crews
+import ./districts
+import ./people { invited }
+import ./posts { Details }
+import ./reports
+import ./reports { Choice }
+
+// Ann is on Medic 1 and Bo is on Medic 2, which both start off duty. Dee is a dispatcher.
+pub data Fixture {
+  admin: TestClient,
+  dee: TestClient,
+  ann: TestClient,
+  bo: TestClient,
+  medic_1: Text,
+  medic_2: Text,
+  depot: Text,
+  ford: Text,
+  summit: Text,
+}
+
+pub fn small_valley() -> Fixture {
+  admin = signed_in("admin")
+  names: List<districts.Name> = ["Abbey", "Bridge", "Cross", "Dale", "Edge", "Fell", "Tarn"]
+  ids = names.map(name => admin.send(Server.districts.add(name)))
+  medic_1 = admin.send(Server.crews.add("Medic 1"))
+  medic_2 = admin.send(Server.crews.add("Medic 2"))
+  Fixture {
+    admin,
+    dee: invited("dee", :dispatcher).0,
+    ann: invited("ann", :crew, medic_1).0,
+    bo: invited("bo", :crew, medic_2).0,
+    medic_1,
+    medic_2,
+    depot: admin.send(Server.posts.add(Details { name: "Depot", districts: ids[0..2] })),
+    ford: admin.send(Server.posts.add(Details { name: "Ford", districts: ids[1..3] })),
+    summit: admin.send(Server.posts.add(Details { name: "Summit", districts: ids[3..6] })),
+  }
+}
+
+pub fn crew_of(member: TestClient) -> ShownCrew {
+  (member.send(Server.reports.own_crew()) else panic("they aren't on a crew")).crew
+}
+
+pub fn status_of(member: TestClient) -> Text { crew_of(member).standing.words() }
+
+// Reports from a screen that's up to date.
+pub fn say(member: TestClient, choice: Choice) {
+  crew = crew_of(member)
+  member.send(Server.reports.set_status(crew.id, crew.revision, choice))
+}

@@ -1,0 +1,81 @@
+// What a crew sees of itself, and how it says what it's doing.
+import calls
+import extra/text_order
+import server/backend { Tx, User }
+import ../share/standing { Place, ShownCrew }
+import ./access
+import ./recording
+import ./showing
+import ./state { State }
+import ./status { Report, Status }
+
+// `districts` has the names of those that are reached from the post that the crew is at or is
+// moving to.
+pub data OwnCrew { crew: ShownCrew, districts: List<Text>, posts: List<Place> }
+
+// This is none for someone who isn't on a crew.
+export query own_crew(user: User, db: State) -> OwnCrew? {
+  id = try access.own_crew(db, user)
+  crew = showing.crew(db, id, access.crew_name(db, id), access.report(db, user, id))
+  districts = if crew.standing.post() is some(post) { reached_from(db, post.id) } else { [] }
+  OwnCrew { crew, districts, posts: showing.places(db) }
+}
+
+fn reached_from(db: State, post_id: Str) -> List<Text> {
+  post = db.posts.get(post_id) else return []
+  var names = List<Text>()
+  for id, district in db.districts.all().to_map() {
+    if post.districts.has(id) { names.push(district.name) }
+  }
+
+  text_order.sort_by(edit names, name => name)
+  names
+}
+
+// A crew confirms its arrival by saying that it's free at the post that it was sent to.
+pub type Choice = free(post_id: Text) | busy | on_break | off_duty
+
+// `revision` is that of the status on the caller's screen.
+export mutation set_status(
+  user: User,
+  edit db: State,
+  edit tx: Tx,
+  crew_id: Text,
+  revision: Int,
+  choice: Choice,
+) {
+  status: Status = match choice {
+    :free(post_id) => :free(post_id)
+    :busy => :busy
+    :on_break => :on_break
+    :off_duty => :off_duty
+  }
+
+  access.check_may_set(db, user, crew_id, status)
+  (name, current) = (access.crew_name(db, crew_id), access.report(db, user, crew_id))
+
+  // Two people on a crew may both press the same button.
+  if current.status == status { return }
+
+  if is_too_late(current, revision, status) {
+    words = showing.standing_of(db, current.status).words()
+    fail calls.invalid("That wasn't saved, because {name} is now {words}. Check, and try again.")
+  }
+
+  if status is :free(post_id) and not db.posts.has(post_id) {
+    fail calls.invalid("That post has been removed. Choose another.")
+  }
+
+  recording.record(edit db, tx, crew_id, name, current, status)
+}
+
+// Whoever sent this report hadn't seen the latest one, which may have been a request to move.
+fn is_too_late(current: Report, seen_revision: Int, status: Status) -> Bool {
+  // A crew that has been called out never has to press twice, or stays on the board as cover.
+  claim if status is :busy { not result }
+
+  // A "free" that was held up on the way never undoes anything newer.
+  claim if status is :free(_) { result == (seen_revision != current.revision) }
+
+  seen_revision != current.revision and status is not :busy
+}

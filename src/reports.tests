@@ -1,0 +1,92 @@
+import server/scenarios { anonymous, kill, start }
+import ./account { joined }
+import ./crews
+import ./fixture { crew_of, say, small_valley, status_of }
+import ./main { play }
+import ./people { invited }
+import ./posts
+
+test "a crew starts off duty, and reports each status in turn" with scenarios {
+  play(() => {
+    valley = small_valley()
+    expect status_of(valley.ann) == "off duty"
+    say(valley.ann, :free(valley.ford))
+    expect status_of(valley.ann) == "free at Ford"
+    expect valley.ann.send(Server.reports.own_crew())?.districts == ["Bridge", "Cross"]
+    say(valley.ann, :busy)
+    expect status_of(valley.ann) == "busy"
+    say(valley.ann, :on_break)
+    kill()
+    start([])
+    expect status_of(valley.ann) == "on a break" and status_of(valley.bo) == "off duty"
+  })
+}
+
+test "a late report doesn't undo a newer one, unless it says busy" with scenarios {
+  play(() => {
+    valley = small_valley()
+    old = crew_of(valley.ann)
+    say(valley.ann, :on_break)
+    late = Server.reports.set_status(old.id, old.revision, :free(valley.depot))
+    expect valley.ann.send(late) fails e
+      and e.message == "That wasn't saved, because Medic 1 is now on a break. Check, and try again."
+    valley.ann.send(Server.reports.set_status(old.id, old.revision, :busy))
+    expect status_of(valley.ann) == "busy"
+  })
+}
+
+test "two people on a crew who press the same button make one report" with scenarios {
+  play(() => {
+    valley = small_valley()
+    (cy, _) = invited("cy", :crew, valley.medic_1)
+    for member in [valley.ann, cy] {
+      member.send(Server.reports.set_status(valley.medic_1, 0, :free(valley.depot)))
+    }
+
+    expect crew_of(valley.ann).revision == 1
+  })
+}
+
+test "nobody outside a crew can say that it's free, and only a dispatcher that it's busy"
+    with scenarios {
+  play(() => {
+    valley = small_valley()
+    stranger = joined("eve")
+    for outsider in [valley.bo, stranger, valley.dee, valley.admin] {
+      for choice in [Choice.free(valley.depot), Choice.on_break] {
+        expect outsider.send(Server.reports.set_status(valley.medic_1, 0, choice)) fails e
+          and e.kind is :forbidden
+      }
+    }
+
+    busy = Server.reports.set_status(valley.medic_1, 0, :busy)
+    expect valley.bo.send(busy) fails e and e.message == "You aren't on that crew."
+    expect stranger.send(busy) fails e and e.kind is :forbidden
+    expect anonymous().send(busy) fails e and e.kind is :signed_out
+    expect stranger.send(Server.reports.own_crew()) is none
+    expect status_of(valley.ann) == "off duty"
+    valley.dee.send(busy)
+    expect status_of(valley.ann) == "busy"
+  })
+}
+
+test "a post or a crew can't be removed while it's in use" with scenarios {
+  play(() => {
+    valley = small_valley()
+    admin = valley.admin
+    removing_depot = Server.posts.remove(calls.Seen.of(admin.send(Server.posts.list())[0]))
+    removing_crew = Server.crews.remove(calls.Seen.of(admin.send(Server.crews.list())[0]))
+    say(valley.ann, :free(valley.depot))
+    expect admin.send(removing_depot) fails e
+      and e.message == "Medic 1 is at Depot, or is moving to or from it."
+    expect admin.send(removing_crew) fails e and e.message.starts_with("Medic 1 is on duty.")
+
+    say(valley.ann, :off_duty)
+    admin.send(removing_depot)
+    admin.send(removing_crew)
+    expect say(valley.bo, :free(valley.depot)) fails e
+      and e.message == "That post has been removed. Choose another."
+    expect valley.dee.send(Server.reports.set_status(valley.medic_1, 2, :busy)) fails e
+      and e.message == "That crew has been removed."
+  })
+}
