@@ -22,3 +22,10 @@ fieldset[name=code] { display: contents }
 .add-name { max-width: 28rem; align-items: start }
 .add-name > div { flex: 1 }
 .field { --gap: .375rem }
+
+/* A crew's status */
+.is-free { --tone: var(--success); --tone-soft: var(--success-soft) }
+.is-moving { --tone: var(--primary-text); --tone-soft: var(--selected) }
+.is-busy { --tone: var(--destructive); --tone-soft: var(--destructive-soft) }
+.is-resting { --tone: var(--muted-foreground); --tone-soft: var(--secondary) }
+.stale { filter: grayscale(1); opacity: .6 }

@@ -12,13 +12,15 @@ pub type UserName = state.UserName
 
 pub fn name_of(db: State, user_id: Str) -> Text { db.names.get(user_id) else "" }
 
-pub data Me { name: Text, role: Role, may_supervise: Bool }
+pub data Me { name: Text, role: Role, has_crew: Bool, may_dispatch: Bool, may_supervise: Bool }
 
 // This is all that someone may see while they wait for a role.
 export query me(user: User, db: State) -> Me {
   Me {
     name: name_of(db, user.id),
     role: roles.with_rank(user.role),
+    has_crew: access.own_crew(db, user) is not none,
+    may_dispatch: access.may_dispatch(user),
     may_supervise: access.may_supervise(user),
   }
 }

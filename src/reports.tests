@@ -1,8 +1,11 @@
-import server/scenarios { anonymous, kill, start }
-import ./account { joined }
+import calls { Edit, Seen }
+import test_tabs { css, open_tab }
+import server/scenarios { anonymous, becomes_true, kill, start, wait }
+import ./account { join_by_form, joined }
 import ./crews
 import ./fixture { crew_of, say, small_valley, status_of }
 import ./main { play }
+import ./people
 import ./people { invited }
 import ./posts
 
@@ -74,8 +77,8 @@ test "a post or a crew can't be removed while it's in use" with scenarios {
   play(() => {
     valley = small_valley()
     admin = valley.admin
-    removing_depot = Server.posts.remove(calls.Seen.of(admin.send(Server.posts.list())[0]))
-    removing_crew = Server.crews.remove(calls.Seen.of(admin.send(Server.crews.list())[0]))
+    removing_depot = Server.posts.remove(Seen.of(admin.send(Server.posts.list())[0]))
+    removing_crew = Server.crews.remove(Seen.of(admin.send(Server.crews.list())[0]))
     say(valley.ann, :free(valley.depot))
     expect admin.send(removing_depot) fails e
       and e.message == "Medic 1 is at Depot, or is moving to or from it."
@@ -88,5 +91,71 @@ test "a post or a crew can't be removed while it's in use" with scenarios {
       and e.message == "That post has been removed. Choose another."
     expect valley.dee.send(Server.reports.set_status(valley.medic_1, 2, :busy)) fails e
       and e.message == "That crew has been removed."
+  })
+}
+
+// ## Through the page
+
+test "a crew reports with one press, and sees what it covers" with scenarios, test_tabs {
+  play(() => {
+    tab = small_valley().ann.open_tab("/")
+    expect tab.address() == "/crew" and tab.texts(css("h1")) == ["Off duty"]
+    tab.click("We're free at Summit")
+    expect tab.texts(css("h1")) == ["Free at Summit"]
+    expect tab.is_visible("You're covering Dale, Edge, and Fell.")
+    wait(12m)
+    expect tab.texts(css("time")) == ["12 minutes ago"]
+
+    for (button, heading) in [
+      ("We're busy", "Busy"), ("We're on a break", "On a break"), ("Go off duty", "Off duty"),
+    ] {
+      tab.click(button)
+      expect tab.texts(css("h1")) == [heading]
+      expect tab.is_visible("You aren't counted as cover until you say that you're free.")
+    }
+
+    expect tab.count(css("input, textarea")) == 0
+  })
+}
+
+test "a report whose reply is lost is saved once" with scenarios, test_tabs {
+  play(() => {
+    valley = small_valley()
+    tab = valley.ann.open_tab("/crew")
+    tab.set_network(:lost_reply(1), only: "/_calls/reports/set_status")
+    tab.click("We're free at Ford")
+    wait(10s)
+    expect tab.texts(css("h1")) == ["Free at Ford"] and crew_of(valley.ann).revision == 1
+  })
+}
+
+test "a screen that has lost the server says so, and then catches up" with scenarios, test_tabs {
+  play(() => {
+    valley = small_valley()
+    tab = valley.ann.open_tab("/crew")
+    warning = "This screen may be out of date. Use the radio until it's back."
+    tab.set_network(:offline)
+    valley.dee.send(Server.reports.set_status(valley.medic_1, 0, :busy))
+    expect becomes_true(20s, () => tab.is_visible(warning))
+    tab.set_network(:ok)
+    expect becomes_true(20s, () => not tab.is_visible(warning))
+    expect tab.texts(css("h1")) == ["Busy"]
+  })
+}
+
+test "a newcomer's screen follows them as they're let in" with scenarios, test_tabs {
+  play(() => {
+    valley = small_valley()
+    tab = open_tab("/")
+    join_by_form(tab, "eve")
+    expect tab.is_visible("You've joined, eve")
+    eve = copy valley.admin.send(Server.people.list())[0]
+    let_in = people.Details { ..eve.details, role: :crew }
+    _ = valley.admin.send(Server.people.update(eve.id, Edit.of(eve.details, let_in)))
+    expect becomes_true(15s, () => tab.is_visible("You aren't on a crew yet"))
+
+    on_crew = people.Details { ..let_in, crew_id: valley.medic_2 }
+    _ = valley.admin.send(Server.people.update(eve.id, Edit.of(let_in, on_crew)))
+    expect becomes_true(15s, () => tab.title() == "Medic 2 is off duty")
   })
 }

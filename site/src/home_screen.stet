@@ -1,10 +1,17 @@
-// The first screen.
+// The first screen, which passes each person on to the one that they work at.
 import icons { Icon }
+import router
 import ../../src/account
 import ./layout { Shell }
 
 view HomeScreen() at "/" in Shell {
   live me = await Server.account.me()
+
+  task pass_on {
+    restart on @me
+
+    if @me.role is not :waiting { router.replace("/crew") }
+  }
 
   if @me.role is :waiting {
     <div class="empty">

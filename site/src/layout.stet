@@ -33,6 +33,11 @@ pub view Shell(children: view()) in Layout {
     <header>
       <a class="brand" href="/"><Icon name={icons.ambulance}/>"Who Covers the Valley"</a>
       <nav>
+        if @me.has_crew {
+          <a href="/crew" aria-current={current_if("crew")}>
+            <Icon name={icons.ambulance}/>"My crew"
+          </a>
+        }
         if @me.may_supervise {
           <a href="/setup" aria-current={current_if("setup")}><Icon name={icons.map}/>"Setup"</a>
           <a href="/people" aria-current={current_if("people")}>

@@ -1,0 +1,20 @@
+.cab { width: 100%; max-width: 34rem; margin-inline: auto }
+
+.status-card {
+  display: grid;
+  gap: 1rem;
+  padding: 1.25rem;
+  border: 2px solid var(--tone);
+  border-radius: calc(var(--radius) * 2);
+  background: var(--tone-soft);
+}
+.status-card > div { --gap: .375rem }
+.status-card h1 { font-size: 2rem; line-height: 1.15; overflow-wrap: anywhere }
+
+.call-sign { display: flex; align-items: center; gap: .5rem; font-weight: 600; color: var(--tone) }
+.call-sign :global(time) { margin-inline-start: auto; font-weight: 400 }
+
+/* These have to be easy to hit in gloves. */
+.choices { display: grid; grid-template-columns: 1fr 1fr; gap: .625rem }
+.big { height: auto; min-height: 3.75rem; font-size: 1.0625rem; white-space: normal; overflow-wrap: anywhere }
+.big[aria-pressed=true] { outline: 2px solid var(--primary-text); outline-offset: -2px; background: var(--selected) }
