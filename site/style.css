@@ -29,3 +29,13 @@ fieldset[name=code] { display: contents }
 .is-busy { --tone: var(--destructive); --tone-soft: var(--destructive-soft) }
 .is-resting { --tone: var(--muted-foreground); --tone-soft: var(--secondary) }
 .stale { filter: grayscale(1); opacity: .6 }
+
+/* A district's cover. An uncovered one is filled in, so that it stands out without its color too. */
+.level-uncovered { --mark: var(--destructive-fill); --fill: var(--destructive-fill); --ink: var(--destructive-foreground) }
+.level-one_crew { --mark: var(--warning-mark); --fill: var(--warning-soft); --ink: var(--foreground) }
+.level-covered { --mark: var(--success-mark); --fill: var(--success-soft); --ink: var(--foreground) }
+
+/* A part of the board */
+.group { display: grid; gap: .625rem }
+.group > h2 { font-size: 1rem }
+.count { margin-inline-start: .5rem; font-weight: 400; color: var(--muted-foreground) }

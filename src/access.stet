@@ -10,6 +10,10 @@ import ./status { Report, Status }
 pub fn may_supervise(user: User) -> Bool { user.role >= Role.supervisor.rank() }
 pub fn may_dispatch(user: User) -> Bool { user.role >= Role.dispatcher.rank() }
 
+pub fn check_may_dispatch(user: User) {
+  if not may_dispatch(user) { fail calls.forbidden("Only a dispatcher can do that.") }
+}
+
 // The id of the crew that this user reports for.
 pub fn own_crew(db: State, user: User) -> Text? {
   if user.role >= Role.crew.rank() { db.roster.get(user.id) } else { none }

@@ -47,11 +47,14 @@ fn set_up_users(name: Str) -> Customer {
   Customer {
     people: [member],
     staff: [copy admin, copy dispatcher],  // They may see every crew.
-    staff_only: ["/_calls/people/*", "/_calls/districts/*", "/_calls/posts/*", "/_calls/crews/*"],
+    staff_only: [
+      "/_calls/people/*", "/_calls/districts/*", "/_calls/posts/*", "/_calls/crews/*",
+      "/_calls/board/*",
+    ],
     refused: [
       (signed_out, "/_calls/account/me"),
       (newcomer, "/_calls/* except {open_to_all}"),
-      (dispatcher, "/_calls/* except {open_to_all} /_calls/reports/*"),
+      (dispatcher, "/_calls/* except {open_to_all} /_calls/reports/* /_calls/board/*"),
     ],
     leavers: [(leaver, admin.new_call(Server.people.set_disabled(leaver_id, true)))],
   }

@@ -10,7 +10,11 @@ view HomeScreen() at "/" in Shell {
   task pass_on {
     restart on @me
 
-    if @me.role is not :waiting { router.replace("/crew") }
+    if @me.may_dispatch {
+      router.replace("/board")
+    } else if @me.role is :crew {
+      router.replace("/crew")
+    }
   }
 
   if @me.role is :waiting {

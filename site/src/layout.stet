@@ -33,6 +33,11 @@ pub view Shell(children: view()) in Layout {
     <header>
       <a class="brand" href="/"><Icon name={icons.ambulance}/>"Who Covers the Valley"</a>
       <nav>
+        if @me.may_dispatch {
+          <a href="/board" aria-current={current_if("board")}>
+            <Icon name={icons.layout_grid}/>"Board"
+          </a>
+        }
         if @me.has_crew {
           <a href="/crew" aria-current={current_if("crew")}>
             <Icon name={icons.ambulance}/>"My crew"

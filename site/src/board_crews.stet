@@ -1,0 +1,65 @@
+// The board's crews: those on the move first, and then those that are free.
+import icons { Icon }
+import widgets/dialog
+import widgets/menus
+import ../../share/standing { Place, ShownCrew, Standing }
+import ../../src/reports { Choice }
+import ./status_parts { Since, StatusIcon, tone_of }
+
+pub view CrewPanel(crews: [ShownCrew], posts: [Place]) {
+  live empty_posts = posts.filter(post => not crews.any(crew => crew.standing == :free(post)))
+
+  <section class="group" aria-label="Crews">
+    <h2>"Crews"</h2>
+    <ul class="crews">
+      for crew in crews.sorted_by(crew => position(crew.standing)) { <CrewRow crew={crew}/> }
+    </ul>
+    if not @empty_posts.is_empty() {
+      <p class="muted empty-posts">
+        "Posts with no free crew: {@empty_posts.map(post => post.name).join(", ")}"
+      </p>
+    }
+  </section>
+}
+
+table position(standing: Standing) -> Int {
+  :moving(_, _) or :returning(_) => 0
+  :free(_)                       => 1
+  :on_break                      => 2
+  :busy                          => 3
+  :off_duty                      => 4
+}
+
+view CrewRow(crew: ShownCrew) {
+  <li class="crew {tone_of(crew.standing)}">
+    <span class="symbol"><StatusIcon standing={crew.standing}/></span>
+    <div>
+      <strong>{crew.name}</strong>
+      <Since at={crew.since}/>
+      <p class="standing">{crew.standing.words()}</p>
+    </div>
+    <menus.Menu
+      class="ghost icon"
+      aria-label="More for {crew.name}"
+      disabled={crew.standing is :off_duty}
+    >
+      view label() { <Icon name={icons.ellipsis}/> }
+      <menus.MenuItem disabled={crew.standing is :busy} on.click={mark(crew, :busy, "busy")}>
+        "Mark as busy"
+      </menus.MenuItem>
+      <menus.MenuItem on.click={mark(crew, :off_duty, "off duty")}>
+        "Mark as off duty"
+      </menus.MenuItem>
+    </menus.Menu>
+  </li>
+}
+
+// This is for a crew that calls in by radio, or has gone home without saying so.
+action mark(crew: ShownCrew, choice: Choice, words: Text) {
+  overlap if running
+
+  detail = "It will cover nothing until the crew itself says that it's free."
+  if await dialog.confirm("Mark {crew.name} as {words}?", detail, accept: "Mark it") {
+    await Server.reports.set_status(crew.id, crew.revision, choice)
+  }
+}

@@ -1,0 +1,68 @@
+// The dispatcher's board.
+import icons { Icon }
+import ../../src/account
+import ../../src/board { Board }
+import ./board_crews { CrewPanel }
+import ./board_districts { DistrictGroups }
+import ./layout { Shell }
+import ./status_parts { Live }
+
+view BoardScreen() at "/board" in Shell {
+  live me = await Server.account.me()
+  live shown = await Server.board.current()
+
+  if @shown.districts.is_empty() or @shown.posts.is_empty() or @shown.crews.is_empty() {
+    <NotSetUp may_supervise={@me.may_supervise}/>
+  } else {
+    <title>{headline(@shown)}</title>
+    <Live>
+      <Summary shown={@shown}/>
+      <div class="board">
+        <div class="stack"><DistrictGroups districts={@shown.districts}/></div>
+        <div class="stack"><CrewPanel crews={@shown.crews} posts={@shown.posts}/></div>
+      </div>
+    </Live>
+  }
+}
+
+fn headline(shown: Board) -> Text {
+  uncovered = shown.districts.count(district => district.level is :uncovered)
+  match uncovered {
+    0 => "Every district is covered"
+    1 => "1 district has no free crew"
+    else => "{uncovered} districts have no free crew"
+  }
+}
+
+view Summary(shown: Board) {
+  live covered = shown.districts.count(district => district.level is not :uncovered)
+  live free = shown.crews.count(crew => crew.standing is :free(_))
+  live on_duty = shown.crews.count(crew => crew.standing is not :off_duty)
+
+  <header class="summary">
+    <hgroup>
+      <h1 aria-live="polite">{headline(shown)}</h1>
+      <p>
+        "Districts covered: {@covered} of {shown.districts.size}. Crews free: {@free} of {@on_duty} on duty."
+      </p>
+    </hgroup>
+    <div class="strip" aria-hidden="true">
+      for district in shown.districts.sorted_by(it => Int(it.level)) {
+        <span class="level-{district.level.name}"></span>
+      }
+    </div>
+  </header>
+}
+
+view NotSetUp(may_supervise: Bool) {
+  <div class="empty">
+    <Icon name={icons.map}/>
+    <h1>"The board isn't set up yet"</h1>
+    <p>"It needs at least one district, one standby post and one crew."</p>
+    if may_supervise {
+      <a class="button primary" href="/setup">"Set it up"</a>
+    } else {
+      <p>"A supervisor can list them."</p>
+    }
+  </div>
+}

@@ -1,0 +1,48 @@
+// What a dispatcher sees: each district's cover, and each crew's status.
+import server/backend { User }
+import ../share/standing { Place, ShownCrew }
+import ./coverage { Cover, Valley }
+import ./showing
+import ./snapshot
+import ./state { State }
+
+pub type Level = uncovered | one_crew | covered
+
+table level_of(free_crews: Int) -> Level {
+  0    => :uncovered
+  1    => :one_crew
+  else => :covered
+}
+
+// `crews` has the names of the free crews nearby, and `coming` of those that are moving nearby.
+pub data ShownDistrict {
+  key id: Text,
+  name: Text,
+  level: Level,
+  crews: List<Text>,
+  coming: List<Text>,
+  has_post: Bool,
+}
+
+pub data Board { districts: List<ShownDistrict>, posts: List<Place>, crews: List<ShownCrew> }
+
+export query current(user: User, db: State) -> Board {
+  valley = snapshot.valley_of(db, user)
+  Board {
+    districts: valley.covers.map(cover => shown_district(valley, cover)),
+    posts: showing.places(db),
+    crews: valley.crews.map(crew => showing.crew(db, crew.id, crew.name, crew.report)),
+  }
+}
+
+fn shown_district(valley: Valley, cover: Cover) -> ShownDistrict {
+  district = cover.district
+  ShownDistrict {
+    id: district.id,
+    name: district.name,
+    level: level_of(cover.free_crews),
+    crews: valley.crews.filter(crew => crew.covers(district)).map(crew => crew.name),
+    coming: valley.crews.filter(crew => crew.is_coming_to(district)).map(crew => crew.name),
+    has_post: not district.posts.is_empty(),
+  }
+}
