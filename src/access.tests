@@ -1,17 +1,21 @@
+import calls { Seen }
 import server/access_test { Customer }
-import server/scenarios { anonymous }
+import server/scenarios { TestClient, anonymous }
 import server/two_worlds
 import ./account { joined, signed_in }
 import ./crews { Name }
-import ./fixture { say }
+import ./fixture { crew_of, say }
 import ./main { play }
+import ./moves { both_at_depot }
 import ./people { Details, invited }
+import ./posts
+import ./reports { Choice }
 
 // This fails if a user can see or change what's another's, or use what's above their role. It finds
 // each export by itself. Whatever the app is meant to share is listed here.
 test "each route keeps users apart" with scenarios {
   set_time_limit(5m)
-  access_test.run(play, set_up_users, [
+  access_test.run(play_with_posts, set_up_users, [
     :shared("/_calls/account/join"),
     :shared("/_calls/reset/*"),
   ])
@@ -22,14 +26,45 @@ test "each route keeps users apart" with scenarios {
 test "only a supervisor can tell what a member's email address is" with scenarios {
   set_time_limit(5m)
   two_worlds.run(play, worlds => {
-    (admin, (bo, _)) = (signed_in("admin"), invited("bo", :dispatcher))
-    ann = Details { name: "Ann", role: :crew, crew_id: none }
+    valley = both_at_depot()
+    (admin, dee) = (valley.admin, valley.dee)
+    invitee = Details { name: "A.", role: :crew, crew_id: none }
     _ = worlds.secretly_either(
       owner: admin,
-      outsiders: [bo, anonymous()],
-      () => admin.post_call(Server.people.invite("ann@example.com", ann)),
-      () => admin.post_call(Server.people.invite("amy@example.com", ann)),
+      outsiders: [dee, anonymous()],
+      () => admin.post_call(Server.people.invite("ava@example.com", invitee)),
+      () => admin.post_call(Server.people.invite("amy@example.com", invitee)),
     )
+    dee.send(Server.moves.request(Seen.of(dee.send(Server.moves.suggestions())[0])))
+    dee.send(Server.moves.call_back(valley.medic_1, 2))
+  })
+}
+
+test "a crew can't tell what another crew is doing" with scenarios {
+  set_time_limit(5m)
+  two_worlds.run(play, worlds => {
+    valley = both_at_depot()
+    outsiders = [valley.bo, joined("eve"), anonymous()]
+    request = Server.moves.request(Seen.of(valley.dee.send(Server.moves.suggestions())[0]))
+    _ = worlds.secretly_either(
+      owner: valley.ann,
+      outsiders: outsiders,
+      () => valley.ann.post_call(
+        Server.reports.set_status(valley.medic_1, 1, :free(valley.summit))
+      ),
+      () => valley.ann.post_call(Server.reports.set_status(valley.medic_1, 1, :busy)),
+    )
+    for outsider in outsiders { _ = outsider.post_call(request) }
+  })
+}
+
+// Every crew may see the posts, so they're there before either crew is.
+fn play_with_posts(scene: fn()) {
+  play(() => {
+    admin = signed_in("admin")
+    _ = admin.send(Server.posts.add(posts.Details { name: "Depot", districts: [] }))
+    _ = admin.send(Server.posts.add(posts.Details { name: "Ford", districts: [] }))
+    scene()
   })
 }
 
@@ -43,24 +78,31 @@ fn set_up_users(name: Str) -> Customer {
   expect signed_out.post("/_calls/sign_out", "").status() == 204
   (leaver, leaver_id) = invited("left-{name}", :supervisor, crew_id)
   (dispatcher, _) = invited("desk-{name}", :dispatcher)
-  say(member, :busy)
+  work_a_shift(dispatcher, member, admin.send(Server.posts.list())[0].id)
   Customer {
     people: [member],
     staff: [copy admin, copy dispatcher],  // They may see every crew.
-    staff_only: [
-      "/_calls/people/*", "/_calls/districts/*", "/_calls/posts/*", "/_calls/crews/*",
-      "/_calls/board/*",
-    ],
+    staff_only: control_room_files.map(file => "/_calls/{file}/*"),
     refused: [
       (signed_out, "/_calls/account/me"),
       (newcomer, "/_calls/* except {open_to_all}"),
-      (dispatcher, "/_calls/* except {open_to_all} /_calls/reports/* /_calls/board/*"),
+      (dispatcher, "/_calls/* except {open_to_all} {for_dispatchers}"),
     ],
     leavers: [(leaver, admin.new_call(Server.people.set_disabled(leaver_id, true)))],
   }
 }
 
+fn work_a_shift(dispatcher: TestClient, member: TestClient, post_id: Text) {
+  for choice in [Choice.on_break, :off_duty, :busy, :free(post_id)] { say(member, choice) }
+  plans = dispatcher.send(Server.moves.options(crew_of(member).id))
+  dispatcher.send(Server.moves.request(Seen.of(plans[0])))
+}
+
+const control_room_files = ["board", "crews", "districts", "moves", "people", "posts"]
+
 // Each role is refused whatever isn't listed for it, which includes a route that's added later.
 const open_to_all = """
   /_calls/account/* /_calls/reset/* /_calls/session /_calls/sign_out /_calls/reports/own_crew
   """
+
+const for_dispatchers = "/_calls/reports/* /_calls/board/* /_calls/moves/*"

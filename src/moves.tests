@@ -1,0 +1,157 @@
+import calls { Seen }
+import tasks
+import server/scenarios { TestClient, kill, start }
+import ./board
+import ./fixture { Fixture, crew_of, say, small_valley, status_of }
+import ./main { play }
+import ./posts
+import ./reports
+
+// Both crews are free at Depot, so they cover Abbey and Bridge.
+pub fn both_at_depot() -> Fixture {
+  valley = small_valley()
+  for member in [valley.ann, valley.bo] { say(member, :free(valley.depot)) }
+  valley
+}
+
+fn best(dispatcher: TestClient) -> Plan { copy dispatcher.send(Server.moves.suggestions())[0] }
+
+// Returns "sent", or else the refusal.
+fn try_request(dispatcher: TestClient, plan: Plan) -> Text {
+  dispatcher.send(Server.moves.request(Seen.of(plan))) catch refusal { return refusal.message }
+  "sent"
+}
+
+fn uncovered(dispatcher: TestClient) -> List<Text> {
+  districts = dispatcher.send(Server.board.current()).districts
+  districts.filter(district => district.level is :uncovered).map(district => district.name)
+}
+
+test "a crew in transit covers nothing until it arrives, even after a restart" with scenarios {
+  play(() => {
+    valley = small_valley()
+    say(valley.ann, :free(valley.depot))
+    plan = best(valley.dee)
+    expect plan.benefit == 1 and plan.gained == ["Dale", "Edge", "Fell"]
+    expect plan.lost == ["Abbey", "Bridge"]
+    expect try_request(valley.dee, plan) == "sent"
+    kill()
+    start([])
+    expect status_of(valley.ann) == "moving to Summit" and uncovered(valley.dee).size == 7
+
+    say(valley.ann, :free(valley.summit))
+    expect uncovered(valley.dee) == ["Abbey", "Bridge", "Cross", "Tarn"]
+    expect valley.dee.send(Server.moves.suggestions()).is_empty()
+  })
+}
+
+test "a request is refused if the crew has since become busy, even if it's free again"
+    with scenarios {
+  play(() => {
+    valley = both_at_depot()
+    plan = best(valley.dee)
+    say(valley.ann, :busy)
+    expect try_request(valley.dee, plan) == "Nothing was sent, because Medic 1 is now busy."
+    say(valley.ann, :free(valley.depot))
+    expect try_request(valley.dee, plan)
+      == "Nothing was sent, because Medic 1 has reported since you looked, and is now free at Depot."
+  })
+}
+
+test "of two dispatchers who move a crew at once, one is refused" with scenarios {
+  set_time_limit(2m)
+  play(() => {
+    valley = both_at_depot()
+    plans = valley.dee.send(Server.moves.options(valley.medic_1))
+    desks = [valley.dee, valley.admin]
+    simulate(only: [], () => {
+      answers = tasks.map_index(2, i => try_request(desks[i], plans[i]))
+      winner = answers.find("sent") else panic("both were refused")
+      heading = "moving to {plans[winner].to.name}"
+      expect answers[1 - winner] == "Nothing was sent, because Medic 1 is already {heading}."
+      expect status_of(valley.ann) == heading
+    })
+  })
+}
+
+test "a crew that says busy just as it's sent ends up busy" with scenarios {
+  set_time_limit(2m)
+  play(() => {
+    valley = both_at_depot()
+    plan = best(valley.dee)
+    busy = Server.reports.set_status(plan.crew_id, plan.revision, :busy)
+    simulate(only: [], () => {
+      _ = tasks.all(() => try_request(valley.dee, plan), () => valley.ann.send(busy))
+      expect status_of(valley.ann) == "busy"
+    })
+  })
+}
+
+test "two dispatchers can't empty a post by each taking a crew that seemed spare" with scenarios {
+  play(() => {
+    valley = both_at_depot()
+    second = copy valley.admin.send(Server.moves.options(valley.medic_2))[1]
+    expect second.to.name == "Ford" and second.lost.is_empty()
+    expect try_request(valley.dee, best(valley.dee)) == "sent"
+    expect try_request(valley.admin, second).contains("that move's effect has changed")
+    expect status_of(valley.bo) == "free at Depot"
+  })
+}
+
+test "a crew that hasn't seen a request can't cancel it by taking a break" with scenarios {
+  play(() => {
+    valley = both_at_depot()
+    plan = best(valley.dee)
+    _ = try_request(valley.dee, plan)
+    resting = Server.reports.set_status(plan.crew_id, plan.revision, :on_break)
+    expect valley.ann.send(resting) fails e and e.message.contains("is now moving to Summit")
+  })
+}
+
+test "a crew that's called back covers nothing until it's back" with scenarios {
+  play(() => {
+    valley = small_valley()
+    say(valley.ann, :free(valley.depot))
+    _ = try_request(valley.dee, best(valley.dee))
+    outward = crew_of(valley.ann)
+    valley.dee.send(Server.moves.call_back(outward.id, outward.revision))
+    expect uncovered(valley.dee).size == 7
+    for revision in [outward.revision, outward.revision + 1] {
+      expect valley.admin.send(Server.moves.call_back(outward.id, revision)) fails e
+        and e.message == "Nothing was sent, because Medic 1 is already returning to Depot."
+    }
+
+    arriving = Server.reports.set_status(outward.id, outward.revision, :free(valley.summit))
+    expect valley.ann.send(arriving) fails e and e.message.contains("is now returning to Depot")
+    say(valley.ann, :free(valley.depot))
+    expect uncovered(valley.dee).size == 5
+  })
+}
+
+test "a late call-back doesn't turn round a newer move" with scenarios {
+  play(() => {
+    valley = both_at_depot()
+    _ = try_request(valley.dee, best(valley.dee))
+    first_move = crew_of(valley.ann)
+    say(valley.ann, :free(valley.depot))
+    _ = try_request(valley.dee, best(valley.dee))
+    expect valley.admin.send(Server.moves.call_back(first_move.id, first_move.revision)) fails _
+    expect status_of(valley.ann) == "moving to Summit"
+  })
+}
+
+test "a crew can't move itself, and a plan that's made up or out of date is refused"
+    with scenarios {
+  play(() => {
+    valley = both_at_depot()
+    plan = best(valley.dee)
+    expect try_request(valley.ann, plan) == "Only a dispatcher can do that."
+    expect valley.ann.send(Server.moves.call_back(plan.crew_id, 1)) fails e and e.kind is :forbidden
+    expect try_request(valley.dee, Plan { ..plan, to: plan.from })
+      == "Medic 1 is at that post already."
+    expect try_request(valley.dee, Plan { ..plan, benefit: 9 }).contains("effect has changed")
+
+    valley.admin.send(Server.posts.remove(Seen.of(valley.admin.send(Server.posts.list())[2])))
+    expect try_request(valley.dee, plan) == "Nothing was sent, because that post has been removed."
+  })
+}

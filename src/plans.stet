@@ -1,0 +1,50 @@
+// A move as a dispatcher sees it. A request sends the whole plan back, and is refused unless it's
+// still true.
+import ../share/standing { Place }
+import ./coverage { Change, Move, Valley }
+
+// The lists have the names of the districts that would change in each way, and `already_coming`
+// those of the crews in transit that will cover some of the gained ones anyway.
+pub data Plan {
+  crew_id: Text,
+  crew: Text,
+  revision: Int,
+  from: Place,
+  to: Place,
+  benefit: Int,
+  gained: List<Text>,
+  lost: List<Text>,
+  interrupted: List<Text>,
+  thinned: List<Text>,
+  already_coming: List<Text>,
+}
+
+pub fn plan_for(valley: Valley, move: Move) -> Plan {
+  claim result.benefit == valley.benefit(move)
+
+  crew = valley.crews[move.crew]
+  gained = valley.covers.filter(cover => move.change_to(cover) is :gained)
+  coming = valley.crews.filter(other => gained.any(cover => other.is_coming_to(cover.district)))
+  Plan {
+    crew_id: crew.id,
+    crew: crew.name,
+    revision: crew.report.revision,
+    from: place(valley, move.from),
+    to: place(valley, move.to),
+    benefit: valley.benefit(move),
+    gained: names(valley, move, :gained),
+    lost: names(valley, move, :lost),
+    interrupted: names(valley, move, :interrupted),
+    thinned: names(valley, move, :thinned),
+    already_coming: coming.map(other => other.name),
+  }
+}
+
+fn names(valley: Valley, move: Move, change: Change) -> List<Text> {
+  valley.covers.filter(cover => move.change_to(cover) == change).map(cover => cover.district.name)
+}
+
+fn place(valley: Valley, id: Str) -> Place {
+  post = valley.posts.first_where(post => post.id == id) else panic("a move is between two posts")
+  Place { id, name: post.name }
+}
