@@ -39,3 +39,4 @@ fieldset[name=code] { display: contents }
 .group { display: grid; gap: .625rem }
 .group > h2 { font-size: 1rem }
 .count { margin-inline-start: .5rem; font-weight: 400; color: var(--muted-foreground) }
+.plans { margin: 0; padding: 0; list-style: none }

@@ -1,7 +1,8 @@
 import calls { Seen }
 import tasks
-import server/scenarios { TestClient, kill, start }
-import ./board
+import test_tabs { css }
+import server/scenarios { TestClient, becomes_true, kill, start, wait }
+import ./board { districts_at }
 import ./fixture { Fixture, crew_of, say, small_valley, status_of }
 import ./main { play }
 import ./posts
@@ -153,5 +154,109 @@ test "a crew can't move itself, and a plan that's made up or out of date is refu
 
     valley.admin.send(Server.posts.remove(Seen.of(valley.admin.send(Server.posts.list())[2])))
     expect try_request(valley.dee, plan) == "Nothing was sent, because that post has been removed."
+  })
+}
+
+// ## Through the page
+
+test "a dispatcher requests the best move, and the crew confirms" with scenarios, test_tabs {
+  play(() => {
+    valley = small_valley()
+    (desk, cab) = (valley.dee.open_tab("/board"), valley.ann.open_tab("/crew"))
+    expect desk.is_visible("There's no free crew to move.")
+    cab.click("We're free at Depot")
+    wait(2s)
+    expect desk.texts(css(".best h3")) == ["Medic 1 from Depot to Summit"]
+    expect desk.texts(css(".benefit b")) == ["+1"]
+    expect desk.texts(css(".effects dt")) == ["Covers", "Leaves uncovered"]
+    expect desk.texts(css(".effects dd")) == ["Dale, Edge, Fell", "Abbey, Bridge"]
+
+    desk.click("Request this move")
+    expect desk.is_visible("Move Medic 1 from Depot to Summit?")
+    expect desk.texts(css("dialog dd")) == ["Dale, Edge, Fell", "Abbey, Bridge"]
+    desk.click("Request the move")
+    wait(2s)
+    expect districts_at(desk, :uncovered).size == 7
+    expect desk.texts(css(".coming")) == List.filled(3, Text("Medic 1 on the way"))
+    expect cab.texts(css("h1")) == ["Move to Summit"]
+    expect cab.is_visible("You'll cover Dale, Edge, and Fell once you confirm that you're there.")
+
+    cab.click("We've arrived at Summit")
+    wait(2s)
+    expect districts_at(desk, :one_crew) == ["Dale", "Edge", "Fell"]
+    expect desk.is_visible(
+      "No single move would cover more districts than it would leave uncovered."
+    )
+  })
+}
+
+test "the board offers one move to each post, and warns of doubling up" with scenarios, test_tabs {
+  play(() => {
+    valley = both_at_depot()
+    desk = valley.dee.open_tab("/board")
+    expect desk.texts(css(".benefit b")) == ["+3", "+1"]
+    expect desk.texts(css(".effects dt")) == ["Covers", "Leaves on one crew"]
+    expect desk.texts(css(".effects dd")) == ["Dale, Edge, Fell", "Abbey, Bridge"]
+    expect desk.texts(css(".plan strong")) == ["Medic 1 to Ford"]
+
+    _ = try_request(valley.admin, best(valley.admin))
+    wait(2s)
+    expect desk.texts(css(".best h3")) == ["Medic 2 from Depot to Summit"]
+    expect desk.is_visible("Medic 1 is already on the way to Dale, Edge, and Fell.")
+  })
+}
+
+test "a request is refused if the crew became busy while it was being confirmed"
+    with scenarios, test_tabs {
+  play(() => {
+    valley = both_at_depot()
+    desk = valley.dee.open_tab("/board")
+    desk.click("Request this move")
+    say(valley.ann, :busy)
+    wait(2s)
+    desk.click("Request the move")
+    expect desk.is_visible("Nothing was sent, because Medic 1 is now busy.")
+    expect status_of(valley.ann) == "busy" and status_of(valley.bo) == "free at Depot"
+  })
+}
+
+test "a request whose reply is lost is sent once, and isn't refused" with scenarios, test_tabs {
+  play(() => {
+    valley = both_at_depot()
+    desk = valley.dee.open_tab("/board")
+    desk.set_network(:lost_reply(1), only: "/_calls/moves/request")
+    desk.click("Request this move")
+    desk.click("Request the move")
+    expect becomes_true(10s, () => desk.is_visible("Medic 1 has been asked to move to Summit."))
+    expect crew_of(valley.ann).revision == 2 and status_of(valley.bo) == "free at Depot"
+  })
+}
+
+test "a dispatcher picks a move of their own, and calls it back when it's overdue"
+    with scenarios, test_tabs {
+  play(() => {
+    valley = small_valley()
+    say(valley.ann, :free(valley.depot))
+    say(valley.bo, :free(valley.summit))
+    desk = valley.dee.open_tab("/board")
+    desk.click("Move Medic 1")
+    expect desk.texts(css("dialog .benefit b")) == ["0", "−2"]
+    expect desk.texts(css("dialog .plan div small")) == [
+      "Covers Cross. Leaves Abbey uncovered. Leaves Bridge uncovered until it arrives.",
+      "Covers nothing new. Leaves Abbey and Bridge uncovered.",
+    ]
+
+    desk.click("Request Medic 1 to Ford")
+    desk.click("Request the move")
+    wait(19m)
+    expect not desk.is_visible("Arrival not confirmed")
+    wait(2m)
+    expect desk.is_visible("Arrival not confirmed")
+
+    desk.click("Call back Medic 1")
+    desk.click("Call it back")
+    expect desk.texts(css(".standing")) == ["returning to Depot", "free at Summit"]
+    expect not desk.is_visible("Arrival not confirmed") and not desk.is_visible("Call back Medic 1")
+    expect valley.ann.open_tab("/crew").texts(css("h1")) == ["Go back to Depot"]
   })
 }

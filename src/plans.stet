@@ -3,8 +3,8 @@
 import ../share/standing { Place }
 import ./coverage { Change, Move, Valley }
 
-// The lists have the names of the districts that would change in each way, and `already_coming`
-// those of the crews in transit that will cover some of the gained ones anyway.
+// The lists have the names of the districts that would change in each way. Of the gained ones,
+// `awaited` has those that the crews in `already_coming` will cover anyway.
 pub data Plan {
   crew_id: Text,
   crew: Text,
@@ -16,6 +16,7 @@ pub data Plan {
   lost: List<Text>,
   interrupted: List<Text>,
   thinned: List<Text>,
+  awaited: List<Text>,
   already_coming: List<Text>,
 }
 
@@ -36,6 +37,7 @@ pub fn plan_for(valley: Valley, move: Move) -> Plan {
     lost: names(valley, move, :lost),
     interrupted: names(valley, move, :interrupted),
     thinned: names(valley, move, :thinned),
+    awaited: gained.filter(cover => cover.is_awaited).map(cover => cover.district.name),
     already_coming: coming.map(other => other.name),
   }
 }

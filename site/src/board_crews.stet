@@ -3,16 +3,19 @@ import icons { Icon }
 import widgets/dialog
 import widgets/menus
 import ../../share/standing { Place, ShownCrew, Standing }
+import ../../src/moves
 import ../../src/reports { Choice }
 import ./status_parts { Since, StatusIcon, tone_of }
 
-pub view CrewPanel(crews: [ShownCrew], posts: [Place]) {
+pub view CrewPanel(crews: [ShownCrew], posts: [Place], on.move: Text) {
   live empty_posts = posts.filter(post => not crews.any(crew => crew.standing == :free(post)))
 
   <section class="group" aria-label="Crews">
     <h2>"Crews"</h2>
     <ul class="crews">
-      for crew in crews.sorted_by(crew => position(crew.standing)) { <CrewRow crew={crew}/> }
+      for crew in crews.sorted_by(crew => position(crew.standing)) {
+        <CrewRow crew={crew} on.move={on.move(crew.id)}/>
+      }
     </ul>
     if not @empty_posts.is_empty() {
       <p class="muted empty-posts">
@@ -30,14 +33,30 @@ table position(standing: Standing) -> Int {
   :off_duty                      => 4
 }
 
-view CrewRow(crew: ShownCrew) {
+view CrewRow(crew: ShownCrew, on.move) {
   <li class="crew {tone_of(crew.standing)}">
     <span class="symbol"><StatusIcon standing={crew.standing}/></span>
     <div>
       <strong>{crew.name}</strong>
       <Since at={crew.since}/>
       <p class="standing">{crew.standing.words()}</p>
+      if crew.standing.destination() is not none and crew.since is some(sent) {
+        <OverdueBadge sent={sent} key={crew.revision}/>
+      }
     </div>
+    match crew.standing {
+      :free(_) => <button class="small" aria-label="Move {crew.name}" on.click={on.move()}>
+        "Move"
+      </button>
+      :moving(from, _) => <button
+        class="small"
+        aria-label="Call back {crew.name}"
+        on.click={call_back(crew, from)}
+      >
+        "Call back"
+      </button>
+      else => {}
+    }
     <menus.Menu
       class="ghost icon"
       aria-label="More for {crew.name}"
@@ -52,6 +71,29 @@ view CrewRow(crew: ShownCrew) {
       </menus.MenuItem>
     </menus.Menu>
   </li>
+}
+
+const overdue_after = 20m
+
+// A crew that forgets to confirm covers nothing, so someone should ask it.
+view OverdueBadge(sent: Moment) {
+  var is_overdue = false
+
+  task watch {
+    while Clock.now() < sent + overdue_after { await sleep(10s) }
+    @is_overdue = true
+  }
+
+  if @is_overdue { <span class="badge warning">"Arrival not confirmed"</span> }
+}
+
+action call_back(crew: ShownCrew, from: Place) {
+  overlap if running
+
+  detail = "It will cover nothing until it confirms that it's there."
+  if await dialog.confirm("Call {crew.name} back to {from.name}?", detail, accept: "Call it back") {
+    await Server.moves.call_back(crew.id, crew.revision)
+  }
 }
 
 // This is for a crew that calls in by radio, or has gone home without saying so.

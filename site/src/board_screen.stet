@@ -2,14 +2,24 @@
 import icons { Icon }
 import ../../src/account
 import ../../src/board { Board }
+import ../../src/moves
+import ../../src/plans { Plan }
 import ./board_crews { CrewPanel }
 import ./board_districts { DistrictGroups }
+import ./board_moves { Suggestions }
 import ./layout { Shell }
+import ./move_dialogs { OptionsDialog, RequestDialog }
 import ./status_parts { Live }
 
 view BoardScreen() at "/board" in Shell {
   live me = await Server.account.me()
   live shown = await Server.board.current()
+  live suggested = await Server.moves.suggestions()
+  var choosing_for: Text? = none  // a crew's id
+
+  // This is a copy, so what the dispatcher confirms stays the same while the board changes behind
+  // it.
+  var picked: Plan? = none
 
   if @shown.districts.is_empty() or @shown.posts.is_empty() or @shown.crews.is_empty() {
     <NotSetUp may_supervise={@me.may_supervise}/>
@@ -18,11 +28,24 @@ view BoardScreen() at "/board" in Shell {
     <Live>
       <Summary shown={@shown}/>
       <div class="board">
-        <div class="stack"><DistrictGroups districts={@shown.districts}/></div>
-        <div class="stack"><CrewPanel crews={@shown.crews} posts={@shown.posts}/></div>
+        <div class="stack">
+          <Suggestions plans={@suggested} shown={@shown} on.pick={@picked = value}/>
+          <DistrictGroups districts={@shown.districts}/>
+        </div>
+        <div class="stack">
+          <CrewPanel crews={@shown.crews} posts={@shown.posts} on.move={@choosing_for = value}/>
+        </div>
       </div>
     </Live>
   }
+  if @shown.crews.first_where(it => it.id == @choosing_for) is some(crew) {
+    <OptionsDialog
+      crew={crew}
+      on.pick={(@picked, @choosing_for) = (value, none)}
+      on.close={@choosing_for = none}
+    />
+  }
+  if @picked is some(plan) { <RequestDialog plan={plan} on.close={@picked = none}/> }
 }
 
 fn headline(shown: Board) -> Text {

@@ -1,0 +1,49 @@
+// The moves that the board suggests.
+import icons { Icon }
+import ../../src/board { Board }
+import ../../src/plans { Plan }
+import ./plan_parts { Benefit, Effects, PlanRow }
+
+pub view Suggestions(plans: [Plan], shown: Board, on.pick: Plan) {
+  <section class="group" aria-label="Best move">
+    <h2>"Best move"</h2>
+    if plans.first() is some(best) {
+      <div class="moves">
+        <BestMove plan={best} on.pick={on.pick(best)}/>
+        if plans.size > 1 {
+          <ul class="plans" aria-label="Other moves">
+            for plan in plans[1..] key (plan.crew_id, plan.to.id) {
+              <PlanRow plan={plan} on.pick={on.pick(plan)}/>
+            }
+          </ul>
+        }
+      </div>
+    } else {
+      <p class="moves no-move">{why_no_move(shown)}</p>
+    }
+  </section>
+}
+
+fn why_no_move(shown: Board) -> Str {
+  if shown.districts.all(district => district.level is not :uncovered) {
+    "No move is needed."
+  } else if shown.crews.any(crew => crew.standing is :free(_)) {
+    "No single move would cover more districts than it would leave uncovered."
+  } else {
+    "There's no free crew to move."
+  }
+}
+
+view BestMove(plan: Plan, on.pick) {
+  <div class="best">
+    <Benefit plan={plan} is_large={true}/>
+    <div class="stack">
+      <h3>"{plan.crew} from {plan.from.name} to {plan.to.name}"</h3>
+      <Effects plan={plan}/>
+    </div>
+    <button class.primary={plan.already_coming.is_empty()} on.click={on.pick()}>
+      <Icon name={icons.send}/>
+      "Request this move"
+    </button>
+  </div>
+}

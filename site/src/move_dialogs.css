@@ -1,0 +1,2 @@
+.options { width: 38rem }
+.plans { margin-inline: -1rem }

@@ -1,0 +1,48 @@
+// The dialogs in which a dispatcher chooses a move for one crew, and confirms a request.
+import calls { Seen }
+import widgets/dialog
+import widgets/toasts
+import ../../share/standing { ShownCrew }
+import ../../src/moves
+import ../../src/plans { Plan }
+import ./parts { FormButtons }
+import ./plan_parts { Effects, PlanRow }
+
+pub view OptionsDialog(crew: ShownCrew, on.pick: Plan, on.close) {
+  live found = Server.moves.options(crew.id)
+
+  <dialog.Dialog class="options" aria-label="Where to move {crew.name}" on.close={on.close()}>
+    <div class="stack">
+      <hgroup>
+        <h2>"Move {crew.name}"</h2>
+        <p>"It's {crew.standing.words()}."</p>
+      </hgroup>
+      if @found is some(all) {
+        if all.is_empty() {
+          <p>"A crew can only be moved while it's free, and to a post other than its own."</p>
+        }
+        <ul class="plans">
+          for plan in all key plan.to.id { <PlanRow plan={plan} on.pick={on.pick(plan)}/> }
+        </ul>
+      }
+      <div><button on.click={on.close()}>"Close"</button></div>
+    </div>
+  </dialog.Dialog>
+}
+
+pub view RequestDialog(plan: Plan, on.close) {
+  <dialog.Dialog aria-label="Confirm the move" on.close={on.close()}>
+    <form
+      on.submit={
+        await Server.moves.request(Seen.of(plan))
+        toasts.show("{plan.crew} has been asked to move to {plan.to.name}.", kind: :success)
+        on.close()
+      }
+    >
+      <h2>"Move {plan.crew} from {plan.from.name} to {plan.to.name}?"</h2>
+      <Effects plan={plan}/>
+      <p class="muted">"It will cover nothing until the crew confirms that it has arrived."</p>
+      <FormButtons save="Request the move" on.cancel={on.close()}/>
+    </form>
+  </dialog.Dialog>
+}

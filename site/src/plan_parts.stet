@@ -1,0 +1,76 @@
+// The ways of showing what a move would do.
+import locale
+import ../../src/plans { Plan }
+
+pub view Benefit(plan: Plan, is_large: Bool = false) {
+  <span
+    class="benefit"
+    class.large={is_large}
+    class.helps={plan.benefit > 0}
+    class.harms={plan.benefit < 0}
+  >
+    <b>
+      if plan.benefit > 0 {
+        "+{plan.benefit}"
+      } else if plan.benefit < 0 {
+        "−{-plan.benefit}"
+      } else {
+        "0"
+      }
+    </b>
+    <small class.sr-only={not is_large}>
+      if plan.benefit.abs() == 1 { "district" } else { "districts" }
+    </small>
+  </span>
+}
+
+pub view Effects(plan: Plan) {
+  <dl class="effects">
+    <Effect label="Covers" names={plan.gained} tone="success"/>
+    <Effect label="Leaves uncovered" names={plan.lost} tone="danger"/>
+    <Effect label="Uncovered until it arrives" names={plan.interrupted} tone="warning"/>
+    <Effect label="Leaves on one crew" names={plan.thinned} tone="muted"/>
+  </dl>
+  if overlap_warning(plan) is some(warning) { <p class="alert warning">{warning}</p> }
+}
+
+view Effect(label: Str, names: [Text], tone: Literal) {
+  if not names.is_empty() {
+    <div><dt class={tone}>{label}</dt><dd>{names.join(", ")}</dd></div>
+  }
+}
+
+pub view PlanRow(plan: Plan, on.pick) {
+  <li class="plan">
+    <Benefit plan={plan}/>
+    <div>
+      <strong>"{plan.crew} to {plan.to.name}"</strong>
+      <small>{summary(plan)}</small>
+    </div>
+    <button class="small" aria-label="Request {plan.crew} to {plan.to.name}" on.click={on.pick()}>
+      "Request"
+    </button>
+  </li>
+}
+
+fn summary(plan: Plan) -> Text {
+  var text = if plan.gained.is_empty() {
+    "Covers nothing new."
+  } else {
+    "Covers {locale.list(plan.gained)}."
+  }
+
+  if not plan.lost.is_empty() { text.add(" Leaves {locale.list(plan.lost)} uncovered.") }
+  if not plan.interrupted.is_empty() {
+    text.add(" Leaves {locale.list(plan.interrupted)} uncovered until it arrives.")
+  }
+
+  if overlap_warning(plan) is some(warning) { text.add(" {warning}") }
+  text
+}
+
+fn overlap_warning(plan: Plan) -> Text? {
+  if plan.already_coming.is_empty() { return none }
+  verb = if plan.already_coming.size == 1 { "is" } else { "are" }
+  "{locale.list(plan.already_coming)} {verb} already on the way to {locale.list(plan.awaited)}."
+}
