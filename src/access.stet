@@ -2,10 +2,10 @@
 // themselves. Those that are only for supervisors take `Staff` instead.
 import calls
 import server/backend { User }
-import server/private_rows
+import server/private_rows { Private }
 import ./roles { Role }
 import ./state { State }
-import ./status { Report, Status }
+import ./status { LogEntry, Report, Status }
 
 pub fn may_supervise(user: User) -> Bool { user.role >= Role.supervisor.rank() }
 pub fn may_dispatch(user: User) -> Bool { user.role >= Role.dispatcher.rank() }
@@ -27,6 +27,13 @@ pub fn report(db: State, user: User, crew_id: Str) -> Report {
 
   check_may_see(db, user, crew_id)
   stored = db.reports.get(crew_id) else return Report {}
+  stored.read(private_rows.read_as(stored.owner)) else panic("that's its own owner")
+}
+
+pub fn log_entry(user: User, stored: Private<LogEntry>) -> LogEntry {
+  claim succeeds == (user.role >= Role.dispatcher.rank())
+
+  check_may_dispatch(user)
   stored.read(private_rows.read_as(stored.owner)) else panic("that's its own owner")
 }
 

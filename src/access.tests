@@ -98,11 +98,11 @@ fn work_a_shift(dispatcher: TestClient, member: TestClient, post_id: Text) {
   dispatcher.send(Server.moves.request(Seen.of(plans[0])))
 }
 
-const control_room_files = ["board", "crews", "districts", "moves", "people", "posts"]
+const control_room_files = ["board", "crews", "districts", "history", "moves", "people", "posts"]
 
 // Each role is refused whatever isn't listed for it, which includes a route that's added later.
 const open_to_all = """
   /_calls/account/* /_calls/reset/* /_calls/session /_calls/sign_out /_calls/reports/own_crew
   """
 
-const for_dispatchers = "/_calls/reports/* /_calls/board/* /_calls/moves/*"
+const for_dispatchers = "/_calls/reports/* /_calls/board/* /_calls/history/* /_calls/moves/*"

@@ -17,9 +17,10 @@ import ./people
 import ./routes
 import ./state { database }
 
-// Only the rules, and a function that checks who is asking, can look inside a crew's report.
+// Only the rules, and the functions that check who is asking, can look inside a report or the log.
 claim never uses private_rows.read_as except [
   access.report,
+  access.log_entry,
   state.State.rules,
   state.State.invariants,
 ]

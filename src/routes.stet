@@ -6,6 +6,7 @@ import ./account_mail
 import ./board
 import ./crews
 import ./districts
+import ./history
 import ./moves
 import ./people
 import ./posts
@@ -26,6 +27,7 @@ pub fn add(edit router: backend.Router) {
   board.add_routes(edit router)
   crews.add_routes(edit router)
   districts.add_routes(edit router)
+  history.add_routes(edit router)
   moves.add_routes(edit router)
   people.add_routes(edit router)
   posts.add_routes(edit router)

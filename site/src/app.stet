@@ -7,6 +7,7 @@ import ./account_screen
 import ./board_screen
 import ./crew_screen
 import ./home_screen
+import ./log_screen
 import ./people_screen
 import ./reset_screens
 import ./setup_screen

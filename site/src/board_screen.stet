@@ -2,12 +2,14 @@
 import icons { Icon }
 import ../../src/account
 import ../../src/board { Board }
+import ../../src/history
 import ../../src/moves
 import ../../src/plans { Plan }
 import ./board_crews { CrewPanel }
 import ./board_districts { DistrictGroups }
 import ./board_moves { Suggestions }
 import ./layout { Shell }
+import ./log_screen { LatestLines }
 import ./move_dialogs { OptionsDialog, RequestDialog }
 import ./status_parts { Live }
 
@@ -15,6 +17,7 @@ view BoardScreen() at "/board" in Shell {
   live me = await Server.account.me()
   live shown = await Server.board.current()
   live suggested = await Server.moves.suggestions()
+  live latest = await Server.history.latest()
   var choosing_for: Text? = none  // a crew's id
 
   // This is a copy, so what the dispatcher confirms stays the same while the board changes behind
@@ -31,6 +34,7 @@ view BoardScreen() at "/board" in Shell {
         <div class="stack">
           <Suggestions plans={@suggested} shown={@shown} on.pick={@picked = value}/>
           <DistrictGroups districts={@shown.districts}/>
+          <LatestLines lines={@latest}/>
         </div>
         <div class="stack">
           <CrewPanel crews={@shown.crews} posts={@shown.posts} on.move={@choosing_for = value}/>

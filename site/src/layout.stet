@@ -37,6 +37,7 @@ pub view Shell(children: view()) in Layout {
           <a href="/board" aria-current={current_if("board")}>
             <Icon name={icons.layout_grid}/>"Board"
           </a>
+          <a href="/log" aria-current={current_if("log")}><Icon name={icons.history}/>"Log"</a>
         }
         if @me.has_crew {
           <a href="/crew" aria-current={current_if("crew")}>

@@ -1,0 +1,76 @@
+import calls { Seen }
+import test_tabs { css }
+import server/scenarios { TestClient, move_clock, wait }
+import ./crews
+import ./fixture { Fixture, say, small_valley }
+import ./main { play }
+import ./moves
+
+fn send_ann(valley: Fixture) {
+  valley.dee.send(
+    Server.moves.request(Seen.of(valley.dee.send(Server.moves.options(valley.medic_1))[0]))
+  )
+}
+
+fn latest_words(dispatcher: TestClient) -> List<Text> {
+  dispatcher.send(Server.history.latest()).map(line => "{line.crew} {line.what}")
+}
+
+test "the log says what happened and who did it, newest first" with scenarios, test_tabs {
+  play(() => {
+    valley = small_valley()
+    desk = valley.dee.open_tab("/log")
+    expect desk.is_visible("No crew has reported yet.")
+    say(valley.ann, :free(valley.depot))
+    send_ann(valley)
+    say(valley.ann, :free(valley.summit))
+    send_ann(valley)
+    valley.admin.send(Server.moves.call_back(valley.medic_1, 4))
+    say(valley.ann, :busy)
+    wait(1m)
+    say(valley.bo, :on_break)
+    wait(2s)
+    expect desk.texts(css("td:nth-child(3)")) == [
+      "began a break",
+      "became busy, before reaching Summit",
+      "was called back to Summit, before reaching Depot",
+      "was asked to move from Summit to Depot",
+      "arrived at Summit",
+      "was asked to move from Depot to Summit",
+      "became free at Depot",
+    ]
+    expect desk.texts(css("td:nth-child(4)"))
+      == ["bo", "ann", "Supervisor", "dee", "ann", "dee", "ann"]
+    expect desk.texts(css("td time"))[0].starts_with("Mar 1, 2027, 9:01")
+
+    desk.type(css("input[type=search]"), "ASKED dee")
+    wait(2s)
+    expect desk.texts(css("td strong")) == ["Medic 1", "Medic 1"]
+
+    desk.click("Board")
+    latest_lines = desk.texts(css(".latest span"))
+    expect latest_lines.size == 5 and latest_lines[0] == "Medic 2 began a break"
+    expect desk.count(css(".latest .warning")) == 2
+  })
+}
+
+test "a line is kept for a week, even if its crew is removed" with scenarios {
+  play(() => {
+    valley = small_valley()
+    say(valley.ann, :busy)
+    move_clock(2h)
+    say(valley.ann, :off_duty)
+    valley.admin.send(Server.crews.remove(Seen.of(valley.admin.send(Server.crews.list())[0])))
+    move_clock(167h)
+    say(valley.bo, :busy)
+    expect latest_words(valley.dee) == ["Medic 2 became busy", "Medic 1 went off duty"]
+  })
+}
+
+test "a crew can't read the log, even an empty one" with scenarios {
+  play(() => {
+    ann = small_valley().ann
+    expect latest_words(ann) fails e and e.kind is :forbidden
+    expect ann.send(Server.history.search(Query {})) fails e and e.kind is :forbidden
+  })
+}
