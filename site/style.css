@@ -3,10 +3,18 @@
 /* Red, amber and green are kept for cover, so everything else is blue. */
 @palette { color: #1d4f91; gray: cool }
 
+/* The board needs the whole window. */
+@media (width >= 56rem) {
+  .shell > header, .shell > main { width: 100%; max-width: none; padding-inline: 1.5rem }
+}
+
+/* A dialog that's opened from a table's row would otherwise be aligned as its cell is. */
+dialog { text-align: start; white-space: normal }
+
 .slim { max-width: 28rem }
 
 /* Signing in */
-.welcome { margin-top: 8vh; text-align: center }
+.welcome { margin-block: 8vh 1.5rem; text-align: center }
 .welcome > svg { width: 3rem; height: 3rem; margin-inline: auto; color: var(--primary-text) }
 .sign-in { width: 100%; max-width: 24rem; margin-inline: auto }
 .signed-out { visibility: hidden }
@@ -37,6 +45,6 @@ fieldset[name=code] { display: contents }
 
 /* A part of the board */
 .group { display: grid; gap: .625rem }
-.group > h2 { font-size: 1rem }
+.group > h2 { margin: 0; font-size: 1rem }
 .count { margin-inline-start: .5rem; font-weight: 400; color: var(--muted-foreground) }
 .plans { margin: 0; padding: 0; list-style: none }

@@ -43,8 +43,9 @@ test "the board follows the crews' reports" with scenarios, test_tabs {
     expect districts_at(tab, :one_crew) == ["Abbey", "Cross"]
     expect districts_at(tab, :covered) == ["Bridge"]
     expect tab.texts(css(".count")) == ["4", "2", "1"]
-    expect tab.texts(css(".tile small"))
-      == ["No post reaches it", "Medic 1", "Medic 2", "Medic 1, Medic 2"]
+    expect tab.texts(css(".level-uncovered small")) == ["No post reaches it"]
+    expect tab.texts(css(".level-one_crew small span")) == ["Medic 1", "Medic 2"]
+    expect tab.texts(css(".level-covered small span")) == ["Medic 1", "Medic 2"]
     expect Level.all.map(level => tab.count(css(".strip .level-{level.name}"))) == [4, 2, 1]
     expect tab.is_visible("Posts with no free crew: Summit")
 

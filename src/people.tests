@@ -10,9 +10,10 @@ import ./roles { Role }
 // Returns someone whom the first supervisor has invited, and their account's id.
 pub fn invited(name: Str, role: Role = :crew, crew_id: Text? = none) -> (TestClient, Text) {
   (admin, since) = (signed_in("admin"), checkpoint())
-  admin.send(Server.people.invite("{name}@example.com", Details { name, role, crew_id }))
+  login = name.lower_ascii()
+  admin.send(Server.people.invite("{login}@example.com", Details { name, role, crew_id }))
   anonymous().send(Server.reset.set_password(mailed_code(name, since), "a-password"))
-  (signed_in(name), id_of(admin, name))
+  (signed_in(login), id_of(admin, login))
 }
 
 fn details(name: UserName, role: Role) -> Details { Details { name, role, crew_id: none } }

@@ -1,11 +1,11 @@
-.tiles { display: grid; grid-template-columns: repeat(auto-fill, minmax(9.5rem, 1fr)); gap: .5rem; margin: 0; padding: 0; list-style: none }
+.tiles { display: grid; grid-template-columns: repeat(auto-fill, minmax(9.25rem, 1fr)); gap: .5rem; margin: 0; padding: 0; list-style: none }
 
 .tile {
   display: grid;
   align-content: start;
   gap: .125rem;
-  min-height: 4rem;
-  padding: .625rem .75rem;
+  min-height: 3.75rem;
+  padding: .5rem .625rem;
   border-inline-start: 4px solid var(--mark);
   border-radius: var(--radius);
   background: var(--fill);
@@ -13,5 +13,7 @@
   overflow-wrap: anywhere;
 }
 .tile small { color: inherit; opacity: .9 }
+.call-signs { display: flex; flex-wrap: wrap; column-gap: .25em }
+.call-signs > :not(:last-child)::after { content: "," }
 .coming { display: flex; align-items: center; gap: .25rem }
 .coming :global(svg) { flex: none; width: 1em; height: 1em }

@@ -25,7 +25,11 @@ pub view DistrictGroups(districts: [ShownDistrict]) {
 view DistrictTile(district: ShownDistrict) {
   <li class="tile">
     <strong>{district.name}</strong>
-    if not district.crews.is_empty() { <small>{district.crews.join(", ")}</small> }
+    if not district.crews.is_empty() {
+      <small class="call-signs">
+        for name in district.crews key name { <span>{name}</span> }
+      </small>
+    }
     if not district.has_post { <small>"No post reaches it"</small> }
     if not district.coming.is_empty() {
       <small class="coming">

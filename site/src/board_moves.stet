@@ -36,12 +36,14 @@ fn why_no_move(shown: Board) -> Str {
 
 view BestMove(plan: Plan, on.pick) {
   <div class="best">
-    <Benefit plan={plan} is_large={true}/>
-    <div class="stack">
+    <div class="title">
+      <Benefit plan={plan} is_large={true}/>
       <h3>"{plan.crew} from {plan.from.name} to {plan.to.name}"</h3>
-      <Effects plan={plan}/>
     </div>
-    <button class.primary={plan.already_coming.is_empty()} on.click={on.pick()}>
+    <Effects plan={plan}/>
+
+    // A move that would only double up isn't urged.
+    <button class.primary={plan.awaited != plan.gained} on.click={on.pick()}>
       <Icon name={icons.send}/>
       "Request this move"
     </button>

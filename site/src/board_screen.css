@@ -1,13 +1,20 @@
-.summary { display: flex; flex-wrap: wrap; align-items: end; justify-content: space-between; gap: .75rem 2rem }
+.summary { display: grid; gap: .75rem }
 
 /* There's one piece for each district. */
-.strip { display: flex; flex: 0 1 24rem; gap: 2px; height: 1.5rem }
+.strip { display: flex; gap: 2px; height: .625rem }
 .strip > span { flex: 1; border-radius: 2px; background: var(--mark) }
 
-.board { display: grid; grid-template-columns: minmax(0, 1fr) 24rem; align-items: start; gap: 2rem }
-.board > div { --gap: 1.5rem }
+.board { display: grid; grid-template: "advice" "districts" "roll" "news" / minmax(0, 1fr); align-items: start; gap: 1.5rem }
+.districts { grid-area: districts; --gap: 1.5rem }
+.advice { grid-area: advice }
+.roll { grid-area: roll }
+.news { grid-area: news }
 
-@media (width < 56rem) {
-  .board { grid-template-columns: minmax(0, 1fr) }
-  .strip { flex-grow: 1; height: .75rem }
+@media (width >= 56rem) {
+  .board { grid-template: "advice roll" auto "districts roll" auto "news roll" 1fr / minmax(0, 1fr) 22rem }
+}
+
+/* On a control room's monitor, all of it is in view at once. */
+@media (width >= 78rem) {
+  .board { grid-template: "districts advice roll" auto "districts news roll" 1fr / minmax(0, 4fr) minmax(0, 3fr) 21rem }
 }

@@ -31,14 +31,14 @@ view BoardScreen() at "/board" in Shell {
     <Live>
       <Summary shown={@shown}/>
       <div class="board">
-        <div class="stack">
+        <div class="stack districts"><DistrictGroups districts={@shown.districts}/></div>
+        <div class="advice">
           <Suggestions plans={@suggested} shown={@shown} on.pick={@picked = value}/>
-          <DistrictGroups districts={@shown.districts}/>
-          <LatestLines lines={@latest}/>
         </div>
-        <div class="stack">
+        <div class="roll">
           <CrewPanel crews={@shown.crews} posts={@shown.posts} on.move={@choosing_for = value}/>
         </div>
+        <div class="news"><LatestLines lines={@latest}/></div>
       </div>
     </Live>
   }

@@ -1,5 +1,7 @@
 .cab { width: 100%; max-width: 34rem; margin-inline: auto }
 
+.cab h2, .cab button { margin-block: 0 }
+
 .status-card {
   display: grid;
   gap: 1rem;
@@ -16,5 +18,6 @@
 
 /* These have to be easy to hit in gloves. */
 .choices { display: grid; grid-template-columns: 1fr 1fr; gap: .625rem }
-.big { height: auto; min-height: 3.75rem; font-size: 1.0625rem; white-space: normal; overflow-wrap: anywhere }
+.choices > .big { flex-direction: column; gap: .125rem; padding-block: .5rem; line-height: 1.25 }
+.big { width: 100%; height: auto; min-height: 3.75rem; font-size: 1.0625rem; white-space: normal; overflow-wrap: anywhere }
 .big[aria-pressed=true] { outline: 2px solid var(--primary-text); outline-offset: -2px; background: var(--selected) }

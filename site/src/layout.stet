@@ -32,25 +32,8 @@ pub view Shell(children: view()) in Layout {
   <div class="shell">
     <header>
       <a class="brand" href="/"><Icon name={icons.ambulance}/>"Who Covers the Valley"</a>
-      <nav>
-        if @me.may_dispatch {
-          <a href="/board" aria-current={current_if("board")}>
-            <Icon name={icons.layout_grid}/>"Board"
-          </a>
-          <a href="/log" aria-current={current_if("log")}><Icon name={icons.history}/>"Log"</a>
-        }
-        if @me.has_crew {
-          <a href="/crew" aria-current={current_if("crew")}>
-            <Icon name={icons.ambulance}/>"My crew"
-          </a>
-        }
-        if @me.may_supervise {
-          <a href="/setup" aria-current={current_if("setup")}><Icon name={icons.map}/>"Setup"</a>
-          <a href="/people" aria-current={current_if("people")}>
-            <Icon name={icons.users}/>"People"
-          </a>
-        }
-      </nav>
+      // A crew member has only one screen.
+      if @me.may_dispatch { <Navigation me={@me}/> }
       <AccountMenu me={@me}/>
     </header>
     <main class="flow">children()</main>
@@ -59,12 +42,26 @@ pub view Shell(children: view()) in Layout {
   <toasts.ToastList/>
 }
 
+view Navigation(me: Me) {
+  <nav>
+    <a href="/board" aria-current={current_if("board")}><Icon name={icons.layout_grid}/>"Board"</a>
+    <a href="/log" aria-current={current_if("log")}><Icon name={icons.history}/>"Log"</a>
+    if me.has_crew {
+      <a href="/crew" aria-current={current_if("crew")}><Icon name={icons.ambulance}/>"My crew"</a>
+    }
+    if me.may_supervise {
+      <a href="/setup" aria-current={current_if("setup")}><Icon name={icons.map}/>"Setup"</a>
+      <a href="/people" aria-current={current_if("people")}><Icon name={icons.users}/>"People"</a>
+    }
+  </nav>
+}
+
 fn current_if(section: Str) -> Literal? {
   if router.segments().first() == section { "page" } else { none }
 }
 
 view AccountMenu(me: Me) {
-  <menus.Menu class="ghost" aria-label="Account">
+  <menus.Menu class="ghost end" aria-label="Account">
     view label() {
       <Avatar name={me.name}/>
       <span class="wide-only">{me.name}</span>

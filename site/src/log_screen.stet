@@ -29,10 +29,12 @@ view LogScreen(
   )
 
   <title>"Log"</title>
-  <hgroup>
-    <h1>"Log"</h1>
-    <p>"Every report and request, newest first. Each is kept for a week."</p>
-  </hgroup>
+  <header>
+    <hgroup>
+      <h1>"Log"</h1>
+      <p>"Every report and request, newest first. Each is kept for a week."</p>
+    </hgroup>
+  </header>
   <DataTable table={@table} label="Log" empty="No crew has reported yet.">
     view cell(line, field) {
       match field {

@@ -1,5 +1,5 @@
 // The dialogs in which a dispatcher chooses a move for one crew, and confirms a request.
-import calls { Seen }
+import calls
 import widgets/dialog
 import widgets/toasts
 import ../../share/standing { ShownCrew }
@@ -31,17 +31,19 @@ pub view OptionsDialog(crew: ShownCrew, on.pick: Plan, on.close) {
 }
 
 pub view RequestDialog(plan: Plan, on.close) {
+  live decision = calls.deciding_on(plan)
+
   <dialog.Dialog aria-label="Confirm the move" on.close={on.close()}>
     <form
       on.submit={
-        await Server.moves.request(Seen.of(plan))
+        await Server.moves.request(@decision.seen)
         toasts.show("{plan.crew} has been asked to move to {plan.to.name}.", kind: :success)
         on.close()
       }
     >
       <h2>"Move {plan.crew} from {plan.from.name} to {plan.to.name}?"</h2>
       <Effects plan={plan}/>
-      <p class="muted">"It will cover nothing until the crew confirms that it has arrived."</p>
+      <p class="muted">"{plan.crew} will cover nothing until it confirms its arrival."</p>
       <FormButtons save="Request the move" on.cancel={on.close()}/>
     </form>
   </dialog.Dialog>

@@ -25,9 +25,9 @@ view PeopleScreen() at "/people" in Shell {
 
   live columns = [
     data_table.column("name", "Name"),
-    data_table.column("email", "Email address"),
-    data_table.column("role", "Has the role", filter: true),
-    data_table.column("crew", "Reports for"),
+    data_table.column("email", "Email"),
+    data_table.column("role", "Role", filter: true),
+    data_table.column("crew", "Crew"),
     data_table.actions_column("Buttons", width: 104),
   ]
   live table = data_table.table(@rows, row => row.id, @columns)

@@ -6,9 +6,8 @@
 .large b { font-size: 1.875rem; line-height: 1 }
 
 .effects { display: grid; gap: .125rem; margin: 0 }
-.effects dt { display: inline; margin-inline-end: .5rem; font-weight: 600 }
+.effects dt { display: inline; margin-inline-end: .5rem; font-size: inherit; font-weight: 600 }
 .effects dd { display: inline; margin: 0 }
 
 .plan { display: flex; align-items: center; gap: .75rem; padding: .5rem 1rem; border-top: 1px solid var(--border) }
 .plan > div { display: grid; flex: 1; min-width: 0; overflow-wrap: anywhere }
-.plan > div > small { color: var(--muted-foreground) }

@@ -45,7 +45,8 @@ pub view PlanRow(plan: Plan, on.pick) {
     <Benefit plan={plan}/>
     <div>
       <strong>"{plan.crew} to {plan.to.name}"</strong>
-      <small>{summary(plan)}</small>
+      <small class="muted">{summary(plan)}</small>
+      if overlap_warning(plan) is some(warning) { <small class="warning">{warning}</small> }
     </div>
     <button class="small" aria-label="Request {plan.crew} to {plan.to.name}" on.click={on.pick()}>
       "Request"
@@ -65,12 +66,12 @@ fn summary(plan: Plan) -> Text {
     text.add(" Leaves {locale.list(plan.interrupted)} uncovered until it arrives.")
   }
 
-  if overlap_warning(plan) is some(warning) { text.add(" {warning}") }
   text
 }
 
 fn overlap_warning(plan: Plan) -> Text? {
   if plan.already_coming.is_empty() { return none }
   verb = if plan.already_coming.size == 1 { "is" } else { "are" }
-  "{locale.list(plan.already_coming)} {verb} already on the way to {locale.list(plan.awaited)}."
+  where_to = if plan.awaited == plan.gained { "there" } else { "to {locale.list(plan.awaited)}" }
+  "{locale.list(plan.already_coming)} {verb} already on the way {where_to}."
 }

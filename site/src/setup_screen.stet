@@ -20,10 +20,14 @@ view SetupScreen(edit part: Part = :districts) at "/setup" in Shell {
   live all_crews = await Server.crews.list()
 
   <title>"Setup"</title>
-  <hgroup>
-    <h1>"Setup"</h1>
-    <p>"List the districts, then the standby posts that reach them quickly, and then the crews."</p>
-  </hgroup>
+  <header>
+    <hgroup>
+      <h1>"Setup"</h1>
+      <p>
+        "List the districts, then the standby posts that reach them quickly, and then the crews."
+      </p>
+    </hgroup>
+  </header>
   <tabs.Tabs
     id="setup"
     aria-label="Lists"
