@@ -73,3 +73,14 @@ test "a dispatcher takes a crew out of cover" with scenarios, test_tabs {
     expect tab.is_visible("Districts covered: 0 of 7. Crews free: 0 of 0 on duty.")
   })
 }
+
+test "the board keeps up while its tab is hidden" with scenarios, test_tabs {
+  play(() => {
+    valley = small_valley()
+    tab = valley.dee.open_tab("/board")
+    tab.hide()
+    say(valley.ann, :free(valley.summit))
+    wait(12s)
+    expect tab.title() == "4 districts have no free crew"
+  })
+}

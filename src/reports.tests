@@ -1,6 +1,6 @@
 import calls { Edit, Seen }
 import test_tabs { css, open_tab }
-import server/scenarios { anonymous, becomes_true, kill, start, wait }
+import server/scenarios { anonymous, becomes_true, consistently, kill, start, wait }
 import ./account { join_by_form, joined }
 import ./crews
 import ./fixture { crew_of, say, small_valley, status_of }
@@ -134,9 +134,13 @@ test "a screen that has lost the server says so, and then catches up" with scena
     valley = small_valley()
     tab = valley.ann.open_tab("/crew")
     warning = "This screen may be out of date. Use the radio until it's back."
+    expect consistently(1m, () => not tab.is_visible(warning))
     tab.set_network(:offline)
     valley.dee.send(Server.reports.set_status(valley.medic_1, 0, :busy))
     expect becomes_true(20s, () => tab.is_visible(warning))
+    wait(20s)
+    tab.click("Dismiss")
+    expect consistently(1m, () => tab.is_visible(warning))
     tab.set_network(:ok)
     expect becomes_true(20s, () => not tab.is_visible(warning))
     expect tab.texts(css("h1")) == ["Busy"]

@@ -3,6 +3,7 @@ import icons { Icon }
 import notices
 import widgets/relative_time { RelativeTime }
 import ../../share/standing { Standing }
+import ../../src/account
 
 // The class that gives a status its color.
 pub table tone_of(standing: Standing) -> Literal {
@@ -29,14 +30,27 @@ pub view Since(at: Moment?) {
 // Goes around what would mislead if it were old. It fades that, and says why, when the server is
 // out of reach.
 pub view Live(children: view()) {
-  live is_stale = notices.all.any(notice => notice.kind is :out_of_date)
+  // The notice alone isn't enough, since it can be dismissed.
+  var is_cut_off = false
+  var answers = 0
+  live is_stale = @is_cut_off or notices.all.any(notice => notice.kind is :out_of_date)
 
   // Following changes rests in a hidden tab, and takes 40 seconds to notice a dead connection.
   task keep_fresh {
     loop {
       await sleep(10s)
       Server.refresh()
+      _ = await Server.account.me() catch _ { continue }
+      @answers += 1
     }
+  }
+
+  task watch_for_silence {
+    restart on @answers
+
+    @is_cut_off = false
+    await sleep(25s)
+    @is_cut_off = true
   }
 
   if @is_stale {
