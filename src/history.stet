@@ -5,7 +5,6 @@ import extra/data_table { Query, ServerPage }
 import server/backend { User }
 import server/private_rows { Private }
 import ./access
-import ./account
 import ./state { LogKey, State }
 import ./status { Event, LogEntry }
 
@@ -19,22 +18,21 @@ const latest_size = 5
 export query latest(user: User, db: State) -> List<Line> {
   access.check_may_dispatch(user)
   newest = db.log.all().reversed().limit(latest_size).to_list()
-  newest.map(((key, stored)) => line_for(db, user, key, stored))
+  newest.map(((key, stored)) => line_for(user, key, stored))
 }
 
 // The newest come first, whatever order is asked for.
 export query search(user: User, db: State, query: Query) -> ServerPage<Line> {
   access.check_may_dispatch(user)
   words = query.search_words()
-  var lines =
-    db.log.all().reversed().to_list().map(((key, stored)) => line_for(db, user, key, stored))
+  var lines = db.log.all().reversed().to_list().map(((key, stored)) => line_for(user, key, stored))
   lines.retain(
     line => words.all(word => text_search.contains("{line.crew} {line.what} {line.author}", word))
   )
   query.page_of(lines)
 }
 
-fn line_for(db: State, user: User, key: LogKey, stored: Private<LogEntry>) -> Line {
+fn line_for(user: User, key: LogKey, stored: Private<LogEntry>) -> Line {
   (at, crew_id, revision) = key
   entry = access.log_entry(user, stored)
   ending = if entry.never_reached is some(post) { ", before reaching {post}" } else { "" }
@@ -43,7 +41,7 @@ fn line_for(db: State, user: User, key: LogKey, stored: Private<LogEntry>) -> Li
     at,
     crew: entry.crew,
     what: "{words_for(entry.event)}{ending}",
-    author: account.name_of(db, entry.author_id),
+    author: entry.author,
     is_cut_short: entry.never_reached is not none,
   }
 }

@@ -1,10 +1,11 @@
-import calls { Seen }
+import calls { Edit, Seen }
 import test_tabs { css }
 import server/scenarios { TestClient, move_clock, wait }
 import ./crews
 import ./fixture { Fixture, say, small_valley }
 import ./main { play }
 import ./moves
+import ./people { Details }
 
 fn send_ann(valley: Fixture) {
   valley.dee.send(
@@ -72,5 +73,16 @@ test "a crew can't read the log, even an empty one" with scenarios {
     ann = small_valley().ann
     expect latest_words(ann) fails e and e.kind is :forbidden
     expect ann.send(Server.history.search(Query {})) fails e and e.kind is :forbidden
+  })
+}
+
+test "renaming someone doesn't change who the log says did something" with scenarios {
+  play(() => {
+    valley = small_valley()
+    say(valley.ann, :busy)
+    ann = copy valley.admin.send(Server.people.list())[0]
+    renaming = Edit.of(ann.details, Details { ..ann.details, name: "bo" })
+    _ = valley.admin.send(Server.people.update(ann.id, renaming))
+    expect valley.dee.send(Server.history.latest())[0].author == "ann"
   })
 }

@@ -1,6 +1,7 @@
 // The one way that a crew's status is changed, which also writes the log.
 import server/backend { Tx }
 import server/private_rows { Private }
+import ./account
 import ./showing
 import ./state { State, log_lifetime }
 import ./status { Event, LogEntry, Report, Status }
@@ -16,6 +17,7 @@ pub fn record(
   entry = LogEntry {
     crew: crew_name,
     author_id: tx.user_id,
+    author: account.name_of(db, tx.user_id),
     event: event_for(db, previous.status, status),
     never_reached: abandoned_post(db, previous.status, status),
   }

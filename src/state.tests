@@ -9,7 +9,7 @@ const outward = Status.moving(Trip { from: "north", to: "south" })
 const homeward = Status.moving(Trip { from: "south", to: "north", is_return: true })
 
 fn entry_by(author_id: Str) -> Private<LogEntry> {
-  Private("one", LogEntry { crew: "One", author_id, event: :became_busy })
+  Private("one", LogEntry { crew: "One", author_id, author: author_id, event: :became_busy })
 }
 
 // Ann is on crew One, which has this status, and Bo is on crew Two.

@@ -29,5 +29,12 @@ pub type Event =
   | was_called_back(to: Text)
   | arrived(post: Text)
 
+// `crew` and `author` are the names that they had at the time.
 // `never_reached` is the post that the crew was moving to, if this ended the move somewhere else.
-pub data LogEntry { crew: Text, author_id: Text, event: Event, never_reached: Text? = none }
+pub data LogEntry {
+  crew: Text,
+  author_id: Text,
+  author: Text,
+  event: Event,
+  never_reached: Text? = none,
+}
