@@ -1,8 +1,8 @@
-import calls { Seen }
+import calls { Edit, Seen }
 import server/access_test { Customer }
 import server/scenarios { TestClient, anonymous }
 import server/two_worlds
-import ./account { joined, signed_in }
+import ./account { UserName, joined, signed_in }
 import ./crews { Name }
 import ./fixture { crew_of, say }
 import ./main { play }
@@ -79,6 +79,9 @@ fn set_up_users(name: Str) -> Customer {
   (leaver, leaver_id) = invited("left-{name}", :supervisor, crew_id)
   (dispatcher, _) = invited("desk-{name}", :dispatcher)
   work_a_shift(dispatcher, member, admin.send(Server.posts.list())[0].id)
+  (_, spare_id) = invited("spare-{name}")
+  spare = Details { name: UserName("spare-{name}"), role: :crew, crew_id: none }
+  _ = admin.send(Server.people.update(spare_id, Edit.of(spare, Details { ..spare, crew_id })))
   Customer {
     people: [member],
     staff: [copy admin, copy dispatcher],  // They may see every crew.
@@ -96,6 +99,7 @@ fn work_a_shift(dispatcher: TestClient, member: TestClient, post_id: Text) {
   for choice in [Choice.on_break, :off_duty, :busy, :free(post_id)] { say(member, choice) }
   plans = dispatcher.send(Server.moves.options(crew_of(member).id))
   dispatcher.send(Server.moves.request(Seen.of(plans[0])))
+  dispatcher.send(Server.moves.call_back(plans[0].crew_id, crew_of(member).revision))
 }
 
 const control_room_files = ["board", "crews", "districts", "history", "moves", "people", "posts"]
