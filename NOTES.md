@@ -3,12 +3,12 @@
 ## Open questions about the spec
 - **Should a move get credit for a district that another crew is already driving to cover?** The spec says that a crew in transit covers nothing, so today it does. The board says who is already on the way, and of two moves with the same benefit it prefers the one that doubles up least.
 - **Does "the districts it would leave uncovered" include those that are only uncovered during the drive?** Today it doesn't: a benefit compares now with the moment of arrival. The board lists those districts beside the move, without subtracting them.
-- **When does transit begin?** Today it begins at the request, since the spec has no step for setting off. The board may so show less cover than there is, and never more.
+- **When does transit begin?** Today it begins at the request, since the spec has no step for setting off. So the board doesn't count a crew that hasn't left its post yet.
 
 ## Rules that always hold
 
 ### Who may see and do what
-- A visitor sees only the sign-in form.
+- A visitor can only sign in, join or reset a password.
 - Someone who has joined sees only their own account, until a supervisor gives them a role.
 - A crew member sees their own crew, the posts, and the districts that their own post or move is for. They report for their own crew, and for no other.
 - A dispatcher also sees the board and its log, requests moves and calls them back, and can mark a crew busy or off duty.
@@ -22,7 +22,7 @@
 
 ### Moves
 - A move's benefit is the districts it would cover, less the districts it would leave uncovered.
-- No move of a free crew has a greater benefit than the one that the board suggests.
+- No move of a free crew has a greater benefit than the one that the board suggests first.
 - The board never suggests a move that would leave as many districts uncovered as there are now, or more.
 - Only a dispatcher moves a crew, and only a crew that is free.
 - A request is refused if the crew has since become busy, or another dispatcher has already moved it.
@@ -32,3 +32,18 @@
 - The board holds nothing about calls or patients. A report is a choice from a list, and has nowhere to type.
 - Every change of a crew's status is in the log, with who made it. Nobody can rewrite the log.
 - A post can't be removed while a crew is at it, or is moving to or from it.
+
+## Other rules
+- A crew starts off duty. A person reports for at most one crew, which may have any number of people, so all its shifts can be on it. A dispatcher or a supervisor can be on a crew too.
+- A crew confirms its arrival by saying that it's free at the post that it was sent to. Any other report ends the move, and the log says which post it never reached.
+- A report other than busy is refused if the crew's status has changed since the screen showed it. Repeating the current status changes nothing.
+- A move can be called back once. The crew then stays in transit until it confirms that it's back.
+- A move that has gone unconfirmed for 20 minutes is flagged on the board. No status ever expires by itself.
+- Of moves with the same benefit, the best is the one that doubles up least with crews in transit. After that, it's the one that leaves the fewest districts uncovered, then the fewest uncovered during the drive, and then the most with a second crew. A last tie goes by the crew's name, and then the post's.
+- The board suggests up to three moves, each to a different post. A dispatcher may request any other move, even one that does harm.
+- A request is also refused if anything else that its confirmation showed has changed, such as which crews are already on the way.
+- A district that no post reaches counts as uncovered.
+- Two districts, two posts or two crews can't share a name, in any mix of capitals. A name has up to 40 characters.
+- A crew can only be removed while it's off duty. Someone who is disabled is taken off their crew.
+- The log keeps the names that crews, posts and people had at the time. A line that's over a week old is dropped at the next change of any crew's status.
+- The board and a crew's screen turn gray, with a warning, within 25 seconds of losing the server.
