@@ -84,3 +84,17 @@ test "the board keeps up while its tab is hidden" with scenarios, test_tabs {
     expect tab.title() == "4 districts have no free crew"
   })
 }
+
+test "the board says when one district is left, and when none is" with scenarios, test_tabs {
+  play(() => {
+    valley = small_valley()
+    say(valley.ann, :free(valley.summit))
+    say(valley.bo, :free(valley.add_post("Town", ["Abbey", "Bridge", "Cross"])))
+    tab = valley.dee.open_tab("/board")
+    expect tab.texts(css("h1")) == ["1 district has no free crew"]
+    say(valley.bo, :free(valley.add_post("Mast", ["Abbey", "Bridge", "Cross", "Tarn"])))
+    wait(2s)
+    expect tab.texts(css("h1")) == ["Every district is covered"]
+    expect tab.is_visible("No move is needed.")
+  })
+}

@@ -56,3 +56,8 @@ pub fn say(member: TestClient, choice: Choice) {
   crew = crew_of(member)
   member.send(Server.reports.set_status(crew.id, crew.revision, choice))
 }
+
+pub fn Fixture.add_post(self, name: districts.Name, reaches: [Str]) -> Text {
+  reached = @admin.send(Server.districts.list()).filter(district => reaches.has(district.name))
+  @admin.send(Server.posts.add(Details { name, districts: reached.map(district => district.id) }))
+}

@@ -86,3 +86,18 @@ test "renaming someone doesn't change who the log says did something" with scena
     expect valley.dee.send(Server.history.latest())[0].author == "ann"
   })
 }
+
+test "the log's second page goes on from its first" with scenarios, test_tabs {
+  play(() => {
+    valley = small_valley()
+    say(valley.bo, :busy)
+    for count in 0..25 {
+      say(valley.ann, if count % 2 == 0 { :busy } else { :on_break })
+    }
+
+    desk = valley.dee.open_tab("/log")
+    expect desk.texts(css("td strong")) == List.filled(25, Text("Medic 1"))
+    desk.click("Next page")
+    expect desk.texts(css("td strong")) == ["Medic 2"]
+  })
+}

@@ -260,3 +260,29 @@ test "a dispatcher picks a move of their own, and calls it back when it's overdu
     expect valley.ann.open_tab("/crew").texts(css("h1")) == ["Go back to Depot"]
   })
 }
+
+test "only the three best moves are suggested" with scenarios, test_tabs {
+  play(() => {
+    valley = both_at_depot()
+    _ = valley.add_post("Quarry", ["Fell", "Tarn"])
+    _ = valley.add_post("Pass", ["Cross", "Dale", "Edge", "Tarn"])
+    desk = valley.dee.open_tab("/board")
+    expect desk.texts(css(".best h3")) == ["Medic 1 from Depot to Pass"]
+    expect desk.texts(css(".plan strong")) == ["Medic 1 to Summit", "Medic 1 to Quarry"]
+    expect desk.texts(css(".benefit b")) == ["+4", "+3", "+2"]
+  })
+}
+
+test "a move shows what it interrupts, and what's awaited already" with scenarios, test_tabs {
+  play(() => {
+    valley = both_at_depot()
+    _ = try_request(valley.dee, best(valley.dee))
+    _ = valley.add_post("Pass", ["Bridge", "Cross", "Dale", "Tarn"])
+    desk = valley.dee.open_tab("/board")
+    expect desk.texts(css(".effects dt"))
+      == ["Covers", "Leaves uncovered", "Uncovered until it arrives"]
+    expect desk.texts(css(".effects dd")) == ["Cross, Dale, Tarn", "Abbey", "Bridge"]
+    expect desk.is_visible("Medic 1 is already on the way to Dale.")
+    expect desk.is_visible("Posts with no free crew: Ford, Pass, Summit")
+  })
+}

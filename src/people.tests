@@ -105,3 +105,21 @@ test "nobody stays on a crew once they're disabled, or it's removed" with scenar
       and e.message == "That crew has been removed."
   })
 }
+
+test "withdrawing an invitation takes the person off their crew" with scenarios, test_tabs {
+  play(() => {
+    admin = signed_in("admin")
+    crew_id = admin.send(Server.crews.add("Medic 1"))
+    admin.send(Server.people.invite("ann@example.com", Details {
+      name: "ann",
+      role: :crew,
+      crew_id,
+    }))
+
+    office = admin.open_tab("/people")
+    office.click("More for ann@example.com")
+    office.click("Withdraw the invitation")
+    expect office.texts(css("td strong")) == ["Supervisor"]
+    expect admin.send(Server.crews.list())[0].members.is_empty()
+  })
+}
