@@ -39,9 +39,21 @@ fieldset[name=code] { display: contents }
 .stale { filter: grayscale(1); opacity: .6 }
 
 /* A district's cover. An uncovered one is filled in, so that it stands out without its color too. */
-.level-uncovered { --mark: var(--destructive-fill); --fill: var(--destructive-fill); --ink: var(--destructive-foreground) }
-.level-one_crew { --mark: var(--warning-mark); --fill: var(--warning-soft); --ink: var(--foreground) }
-.level-covered { --mark: var(--success-mark); --fill: var(--success-soft); --ink: var(--foreground) }
+.level-uncovered {
+  --mark: var(--destructive-fill);
+  --fill: var(--destructive-fill);
+  --ink: var(--destructive-foreground);
+}
+.level-one_crew {
+  --mark: var(--warning-mark);
+  --fill: var(--warning-soft);
+  --ink: var(--foreground);
+}
+.level-covered {
+  --mark: var(--success-mark);
+  --fill: var(--success-soft);
+  --ink: var(--foreground);
+}
 
 /* A part of the board */
 .group { display: grid; gap: .625rem }

@@ -54,7 +54,7 @@ test "the board follows the crews' reports" with scenarios, test_tabs {
     expect tab.is_visible("Districts covered: 2 of 7. Crews free: 1 of 2 on duty.")
     expect districts_at(tab, :one_crew) == ["Bridge", "Cross"]
     expect tab.texts(css(".crew strong")) == ["Medic 2", "Medic 1"]
-    expect tab.texts(css(".standing")) == ["free at Ford", "on a break"]
+    expect tab.texts(css(".standing")) == ["Free at Ford", "On a break"]
   })
 }
 

@@ -255,7 +255,7 @@ test "a dispatcher picks a move of their own, and calls it back when it's overdu
 
     desk.click("Call back Medic 1")
     desk.click("Call it back")
-    expect desk.texts(css(".standing")) == ["returning to Depot", "free at Summit"]
+    expect desk.texts(css(".standing")) == ["Returning to Depot", "Free at Summit"]
     expect not desk.is_visible("Arrival not confirmed") and not desk.is_visible("Call back Medic 1")
     expect valley.ann.open_tab("/crew").texts(css("h1")) == ["Go back to Depot"]
   })

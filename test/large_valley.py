@@ -47,7 +47,8 @@ def wait_for_server():
 
 def join_crew(crew_id):
     [me] = call("people/list")
-    call("people/update", id=me["id"], change={"was": me["details"], "now": {**me["details"], "crew_id": crew_id}})
+    change = {"was": me["details"], "now": {**me["details"], "crew_id": crew_id}}
+    call("people/update", id=me["id"], change=change)
 
 
 def check_large_valley():

@@ -39,7 +39,7 @@ view CrewRow(crew: ShownCrew, on.move) {
     <div>
       <strong>{crew.name}</strong>
       <Since at={crew.since}/>
-      <p class="standing">{crew.standing.words()}</p>
+      <p class="standing">{capitalized(crew.standing.words())}</p>
       if crew.standing.destination() is not none and crew.since is some(sent) {
         <OverdueBadge sent={sent} key={crew.revision}/>
       }
@@ -72,6 +72,9 @@ view CrewRow(crew: ShownCrew, on.move) {
     </menus.Menu>
   </li>
 }
+
+// Each status begins with an English word, so its first byte is a whole letter.
+fn capitalized(words: Str) -> Text { "{words[..1].upper_ascii()}{words[1..]}" }
 
 const overdue_after = 20m
 

@@ -19,5 +19,16 @@
 /* These have to be easy to hit in gloves. */
 .choices { display: grid; grid-template-columns: 1fr 1fr; gap: .625rem }
 .choices > .big { flex-direction: column; gap: .125rem; padding-block: .5rem; line-height: 1.25 }
-.big { width: 100%; height: auto; min-height: 3.75rem; font-size: 1.0625rem; white-space: normal; overflow-wrap: anywhere }
-.big[aria-pressed=true] { outline: 2px solid var(--primary-text); outline-offset: -2px; background: var(--selected) }
+.big {
+  width: 100%;
+  height: auto;
+  min-height: 3.75rem;
+  font-size: 1.0625rem;
+  white-space: normal;
+  overflow-wrap: anywhere;
+}
+.big[aria-pressed=true] {
+  outline: 2px solid var(--primary-text);
+  outline-offset: -2px;
+  background: var(--selected);
+}

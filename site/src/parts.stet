@@ -33,6 +33,7 @@ pub view FormButtons(save: Str = "Save", on.cancel) {
 }
 
 pub view AddNameForm(label: Str, on.add: Name) {
+  // `form` finds each field by a parameter's name, which a handler's value doesn't have.
   fn add(name: Name) { await on.add(name) }
 
   <form

@@ -1,4 +1,14 @@
-.benefit { display: grid; flex: none; place-content: center; width: 2.5rem; height: 2rem; border-radius: var(--radius); background: var(--secondary); text-align: center; font-variant-numeric: tabular-nums }
+.benefit {
+  display: grid;
+  flex: none;
+  place-content: center;
+  width: 2.5rem;
+  height: 2rem;
+  border-radius: var(--radius);
+  background: var(--secondary);
+  text-align: center;
+  font-variant-numeric: tabular-nums;
+}
 .benefit small { color: inherit }
 .helps { background: var(--success-soft); color: var(--success) }
 .harms { background: var(--destructive-soft); color: var(--destructive) }
@@ -9,5 +19,11 @@
 .effects dt { display: inline; margin-inline-end: .5rem; font-size: inherit; font-weight: 600 }
 .effects dd { display: inline; margin: 0 }
 
-.plan { display: flex; align-items: center; gap: .75rem; padding: .5rem 1rem; border-top: 1px solid var(--border) }
+.plan {
+  display: flex;
+  align-items: center;
+  gap: .75rem;
+  padding: .5rem 1rem;
+  border-top: 1px solid var(--border);
+}
 .plan > div { display: grid; flex: 1; min-width: 0; overflow-wrap: anywhere }
