@@ -38,7 +38,7 @@
 - A crew confirms its arrival by saying that it's free at the post that it was sent to. Any other report ends the move, and the log says which post it never reached.
 - A report other than busy is refused if the crew's status has changed since the screen showed it. Repeating the current status changes nothing.
 - A move can be called back once. The crew then stays in transit until it confirms that it's back.
-- A move that has gone unconfirmed for 20 minutes is flagged on the board. No status ever expires by itself.
+- A move that has gone unconfirmed for 20 minutes is flagged on the board, and so is a crew that's on duty with nobody on it. No status ever expires by itself.
 - Of moves with the same benefit, the best is the one that doubles up least with crews in transit. After that, it's the one that leaves the fewest districts uncovered, then the fewest uncovered during the drive, and then the most with a second crew. A last tie goes by the crew's name, and then the post's.
 - The board suggests up to three moves, each to a different post. A dispatcher may request any other move, even one that does harm.
 - A request is also refused if anything else that its confirmation showed has changed, such as which crews are already on the way.

@@ -24,14 +24,22 @@ pub data ShownDistrict {
   has_post: Bool,
 }
 
-pub data Board { districts: List<ShownDistrict>, posts: List<Place>, crews: List<ShownCrew> }
+// `unstaffed` has the ids of the crews that nobody can report for.
+pub data Board {
+  districts: List<ShownDistrict>,
+  posts: List<Place>,
+  crews: List<ShownCrew>,
+  unstaffed: List<Text>,
+}
 
 export query current(user: User, db: State) -> Board {
   valley = snapshot.valley_of(db, user)
+  staffed = Set.of(db.roster.all().values())
   Board {
     districts: valley.covers.map(cover => shown_district(valley, cover)),
     posts: showing.places(db),
     crews: valley.crews.map(crew => showing.crew(db, crew.id, crew.name, crew.report)),
+    unstaffed: db.crews.all().keys().filter(id => not staffed.has(id)),
   }
 }
 

@@ -98,3 +98,22 @@ test "the board says when one district is left, and when none is" with scenarios
     expect tab.is_visible("No move is needed.")
   })
 }
+
+test "the board flags a crew that's on duty with nobody left to report for it"
+    with scenarios, test_tabs {
+  play(() => {
+    valley = small_valley()
+    say(valley.ann, :free(valley.depot))
+    tab = valley.dee.open_tab("/board")
+    expect tab.count(css(".crew .badge")) == 0
+    for person in valley.admin.send(Server.people.list()) {
+      if person.details.role is :crew {
+        valley.admin.send(Server.people.set_disabled(person.id, true))
+      }
+    }
+
+    wait(2s)
+    expect tab.texts(css(".crew .badge")) == ["Nobody is on this crew"]
+    expect tab.has_text(css(".crew.is-free"), "Nobody is on this crew")
+  })
+}

@@ -3,18 +3,24 @@ import icons { Icon }
 import widgets/dialog
 import widgets/menus
 import ../../share/standing { Place, ShownCrew, Standing }
+import ../../src/board { Board }
 import ../../src/moves
 import ../../src/reports { Choice }
 import ./status_parts { Since, StatusIcon, tone_of }
 
-pub view CrewPanel(crews: [ShownCrew], posts: [Place], on.move: Text) {
-  live empty_posts = posts.filter(post => not crews.any(crew => crew.standing == :free(post)))
+pub view CrewPanel(shown: Board, on.move: Text) {
+  live empty_posts =
+    shown.posts.filter(post => not shown.crews.any(crew => crew.standing == :free(post)))
 
   <section class="group" aria-label="Crews">
     <h2>"Crews"</h2>
     <ul class="crews">
-      for crew in crews.sorted_by(crew => position(crew.standing)) {
-        <CrewRow crew={crew} on.move={on.move(crew.id)}/>
+      for crew in shown.crews.sorted_by(crew => position(crew.standing)) {
+        <CrewRow
+          crew={crew}
+          is_unstaffed={shown.unstaffed.has(crew.id)}
+          on.move={on.move(crew.id)}
+        />
       }
     </ul>
     if not @empty_posts.is_empty() {
@@ -33,7 +39,7 @@ table position(standing: Standing) -> Int {
   :off_duty                      => 4
 }
 
-view CrewRow(crew: ShownCrew, on.move) {
+view CrewRow(crew: ShownCrew, is_unstaffed: Bool, on.move) {
   <li class="crew {tone_of(crew.standing)}">
     <span class="symbol"><StatusIcon standing={crew.standing}/></span>
     <div>
@@ -42,6 +48,9 @@ view CrewRow(crew: ShownCrew, on.move) {
       <p class="standing">{capitalized(crew.standing.words())}</p>
       if crew.standing.destination() is not none and crew.since is some(sent) {
         <OverdueBadge sent={sent} key={crew.revision}/>
+      }
+      if is_unstaffed and crew.standing is not :off_duty {
+        <span class="badge warning">"Nobody is on this crew"</span>
       }
     </div>
     match crew.standing {

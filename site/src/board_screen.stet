@@ -36,7 +36,7 @@ view BoardScreen() at "/board" in Shell {
           <Suggestions plans={@suggested} shown={@shown} on.pick={@picked = value}/>
         </div>
         <div class="roll">
-          <CrewPanel crews={@shown.crews} posts={@shown.posts} on.move={@choosing_for = value}/>
+          <CrewPanel shown={@shown} on.move={@choosing_for = value}/>
         </div>
         <div class="news"><LatestLines lines={@latest}/></div>
       </div>
