@@ -12,7 +12,7 @@ Open http://127.0.0.1:8081 and sign in with those, as the first supervisor. Fill
 Anyone can create an account, but sees nothing until a supervisor gives them a role. Supervisors can demote or disable each other.
 
 ## What's proved, and what's tested
-`stet prove` shows these for every valley (src/coverage.stet). Reading the valley from the store, and drawing the answers, are only tested.
+`stet prove` shows these for every valley (src/coverage.stet). Reading the valley from the store, picking the three moves to show from the ranked list, and drawing the answers are only tested.
 - A district's count of crews is the number that are free at a post which reaches it, so a crew in transit counts for nothing.
 - A move's benefit is how many more districts would be covered once the crew has arrived.
 - Each suggested move would cover more districts than are covered now. If any move would, there's a suggestion, and no move beats the first one.
