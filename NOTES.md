@@ -19,6 +19,7 @@
 - A crew that is busy, on a break, off duty or in transit covers nothing.
 - Only a crew itself can say that it's free, that it's on a break, or that it has arrived.
 - A crew can always say that it's busy, however old its screen is.
+- A report that was held up on the way never undoes a newer one, unless it says busy.
 
 ### Moves
 - A move's benefit is the districts it would cover, less the districts it would leave uncovered.
@@ -36,7 +37,8 @@
 ## Other rules
 - A crew starts off duty. A person reports for at most one crew, which may have any number of people, so all its shifts can be on it. A dispatcher or a supervisor can be on a crew too.
 - A crew confirms its arrival by saying that it's free at the post that it was sent to. Any other report ends the move, and the log says which post it never reached.
-- A report other than busy is refused if the crew's status has changed since the screen showed it. Repeating the current status changes nothing.
+- A report other than busy is refused if the crew has reported or been moved since the screen showed it, unless it repeats the current status.
+- A repeat adds no line to the log and doesn't restart the crew's clock. But it counts as a report, so a report or a request that was made from an earlier screen is then refused.
 - A move can be called back once. The crew then stays in transit until it confirms that it's back.
 - A move that has gone unconfirmed for 20 minutes is flagged on the board, and so is a crew that's on duty with nobody on it. No status ever expires by itself.
 - Of moves with the same benefit, the best is the one that doubles up least with crews in transit. After that, it's the one that leaves the fewest districts uncovered, then the fewest uncovered during the drive, and then the most with a second crew. A last tie goes by the crew's name, and then the post's.

@@ -28,6 +28,12 @@ pub fn record(
   db.reports.put(crew_id, Private(crew_id, Report { status, since: tx.now, revision }))
 }
 
+// The crew has said what it said before, which isn't news for the log. But it's still the crew's
+// last word, so it takes a revision, and a report that was sent earlier can't undo it.
+pub fn record_repeat(edit db: State, crew_id: Str, previous: Report) {
+  db.reports.put(crew_id, Private(crew_id, Report { ..previous, revision: previous.revision + 1 }))
+}
+
 fn event_for(db: State, earlier: Status, later: Status) -> Event {
   match showing.standing_of(db, later) {
     :off_duty => :went_off_duty

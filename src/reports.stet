@@ -54,8 +54,8 @@ export mutation set_status(
   access.check_may_set(db, user, crew_id, status)
   (name, current) = (access.crew_name(db, crew_id), access.report(db, user, crew_id))
 
-  // Two people on a crew may both press the same button.
-  if current.status == status { return }
+  // Two people on a crew may both press the same button, so a repeat is never too late.
+  if current.status == status { return recording.record_repeat(edit db, crew_id, current) }
 
   if is_too_late(current, revision, status) {
     words = showing.standing_of(db, current.status).words()

@@ -1,9 +1,11 @@
 import calls { Edit, Seen }
 import test_tabs { css, open_tab }
 import server/scenarios { anonymous, becomes_true, consistently, kill, start, wait }
+import ../share/standing { ShownCrew }
 import ./account { join_by_form, joined }
 import ./crews
 import ./fixture { crew_of, say, small_valley, status_of }
+import ./history
 import ./main { play }
 import ./people
 import ./people { invited }
@@ -38,15 +40,35 @@ test "a late report doesn't undo a newer one, unless it says busy" with scenario
   })
 }
 
+test "a held-up report doesn't undo one that repeated the status, even from an old screen"
+    with scenarios {
+  play(() => {
+    valley = small_valley()
+    for last_word in [Choice.busy, :on_break, :off_duty, :free(valley.ford)] {
+      say(valley.ann, last_word)
+      status = status_of(valley.ann)
+      for screen_age in [0, 1] {
+        shown = crew_of(valley.ann)
+        held_up = Server.reports.set_status(shown.id, shown.revision, :free(valley.depot))
+        valley.ann.send(Server.reports.set_status(shown.id, shown.revision - screen_age, last_word))
+        expect valley.ann.send(held_up) fails e and e.message.contains("is now {status}.")
+        expect status_of(valley.ann) == status
+      }
+    }
+  })
+}
+
 test "two people on a crew who press the same button make one report" with scenarios {
   play(() => {
     valley = small_valley()
     (cy, _) = invited("cy", :crew, valley.medic_1)
-    for member in [valley.ann, cy] {
-      member.send(Server.reports.set_status(valley.medic_1, 0, :free(valley.depot)))
-    }
-
-    expect crew_of(valley.ann).revision == 1
+    pressing = Server.reports.set_status(valley.medic_1, 0, :free(valley.depot))
+    valley.ann.send(pressing)
+    first = crew_of(valley.ann)
+    wait(1m)
+    cy.send(pressing)
+    expect crew_of(valley.ann) == ShownCrew { ..first, revision: 2 }
+    expect valley.dee.send(Server.history.latest()).map(line => line.author) == ["ann"]
   })
 }
 
@@ -115,6 +137,24 @@ test "a crew reports with one press, and sees what it covers" with scenarios, te
     }
 
     expect tab.count(css("input, textarea")) == 0
+  })
+}
+
+test "a busy crew that says so again stays busy when an earlier free arrives"
+    with scenarios, test_tabs {
+  play(() => {
+    valley = small_valley()
+    say(valley.ann, :busy)
+    slow_phone = valley.ann.open_tab("/crew")
+    other_phone = invited("cy", :crew, valley.medic_1).0.open_tab("/crew")
+    slow_phone.set_network(:late_request(5s), only: "/_calls/reports/set_status")
+    slow_phone.click("We're free at Depot")
+    other_phone.click("We're busy")
+    wait(10s)
+    expect status_of(valley.ann) == "busy"
+    expect slow_phone.is_visible(
+      "That wasn't saved, because Medic 1 is now busy. Check, and try again."
+    )
   })
 }
 

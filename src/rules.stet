@@ -46,11 +46,21 @@ pub State is saved_state.Stored {
       tx.keeps_rule("only a free crew is sent, from the post where it is", only_free_move)
     proved require kept_moves
 
+    // So a revision that someone has seen never comes round again.
+    goes_forward = reports.all_changes(before.reports, (crew_id, old_row, new_row) => {
+      if new_row is none { return not crews.has(crew_id) }
+      opened(new_row).revision > opened(old_row).revision
+    })
+
+    kept_order = tx.keeps_rule("a crew's revision goes up with each report", goes_forward)
+    proved require kept_order
+
     // A report goes only when its crew is removed, which has to be off duty.
     is_logged = reports.all_changes(before.reports, (crew_id, old_row, new_row) => {
-      if new_row is none { return opened(old_row).status is :off_duty }
-      revision = opened(new_row).revision
-      revision > opened(old_row).revision and log.has((tx.now, crew_id, revision))
+      (earlier, later) = (opened(old_row), opened(new_row))
+      if new_row is none { return earlier.status is :off_duty }
+      is_repeat = later.status == earlier.status and later.since == earlier.since
+      is_repeat or log.has((tx.now, crew_id, later.revision))
     })
 
     kept_logging = tx.keeps_rule("every change of status is in the log", is_logged)

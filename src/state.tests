@@ -104,6 +104,30 @@ test "every change of status has a new revision, and is in the log" {
   expect not is_allowed("sue", :supervisor, db => db.reports.remove("one"))
 }
 
+test "a repeat needs a new revision but no line in the log, and can't restart the clock" {
+  for (report, may) in [
+    (Report { status: :busy, revision: 2 }, true),
+    (Report { status: :busy, revision: 0 }, false),
+    (Report { status: :busy, since: now, revision: 2 }, false),
+  ] {
+    expect may
+      == is_allowed("ann", :crew, :busy, db => db.reports.put("one", Private("one", report)))
+  }
+}
+
+test "a crew's revision can't be reset by removing its report" {
+  expect not is_allowed("sue", :supervisor, :off_duty, db => db.reports.remove("one"))
+}
+
+test "a crew is only removed while it's off duty" {
+  was = each(Status.off_duty, Status.busy, Status.on_break, Status.free("north"), outward)
+  expect (was is :off_duty) == is_allowed("sue", :supervisor, was, db => {
+    db.roster.remove("ann")
+    db.reports.remove("one")
+    db.crews.remove("one")
+  })
+}
+
 test "the log names who did each thing, and only loses what's over a week old" {
   expect not is_allowed("sue", :supervisor, db => db.log.put((now, "one", 2), entry_by("ann")))
   expect not is_allowed("sue", :supervisor, db => db.log.put(recent, entry_by("sue")))

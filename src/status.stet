@@ -6,8 +6,9 @@ pub data Trip { from: Text, to: Text, is_return: Bool = false } where from != to
 
 pub type Status = off_duty | free(post_id: Text) | busy | on_break | moving(Trip)
 
-// `revision` goes up with each report, so a crew that has left a post and come back is still known
-// to have changed. The defaults are those of a crew that has never reported.
+// `revision` goes up with each report, even one that repeats the status, so a crew that has left a
+// post and come back is still known to have changed. `since` is when the status began. The defaults
+// are those of a crew that has never reported.
 pub data Report { status: Status = :off_duty, since: Moment? = none, revision: Int = 0 }
 
 // Whether the crew is at this post, or is moving to or from it.
