@@ -4,6 +4,7 @@ import calls
 import server/backend { User }
 import server/private_rows { Private }
 import ./roles { Role }
+import ./saved_spec { saved_report }
 import ./state { State }
 import ./status { LogEntry, Report, Status }
 
@@ -24,6 +25,7 @@ pub fn report(db: State, user: User, crew_id: Str) -> Report {
   claim succeeds
     == (user.role >= Role.dispatcher.rank()
       or (user.role >= Role.crew.rank() and db.roster.row(user.id) == crew_id))
+  claim if succeeds { result == saved_report(db, crew_id) }
 
   check_may_see(db, user, crew_id)
   stored = db.reports.get(crew_id) else return Report {}

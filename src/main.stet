@@ -13,7 +13,10 @@ import server/http
 import server/private_rows
 import server/saved_state
 import ./access
+import ./moves
 import ./people
+import ./recording
+import ./reports
 import ./routes
 import ./state { database }
 
@@ -24,6 +27,10 @@ claim never uses private_rows.read_as except [
   state.State.rules,
   state.State.invariants,
 ]
+
+// Each of these claims when it refuses a screen that's out of date. A new one has to as well.
+claim never uses recording.record except [reports.set_status, moves.request, moves.call_back]
+claim never uses recording.record_repeat except [reports.set_status]
 
 fn main() {
   system.private_file_modes()  // so that this machine's other users can't read what it saves

@@ -4,6 +4,7 @@ import server/backend { Tx, User }
 import ./access
 import ./plans { Plan, plan_for }
 import ./recording
+import ./saved_spec { is_crew, is_dispatcher, saved_report }
 import ./showing
 import ./snapshot
 import ./state { State }
@@ -32,12 +33,16 @@ export query options(user: User, db: State, crew_id: Text) -> List<Plan> {
 
 // The crew is in transit from now on, and covers nothing until it confirms that it has arrived.
 export mutation request(user: User, edit db: State, edit tx: Tx, seen: Seen<Plan>) {
+  spec was = saved_report(old db, seen.value.crew_id)
+
   // A crew is only sent if it's free, and nothing has happened to it since the dispatcher looked.
-  claim before recording.record(_, _, id, _, previous, _) {
-    id == seen.value.crew_id
-      and previous.status is :free(_)
-      and previous.revision == seen.value.revision
+  claim if succeeds { was.status is :free(_) and was.revision == seen.value.revision }
+
+  // It's sent to the post that the dispatcher chose, and no other crew is touched.
+  claim if succeeds {
+    saved_report(db, seen.value.crew_id).status is :moving(trip) and trip.to == seen.value.to.id
   }
+  claim db.reports.differs_only_at((old db).reports, seen.value.crew_id)
 
   access.check_may_dispatch(user)
   (crew_id, to) = (seen.value.crew_id, seen.value.to.id)
@@ -59,6 +64,20 @@ export mutation request(user: User, edit db: State, edit tx: Tx, seen: Seen<Plan
 
 // Nobody knows how far the crew has got, so it stays in transit until it confirms that it's back.
 export mutation call_back(user: User, edit db: State, edit tx: Tx, crew_id: Text, revision: Int) {
+  spec was = saved_report(old db, crew_id)
+
+  // A dispatcher can call back the move that they saw, if it's still under way, and no other.
+  claim succeeds
+    == (is_dispatcher(user)
+      and is_crew(old db, crew_id)
+      and was.revision == revision
+      and was.status is :moving(trip)
+      and not trip.is_return)
+  claim if succeeds and was.status is :moving(trip) {
+    saved_report(db, crew_id).status is :moving(back) and back.is_return and back.to == trip.from
+  }
+  claim db.reports.differs_only_at((old db).reports, crew_id)
+
   access.check_may_dispatch(user)
   (name, current) = (access.crew_name(db, crew_id), access.report(db, user, crew_id))
   :moving(trip) = current.status else fail has_changed(db, name, current)

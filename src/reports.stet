@@ -5,6 +5,7 @@ import server/backend { Tx, User }
 import ../share/standing { Place, ShownCrew }
 import ./access
 import ./recording
+import ./saved_spec { is_crew, is_dispatcher, is_on_crew, is_post, saved_report }
 import ./showing
 import ./state { State }
 import ./status { Report, Status }
@@ -35,6 +36,16 @@ fn reached_from(db: State, post_id: Str) -> List<Text> {
 // A crew confirms its arrival by saying that it's free at the post that it was sent to.
 pub type Choice = free(post_id: Text) | busy | on_break | off_duty
 
+spec fn says(choice: Choice, status: Status) -> Bool {
+  match status {
+    :free(post_id) => choice == :free(post_id)
+    :busy => choice is :busy
+    :on_break => choice is :on_break
+    :off_duty => choice is :off_duty
+    :moving(_) => false
+  }
+}
+
 // `revision` is that of the status on the caller's screen.
 export mutation set_status(
   user: User,
@@ -44,6 +55,33 @@ export mutation set_status(
   revision: Int,
   choice: Choice,
 ) {
+  spec was = saved_report(old db, crew_id)
+  spec is_own = is_on_crew(old db, user, crew_id)
+
+  // What's saved is what was pressed. It makes every earlier screen out of date, even if it's a
+  // repeat, and it's for that crew alone.
+  claim if succeeds {
+    says(choice, saved_report(db, crew_id).status)
+      and saved_report(db, crew_id).revision > was.revision
+  }
+
+  claim db.reports.differs_only_at((old db).reports, crew_id)
+
+  // A crew that has been called out never has to press twice, or stays on the board as cover.
+  claim if choice is :busy and is_crew(old db, crew_id) and (is_own or is_dispatcher(user)) {
+    succeeds and saved_report(db, crew_id).status is :busy
+  }
+
+  // Anything else that was held up on the way never undoes something newer.
+  claim if choice is not :busy and revision != was.revision {
+    saved_report(db, crew_id).status == was.status
+  }
+
+  // From a screen that's up to date, a crew can say anything, of any post that exists.
+  claim if is_own and is_crew(old db, crew_id) and revision == was.revision {
+    succeeds or (choice is :free(post_id) and not is_post(old db, post_id))
+  }
+
   status: Status = match choice {
     :free(post_id) => :free(post_id)
     :busy => :busy
