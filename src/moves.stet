@@ -36,12 +36,15 @@ export mutation request(user: User, edit db: State, edit tx: Tx, seen: Seen<Plan
   spec was = saved_report(old db, seen.value.crew_id)
 
   // A crew is only sent if it's free, and nothing has happened to it since the dispatcher looked.
-  claim if succeeds { was.status is :free(_) and was.revision == seen.value.revision }
+  claim if succeeds {
+    was.status is :free(_) and was.revision == seen.value.revision
+  }
 
   // It's sent to the post that the dispatcher chose, and no other crew is touched.
   claim if succeeds {
     saved_report(db, seen.value.crew_id).status is :moving(trip) and trip.to == seen.value.to.id
   }
+
   claim db.reports.differs_only_at((old db).reports, seen.value.crew_id)
 
   access.check_may_dispatch(user)
@@ -76,6 +79,7 @@ export mutation call_back(user: User, edit db: State, edit tx: Tx, crew_id: Text
   claim if succeeds and was.status is :moving(trip) {
     saved_report(db, crew_id).status is :moving(back) and back.is_return and back.to == trip.from
   }
+
   claim db.reports.differs_only_at((old db).reports, crew_id)
 
   access.check_may_dispatch(user)

@@ -1,8 +1,9 @@
-import calls { Seen }
+import calls { Edit, Seen }
 import tasks
 import test_tabs { css }
 import server/scenarios { TestClient, becomes_true, kill, start, wait }
 import ./board { districts_at }
+import ./crews
 import ./fixture { Fixture, crew_of, say, small_valley, status_of }
 import ./main { play }
 import ./posts
@@ -154,6 +155,17 @@ test "a crew can't move itself, and a plan that's made up or out of date is refu
 
     valley.admin.send(Server.posts.remove(Seen.of(valley.admin.send(Server.posts.list())[2])))
     expect try_request(valley.dee, plan) == "Nothing was sent, because that post has been removed."
+  })
+}
+
+test "a last tie goes by the crew's name and then the post's, as people sort them" with scenarios {
+  play(() => {
+    valley = both_at_depot()
+    _ = valley.admin.send(Server.crews.rename(valley.medic_1, Edit.of("Medic 1", "Medic 10")))
+    _ = valley.add_post("pass", ["Dale", "Edge", "Fell"])
+    plans = valley.dee.send(Server.moves.suggestions())
+    expect plans.map(plan => "{plan.crew} to {plan.to.name}")
+      == ["Medic 2 to pass", "Medic 2 to Summit", "Medic 2 to Ford"]
   })
 }
 

@@ -20,3 +20,13 @@ pub spec fn is_on_crew(db: State, user: User, crew_id: Str) -> Bool {
 
 pub spec fn is_crew(db: State, crew_id: Str) -> Bool { db.crews.row(crew_id) is not none }
 pub spec fn is_post(db: State, post_id: Str) -> Bool { db.posts.row(post_id) is not none }
+
+pub spec data Label { id: Text, name: Text }
+
+pub spec fn saved_districts(db: State) -> [Label] {
+  db.districts.entries().map(((id, district)) => Label { id, name: district.name })
+}
+
+pub spec fn reaches(db: State, post_id: Str, district_id: Str) -> Bool {
+  db.posts.row(post_id) is some(post) and post.districts.has(district_id)
+}

@@ -10,9 +10,11 @@ pub fn place(db: State, post_id: Str) -> Place {
 }
 
 pub fn places(db: State) -> List<Place> {
-  var all = db.posts.all().keys().map(id => place(db, id))
-  text_order.sort_by(edit all, post => post.name)
-  all
+  claim is_permutation(result, db.posts.entries()
+    .map(((id, post)) => Place { id, name: post.name }))
+
+  all = db.posts.all().to_list().map(((id, post)) => Place { id, name: post.name })
+  all.sorted_by(post => text_order.sort_key(post.name))
 }
 
 pub fn standing_of(db: State, status: Status) -> Standing {

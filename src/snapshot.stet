@@ -1,36 +1,57 @@
 // Reads the whole valley out of the store, for coverage.stet to work on.
+part snapshot_spec
+
 import extra/text_order
 import server/backend { User }
 import ./access
 import ./coverage { Crew, District, Post, Valley }
-import ./showing
+import ./saved_spec { Label, is_dispatcher, reaches, saved_districts, saved_report }
 import ./state { State }
 
 // Each list is in order of name, which also settles the last tie between two moves.
 pub fn valley_of(db: State, user: User) -> Valley {
-  access.check_may_dispatch(user)
-  var crews = List<Crew>()
-  for id, crew in db.crews.all().to_map() {
-    crews.push(Crew { id, name: crew.name, report: access.report(db, user, id) })
-  }
+  claim succeeds == is_dispatcher(user)
+  claim if succeeds { mirrors(result, db) }
 
-  text_order.sort_by(edit crews, crew => crew.name)
-  posts = showing.places(db).map(place => Post { id: place.id, name: place.name })
-  Valley(districts_of(db), posts, crews)
+  access.check_may_dispatch(user)
+  Valley(districts_of(db), posts_of(db), crews_of(db, user))
+}
+
+fn crews_of(db: State, user: User) -> List<Crew> {
+  claim if is_dispatcher(user) { succeeds and is_permutation(result, saved_crews(db)) }
+
+  rows = db.crews.all().to_list()
+  crews =
+    rows.map(((id, crew)) => Crew { id, name: crew.name, report: access.report(db, user, id) })
+  crews.sorted_by(crew => text_order.sort_key(crew.name))
+}
+
+fn posts_of(db: State) -> List<Post> {
+  claim is_permutation(result, saved_posts(db))
+
+  posts = db.posts.all().to_list().map(((id, post)) => Post { id, name: post.name })
+  posts.sorted_by(post => text_order.sort_key(post.name))
 }
 
 fn districts_of(db: State) -> List<District> {
-  posts = db.posts.all().to_map()
-  var districts = List<District>()
-  for id, district in db.districts.all().to_map() {
-    var reached_from = Set<Text>()
-    for post_id, post in posts {
-      if post.districts.has(id) { reached_from.add(post_id) }
-    }
+  claim is_permutation(result.map(label_of), saved_districts(db))
+  claim every district in result { has_its_posts(district, db) }
 
-    districts.push(District { id, name: district.name, posts: reached_from })
+  posts = db.posts.all().to_map()
+  rows = db.districts.all().to_list()
+  districts = rows.map(((id, row)) => District { id, name: row.name, posts: reaching(posts, id) })
+  districts.sorted_by(district => text_order.sort_key(district.name))
+}
+
+fn reaching(posts: Map<Text, state.Post>, district_id: Str) -> Set<Text> {
+  claim every id: Text {
+    result.has(id) == (posts.get(id) is some(post) and post.districts.has(district_id))
   }
 
-  text_order.sort_by(edit districts, district => district.name)
-  districts
+  var ids = Set<Text>()
+  for id, post in posts {
+    if post.districts.has(district_id) { ids.add(id) }
+  }
+
+  ids
 }
