@@ -1,7 +1,10 @@
 // What a dispatcher sees: each district's cover, and each crew's status.
+part board_spec
+
 import server/backend { User }
 import ../share/standing { Place, ShownCrew }
-import ./coverage { Cover, Valley }
+import ./coverage { Cover, Crew, Valley }
+import ./saved_spec { Label, is_dispatcher }
 import ./showing
 import ./snapshot
 import ./state { State }
@@ -33,14 +36,28 @@ pub data Board {
 }
 
 export query current(user: User, db: State) -> Board {
+  claim succeeds == is_dispatcher(user)
+  claim if succeeds { are_true_districts(db, result.districts) }
+  claim if succeeds { are_true_crews(db, result.crews) }
+
   valley = snapshot.valley_of(db, user)
   staffed = Set.of(db.roster.all().values())
+  proof tiles_are_true(valley, db)
   Board {
     districts: valley.covers.map(cover => shown_district(valley, cover)),
     posts: showing.places(db),
-    crews: valley.crews.map(crew => showing.crew(db, crew.id, crew.name, crew.report)),
+    crews: shown_crews(db, valley.crews),
     unstaffed: db.crews.all().keys().filter(id => not staffed.has(id)),
   }
+}
+
+fn shown_crews(db: State, crews: [Crew]) -> List<ShownCrew> {
+  proved require snapshot.are_saved_crews(crews, db)
+  claim are_true_crews(db, result)
+
+  shown = crews.map(crew => showing.crew(db, crew.id, crew.name, crew.report))
+  prove shown.map(it => Label { id: it.id, name: it.name }) == crews.map(snapshot.crew_label)
+  shown
 }
 
 fn shown_district(valley: Valley, cover: Cover) -> ShownDistrict {

@@ -9,7 +9,7 @@ spec fn is_free_near(crew: Crew, district: District) -> Bool {
   }
 }
 
-spec fn free_crews_near(crews: [Crew], district: District) -> Int {
+pub spec fn free_crews_near(crews: [Crew], district: District) -> Int {
   crews.count(crew => is_free_near(crew, district))
 }
 

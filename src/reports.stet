@@ -5,7 +5,7 @@ import server/backend { Tx, User }
 import ../share/standing { Place, ShownCrew }
 import ./access
 import ./recording
-import ./saved_spec { is_crew, is_dispatcher, is_on_crew, is_post, saved_report }
+import ./saved_spec { is_crew, is_dispatcher, is_on_crew, is_post, is_saved_crew, saved_report }
 import ./showing
 import ./state { State }
 import ./status { Report, Status }
@@ -16,6 +16,14 @@ pub data OwnCrew { crew: ShownCrew, districts: List<Text>, posts: List<Place> }
 
 // This is none for someone who isn't on a crew.
 export query own_crew(user: User, db: State) -> OwnCrew? {
+  claim if succeeds and result is some(own) {
+    is_on_crew(db, user, own.crew.id) and is_saved_crew(db, own.crew)
+  }
+
+  claim every id: Text {
+    if is_on_crew(db, user, id) and is_crew(db, id) { succeeds and result is not none }
+  }
+
   id = try access.own_crew(db, user)
   crew = showing.crew(db, id, access.crew_name(db, id), access.report(db, user, id))
   districts = if crew.standing.post() is some(post) { reached_from(db, post.id) } else { [] }

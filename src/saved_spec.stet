@@ -2,9 +2,10 @@
 // and on purpose share no code with what they judge.
 import server/backend { User }
 import server/private_rows
+import ../share/standing { Place, ShownCrew, Standing }
 import ./roles { Role }
 import ./state { State }
-import ./status { Report }
+import ./status { Report, Status }
 
 // A crew that has never reported is off duty.
 pub spec fn saved_report(db: State, crew_id: Str) -> Report {
@@ -21,12 +22,58 @@ pub spec fn is_on_crew(db: State, user: User, crew_id: Str) -> Bool {
 pub spec fn is_crew(db: State, crew_id: Str) -> Bool { db.crews.row(crew_id) is not none }
 pub spec fn is_post(db: State, post_id: Str) -> Bool { db.posts.row(post_id) is not none }
 
-pub spec data Label { id: Text, name: Text }
+pub data Label { id: Text, name: Text }
 
 pub spec fn saved_districts(db: State) -> [Label] {
   db.districts.entries().map(((id, district)) => Label { id, name: district.name })
 }
 
+pub spec fn saved_crews(db: State) -> [Label] {
+  db.crews.entries().map(((id, crew)) => Label { id, name: crew.name })
+}
+
 pub spec fn reaches(db: State, post_id: Str, district_id: Str) -> Bool {
   db.posts.row(post_id) is some(post) and post.districts.has(district_id)
+}
+
+pub spec fn is_free_near(db: State, crew_id: Str, district_id: Str) -> Bool {
+  match saved_report(db, crew_id).status {
+    :free(post_id) => reaches(db, post_id, district_id)
+    :moving(_) | :busy | :on_break | :off_duty => false
+  }
+}
+
+pub spec fn is_coming_near(db: State, crew_id: Str, district_id: Str) -> Bool {
+  saved_report(db, crew_id).status is :moving(trip) and reaches(db, trip.to, district_id)
+}
+
+pub spec fn is_saved_place(db: State, place: Place) -> Bool {
+  db.posts.row(place.id) is some(post) and post.name == place.name
+}
+
+// A screen has the crew's saved name and status, and the revision that it will send back.
+pub spec fn is_saved_crew(db: State, shown: ShownCrew) -> Bool {
+  report = saved_report(db, shown.id)
+  db.crews.row(shown.id) is some(crew)
+    and crew.name == shown.name
+    and shown.revision == report.revision
+    and shown.since == report.since
+    and stands_for(db, shown.standing, report.status)
+}
+
+pub spec fn stands_for(db: State, standing: Standing, status: Status) -> Bool {
+  match standing {
+    :off_duty => status is :off_duty
+    :busy => status is :busy
+    :on_break => status is :on_break
+    :free(at) => status == :free(at.id) and is_saved_place(db, at)
+    :moving(from, to) => status is :moving(trip)
+      and not trip.is_return
+      and trip.from == from.id
+      and trip.to == to.id
+      and is_saved_place(db, from)
+      and is_saved_place(db, to)
+    :returning(to) =>
+      status is :moving(trip) and trip.is_return and trip.to == to.id and is_saved_place(db, to)
+  }
 }

@@ -5,7 +5,7 @@ import extra/text_order
 import server/backend { User }
 import ./access
 import ./coverage { Crew, District, Post, Valley }
-import ./saved_spec { Label, is_dispatcher, reaches, saved_districts, saved_report }
+import ./saved_spec { Label, is_dispatcher, reaches, saved_crews, saved_districts, saved_report }
 import ./state { State }
 
 // Each list is in order of name, which also settles the last tie between two moves.
@@ -18,11 +18,12 @@ pub fn valley_of(db: State, user: User) -> Valley {
 }
 
 fn crews_of(db: State, user: User) -> List<Crew> {
-  claim if is_dispatcher(user) { succeeds and is_permutation(result, saved_crews(db)) }
+  claim if is_dispatcher(user) { succeeds and are_saved_crews(result, db) }
 
   rows = db.crews.all().to_list()
   crews =
     rows.map(((id, crew)) => Crew { id, name: crew.name, report: access.report(db, user, id) })
+  prove crews.map(crew_label) == saved_crews(db)
   crews.sorted_by(crew => text_order.sort_key(crew.name))
 }
 
@@ -34,7 +35,7 @@ fn posts_of(db: State) -> List<Post> {
 }
 
 fn districts_of(db: State) -> List<District> {
-  claim is_permutation(result.map(label_of), saved_districts(db))
+  claim is_permutation(result.map(district_label), saved_districts(db))
   claim every district in result { has_its_posts(district, db) }
 
   posts = db.posts.all().to_map()
