@@ -68,6 +68,21 @@ test "a line is kept for a week, even if its crew is removed" with scenarios {
   })
 }
 
+test "one change drops every line that's over a week old" with scenarios {
+  play(() => {
+    valley = small_valley()
+    for member in [valley.ann, valley.bo] {
+      say(member, :busy)
+      say(member, :on_break)
+    }
+
+    move_clock(169h)
+    expect latest_words(valley.dee).size == 4
+    say(valley.bo, :busy)
+    expect latest_words(valley.dee) == ["Medic 2 became busy"]
+  })
+}
+
 test "a crew can't read the log, even an empty one" with scenarios {
   play(() => {
     ann = small_valley().ann

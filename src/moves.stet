@@ -37,12 +37,16 @@ export mutation request(user: User, edit db: State, edit tx: Tx, seen: Seen<Plan
 
   // A crew is only sent if it's free, and nothing has happened to it since the dispatcher looked.
   claim if succeeds {
-    was.status is :free(_) and was.revision == seen.value.revision
+    is_dispatcher(user) and was.status is :free(_) and was.revision == seen.value.revision
   }
 
   // It's sent to the post that the dispatcher chose, and no other crew is touched.
   claim if succeeds {
-    saved_report(db, seen.value.crew_id).status is :moving(trip) and trip.to == seen.value.to.id
+    saved_report(db, seen.value.crew_id).status is :moving(trip)
+      and trip.to == seen.value.to.id
+      and was.status == :free(trip.from)
+      and not trip.is_return
+      and recording.is_recorded(old db, db, tx, seen.value.crew_id)
   }
 
   claim db.reports.differs_only_at((old db).reports, seen.value.crew_id)
@@ -77,7 +81,11 @@ export mutation call_back(user: User, edit db: State, edit tx: Tx, crew_id: Text
       and was.status is :moving(trip)
       and not trip.is_return)
   claim if succeeds and was.status is :moving(trip) {
-    saved_report(db, crew_id).status is :moving(back) and back.is_return and back.to == trip.from
+    saved_report(db, crew_id).status is :moving(back)
+      and back.is_return
+      and back.to == trip.from
+      and back.from == trip.to
+      and recording.is_recorded(old db, db, tx, crew_id)
   }
 
   claim db.reports.differs_only_at((old db).reports, crew_id)

@@ -1,9 +1,12 @@
 // The one way that a crew's status is changed, which also writes the log.
+part recording_spec
+
 import server/backend { Tx }
 import server/private_rows { Private }
 import ./account
+import ./saved_spec { saved_report }
 import ./showing
-import ./state { State, log_lifetime }
+import ./state { LogKey, State, log_lifetime }
 import ./status { Event, LogEntry, Report, Status }
 
 pub fn record(
@@ -14,6 +17,10 @@ pub fn record(
   previous: Report,
   status: Status,
 ) {
+  proved require previous == saved_report(db, crew_id) and db.crews.row(crew_id)?.name == crew_name
+  claim saved_report(db, crew_id).status == status and is_recorded(old db, db, tx, crew_id)
+  claim db.reports.differs_only_at((old db).reports, crew_id)
+
   entry = LogEntry {
     crew: crew_name,
     author_id: tx.user_id,
@@ -23,7 +30,7 @@ pub fn record(
   }
 
   revision = previous.revision + 1
-  _ = db.log.remove_range(:before(tx.now - log_lifetime))
+  drop_lines_before(edit db, tx.now - log_lifetime)
   db.log.insert((tx.now, crew_id, revision), Private(crew_id, entry))
   db.reports.put(crew_id, Private(crew_id, Report { status, since: tx.now, revision }))
 }
@@ -34,7 +41,21 @@ pub fn record_repeat(edit db: State, crew_id: Str, previous: Report) {
   db.reports.put(crew_id, Private(crew_id, Report { ..previous, revision: previous.revision + 1 }))
 }
 
+// With `remove_range`, a proof couldn't tell the time of each line that goes.
+fn drop_lines_before(edit db: State, cutoff: Moment) {
+  claim every key: LogKey {
+    identical(db.log.row(key), (old db).log.row(key))
+      or (db.log.row(key) is none and key.0 < cutoff)
+  }
+
+  while db.log.all().limit(1).keys().first() is some(oldest) and oldest.0 < cutoff {
+    db.log.remove(oldest)
+  }
+}
+
 fn event_for(db: State, earlier: Status, later: Status) -> Event {
+  claim tells(db, result, earlier, later)
+
   match showing.standing_of(db, later) {
     :off_duty => :went_off_duty
     :free(at) if earlier is :moving(trip) and trip.to == at.id => :arrived(at.name)
@@ -47,6 +68,8 @@ fn event_for(db: State, earlier: Status, later: Status) -> Event {
 }
 
 fn abandoned_post(db: State, earlier: Status, later: Status) -> Text? {
+  claim tells_of_cut(db, result, earlier, later)
+
   :moving(trip) = earlier else return none
   if later == :free(trip.to) { none } else { showing.place(db, trip.to).name }
 }

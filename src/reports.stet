@@ -75,6 +75,13 @@ export mutation set_status(
 
   claim db.reports.differs_only_at((old db).reports, crew_id)
 
+  // A change has its line in the log, and a repeat has none.
+  claim if succeeds and not says(choice, was.status) {
+    recording.is_recorded(old db, db, tx, crew_id)
+  }
+
+  claim if says(choice, was.status) { identical(db.log, (old db).log) }
+
   // A crew that has been called out never has to press twice, or stays on the board as cover.
   claim if choice is :busy and is_crew(old db, crew_id) and (is_own or is_dispatcher(user)) {
     succeeds and saved_report(db, crew_id).status is :busy

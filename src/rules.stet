@@ -17,7 +17,9 @@ pub State is saved_state.Stored {
     own_crew = if tx.role >= Role.crew.rank() { before.roster.get(tx.user_id) } else { none }
 
     only_own_name = names.all_changes(before.names, (member_id, _, _) => member_id == tx.user_id)
-    tx.guard_rule("only a supervisor can set someone else's name", is_supervisor or only_own_name)
+    kept_names =
+      tx.keeps_rule("only a supervisor can set someone else's name", is_supervisor or only_own_name)
+    proved require kept_names
 
     same_setup = districts.all_changes(before.districts, (_, _, _) => false)
       and posts.all_changes(before.posts, (_, _, _) => false)
@@ -71,7 +73,8 @@ pub State is saved_state.Stored {
       old_row is none and added.read(private_rows.read_as(added.owner))?.author_id == tx.user_id
     })
 
-    tx.guard_rule("the log names who did each thing, and isn't rewritten", is_honest)
+    kept_honesty = tx.keeps_rule("the log names who did each thing, and isn't rewritten", is_honest)
+    proved require kept_honesty
   }
 
   // Nothing refers to a row that isn't there. A release also tests these on the rows it starts
