@@ -14,7 +14,7 @@ pub spec fn free_crews_near(crews: [Crew], district: District) -> Int {
 }
 
 // The move takes a free crew from the post where it is to another one.
-spec fn Valley.allows(self, move: Move) -> Bool {
+pub spec fn Valley.allows(self, move: Move) -> Bool {
   move.crew < @crews.size
     and @crews[move.crew].report.status == :free(move.from)
     and move.to != move.from

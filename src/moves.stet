@@ -2,7 +2,7 @@
 import calls { Seen }
 import server/backend { Tx, User }
 import ./access
-import ./plans { Plan, plan_for }
+import ./plans { Plan, is_true_plan, plan_for }
 import ./recording
 import ./saved_spec { is_crew, is_dispatcher, saved_report }
 import ./showing
@@ -26,9 +26,22 @@ export query suggestions(user: User, db: State) -> List<Plan> {
 
 // Every move that one crew could make, however bad, with the best first.
 export query options(user: User, db: State, crew_id: Text) -> List<Plan> {
+  claim succeeds == is_dispatcher(user)
+  claim if succeeds {
+    every plan in result { plan.crew_id == crew_id and is_true_plan(db, plan) }
+  }
+
   valley = snapshot.valley_of(db, user)
   crew = valley.crews.find_where(crew => crew.id == crew_id) else return []
-  valley.best_first(valley.moves_of(crew)).map(move => plan_for(valley, move))
+  moves = valley.best_first(valley.moves_of(crew))
+  prove every move in moves { move.crew == crew and valley.allows(move) }
+  prove every move in moves {
+    if plan_for(valley, move) returns plan { plan.crew_id == crew_id and is_true_plan(db, plan) }
+  } by {
+    plans.plan_is_true(valley, db, move)
+  }
+
+  moves.map(move => plan_for(valley, move))
 }
 
 // The crew is in transit from now on, and covers nothing until it confirms that it has arrived.
@@ -39,6 +52,9 @@ export mutation request(user: User, edit db: State, edit tx: Tx, seen: Seen<Plan
   claim if succeeds {
     is_dispatcher(user) and was.status is :free(_) and was.revision == seen.value.revision
   }
+
+  // All that the dispatcher saw of the move's effect is still so.
+  claim if succeeds { is_true_plan(old db, seen.value) }
 
   // It's sent to the post that the dispatcher chose, and no other crew is touched.
   claim if succeeds {
@@ -58,15 +74,20 @@ export mutation request(user: User, edit db: State, edit tx: Tx, seen: Seen<Plan
   if current.revision != seen.value.revision { fail has_changed(db, name, current) }
   if to == from { fail calls.invalid("{name} is at that post already.") }
 
-  // Otherwise two dispatchers could each take one of the last two crews from a post.
-  plan = options(user, db, crew_id).first_where(plan => plan.to.id == to)
+  check_effect(user, db, seen)
+  recording.record(edit db, tx, crew_id, name, current, :moving(Trip { from, to }))
+}
+
+// Otherwise two dispatchers could each take one of the last two crews from a post.
+fn check_effect(user: User, db: State, seen: Seen<Plan>) {
+  claim if succeeds { is_true_plan(db, seen.value) }
+
+  plan = options(user, db, seen.value.crew_id).first_where(plan => plan.to.id == seen.value.to.id)
     else fail calls.invalid("Nothing was sent, because that post has been removed.")
   seen.check_unchanged(
     plan,
     "Nothing was sent, because that move's effect has changed. Look at the board again.",
   )
-
-  recording.record(edit db, tx, crew_id, name, current, :moving(Trip { from, to }))
 }
 
 // Nobody knows how far the crew has got, so it stays in transit until it confirms that it's back.

@@ -1,7 +1,10 @@
 // A move as a dispatcher sees it. A request sends the whole plan back, and is refused unless it's
 // still true.
+part plans_proofs
+part plans_spec
+
 import ../share/standing { Place }
-import ./coverage { Change, Move, Valley }
+import ./coverage { Change, Cover, Move, Valley }
 
 // The lists have the names of the districts that would change in each way. Of the gained ones,
 // `awaited` has those that the crews in `already_coming` will cover anyway.

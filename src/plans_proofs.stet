@@ -1,0 +1,124 @@
+// The lemmas that take a move in a snapshot of the valley back to the saved rows.
+part of plans
+
+// A crew is saved once, so leaving it out lowers a district's count by one at most.
+proof fn leaves_one_out(db: State, crew_id: Text, district: Label) {
+  require is_crew(db, crew_id)
+  claim crews_during(db, crew_id, district)
+    == crews_now(db, district) - Int(is_free_near(db, crew_id, district.id))
+
+  crews = saved_crews(db)
+  prove any crew in crews { crew.id == crew_id }
+  if crews.find_where(crew => crew.id == crew_id) is some(at) {
+    prove every i, crew in crews { i == at or crew.id != crew_id }
+    count_differs_at(
+      crews,
+      at,
+      crew => is_free_near(db, crew.id, district.id),
+      crew => crew.id != crew_id and is_free_near(db, crew.id, district.id),
+    )
+  }
+}
+
+proof fn move_is_saved(valley: Valley, db: State, move: Move) {
+  require snapshot.mirrors(valley, db), valley.allows(move)
+
+  spec crew = valley.crews[move.crew]
+  claim db.crews.row(crew.id) is some(row) and row.name == crew.name
+  claim crew.report == saved_report(db, crew.id)
+  claim can_move(db, crew.id, move.to)
+
+  prove any row in saved_crews(db) { row == snapshot.crew_label(crew) }
+}
+
+proof fn change_is_true(valley: Valley, db: State, move: Move, cover: Cover) {
+  require snapshot.are_saved_crews(valley.crews, db), snapshot.has_its_posts(cover.district, db)
+  require cover.free_crews == coverage.free_crews_near(valley.crews, cover.district)
+  require move.crew < valley.crews.size
+  require is_crew(db, valley.crews[move.crew].id),
+    saved_report(db, valley.crews[move.crew].id).status == :free(move.from)
+
+  spec crew_id = valley.crews[move.crew].id
+  spec district = snapshot.district_label(cover.district)
+  claim every change: Change {
+    (move.change_to(cover) == change) == would_be(db, crew_id, move.to, district, change)
+  }
+
+  snapshot.picks_agree(
+    valley.crews,
+    snapshot.crew_label,
+    saved_crews(db),
+    crew => crew.covers(cover.district),
+    crew => is_free_near(db, crew.id, district.id),
+  )
+  prove cover.free_crews == valley.crews.count(crew => crew.covers(cover.district))
+  prove cover.free_crews == crews_now(db, district)
+  leaves_one_out(db, crew_id, district)
+  prove crews_during(db, crew_id, district) >= 0
+}
+
+proof fn list_is_true(valley: Valley, db: State, move: Move, crew_id: Text, change: Change) {
+  require snapshot.mirrors(valley, db), valley.allows(move), valley.crews[move.crew].id == crew_id
+
+  spec picked = saved_districts(db).filter(it => would_be(db, crew_id, move.to, it, change))
+  claim is_permutation(names(valley, move, change), picked.map(district => district.name))
+  claim valley.covers.count(cover => move.change_to(cover) == change)
+    == saved_districts(db).count(it => would_be(db, crew_id, move.to, it, change))
+
+  move_is_saved(valley, db, move)
+  prove every cover in valley.covers {
+    (move.change_to(cover) == change)
+      == would_be(db, crew_id, move.to, snapshot.district_label(cover.district), change)
+  } by {
+    change_is_true(valley, db, move, cover)
+  }
+
+  snapshot.picks_agree(
+    valley.covers,
+    cover => snapshot.district_label(cover.district),
+    saved_districts(db),
+    cover => move.change_to(cover) == change,
+    it => would_be(db, crew_id, move.to, it, change),
+  )
+}
+
+proof fn gains_less_losses(db: State, crew_id: Text, to: Text, districts: [Label]) {
+  claim districts.count(it => would_be(db, crew_id, to, it, :gained))
+      - districts.count(it => would_be(db, crew_id, to, it, :lost))
+    == districts.count(it => crews_after(db, crew_id, to, it) > 0)
+      - districts.count(it => crews_now(db, it) > 0)
+
+  if districts.size > 0 {
+    gains_less_losses(db, crew_id, to, districts[..districts.size - 1])
+  }
+}
+
+pub proof fn benefit_is_true(valley: Valley, db: State, move: Move) {
+  require snapshot.mirrors(valley, db), valley.allows(move)
+  claim valley.benefit(move) == benefit_of(db, valley.crews[move.crew].id, move.to)
+
+  crew_id = valley.crews[move.crew].id
+  list_is_true(valley, db, move, crew_id, :gained)
+  list_is_true(valley, db, move, crew_id, :lost)
+  gains_less_losses(db, crew_id, move.to, saved_districts(db))
+}
+
+proof fn place_is_saved(valley: Valley, db: State, id: Text) {
+  require is_permutation(valley.posts, snapshot.saved_posts(db))
+  claim if place(valley, id) returns found { found.id == id and is_saved_place(db, found) }
+}
+
+pub proof fn plan_is_true(valley: Valley, db: State, move: Move) {
+  require snapshot.mirrors(valley, db), valley.allows(move)
+  claim if plan_for(valley, move) returns plan { is_true_plan(db, plan) }
+
+  crew_id = valley.crews[move.crew].id
+  move_is_saved(valley, db, move)
+  benefit_is_true(valley, db, move)
+  place_is_saved(valley, db, move.from)
+  place_is_saved(valley, db, move.to)
+  list_is_true(valley, db, move, crew_id, :gained)
+  list_is_true(valley, db, move, crew_id, :lost)
+  list_is_true(valley, db, move, crew_id, :interrupted)
+  list_is_true(valley, db, move, crew_id, :thinned)
+}

@@ -1,0 +1,74 @@
+// What it means for a plan to be true of the saved rows. As in saved_spec.stet, these definitions
+// share no code with what they judge.
+part of plans
+
+import ./saved_spec {
+  Label, is_crew, is_free_near, is_post, is_saved_place, reaches, saved_crews, saved_districts,
+  saved_report,
+}
+import ./snapshot
+import ./state { State }
+
+pub spec fn can_move(db: State, crew_id: Str, to: Str) -> Bool {
+  is_crew(db, crew_id)
+    and is_post(db, to)
+    and saved_report(db, crew_id).status is :free(from)
+    and from != to
+}
+
+// How many free crews a district has now, while one of them is driving, and once that has arrived.
+spec fn crews_now(db: State, district: Label) -> Int {
+  saved_crews(db).count(crew => is_free_near(db, crew.id, district.id))
+}
+
+spec fn crews_during(db: State, crew_id: Str, district: Label) -> Int {
+  saved_crews(db).count(crew => crew.id != crew_id and is_free_near(db, crew.id, district.id))
+}
+
+spec fn crews_after(db: State, crew_id: Str, to: Str, district: Label) -> Int {
+  crews_during(db, crew_id, district) + Int(reaches(db, to, district.id))
+}
+
+// How many more districts would be covered once the crew has arrived.
+pub spec fn benefit_of(db: State, crew_id: Str, to: Str) -> Int {
+  opaque
+  saved_districts(db).count(district => crews_after(db, crew_id, to, district) > 0)
+    - saved_districts(db).count(district => crews_now(db, district) > 0)
+}
+
+spec fn would_be(db: State, crew_id: Str, to: Str, district: Label, change: Change) -> Bool {
+  opaque
+  now = crews_now(db, district)
+  during = crews_during(db, crew_id, district)
+  after = crews_after(db, crew_id, to, district)
+  match change {
+    :gained => now == 0 and after > 0
+    :lost => now > 0 and after == 0
+    :interrupted => now > 0 and during == 0 and after > 0
+    :backed_up => now == 1 and after > 1
+    :thinned => now > 1 and after == 1
+    :unchanged => min(now, 2) == min(after, 2) and (now == 0 or during > 0)
+  }
+}
+
+spec fn lists(db: State, plan: Plan, names: [Text], change: Change) -> Bool {
+  districts = saved_districts(db).filter(it => would_be(db, plan.crew_id, plan.to.id, it, change))
+  is_permutation(names, districts.map(district => district.name))
+}
+
+pub spec fn is_true_plan(db: State, plan: Plan) -> Bool {
+  opaque
+  report = saved_report(db, plan.crew_id)
+  can_move(db, plan.crew_id, plan.to.id)
+    and db.crews.row(plan.crew_id) is some(crew)
+    and crew.name == plan.crew
+    and report.revision == plan.revision
+    and report.status == :free(plan.from.id)
+    and is_saved_place(db, plan.from)
+    and is_saved_place(db, plan.to)
+    and plan.benefit == benefit_of(db, plan.crew_id, plan.to.id)
+    and lists(db, plan, plan.gained, :gained)
+    and lists(db, plan, plan.lost, :lost)
+    and lists(db, plan, plan.interrupted, :interrupted)
+    and lists(db, plan, plan.thinned, :thinned)
+}
