@@ -2,7 +2,8 @@
 import calls { Seen }
 import server/backend { Tx, User }
 import ./access
-import ./plans { Plan, is_true_plan, plan_for }
+import ./coverage { Move }
+import ./plans { Plan, can_move, is_true_plan, no_move_beats, plan_for }
 import ./recording
 import ./saved_spec { is_crew, is_dispatcher, saved_report }
 import ./showing
@@ -14,11 +15,34 @@ const max_suggestions = 3
 
 // The best move comes first. The others each go to a different post, so that they're real choices.
 export query suggestions(user: User, db: State) -> List<Plan> {
+  claim succeeds == is_dispatcher(user)
+
+  // Each says truly what it would do, and would leave fewer districts uncovered.
+  claim if succeeds {
+    every plan in result { is_true_plan(db, plan) and plan.benefit > 0 }
+  }
+
+  // No move of any free crew beats the first. If there's none, no move would help.
+  claim if succeeds { no_move_beats(db, result.first()?.benefit else 0) }
+
   valley = snapshot.valley_of(db, user)
-  var chosen = List<Plan>()
-  for move in valley.helpful_moves() {
+  moves = first_to_each_post(valley.helpful_moves())
+  proof plans.plans_are_true(valley, db, moves)
+  proof plans.none_beats(valley, db, if moves.size > 0 { valley.benefit(moves[0]) } else { 0 })
+  moves.map(move => plan_for(valley, move))
+}
+
+fn first_to_each_post(moves: [Move]) -> List<Move> {
+  claim result.first() == moves.first() and every move in result { moves.has(move) }
+  claim result.size <= max_suggestions and result.all_distinct(move => move.to)
+
+  var chosen = List<Move>()
+  for at, move in moves {
+    invariant chosen.first() == moves[..at].first() and every it in chosen { moves.has(it) }
+    invariant chosen.size <= max_suggestions and chosen.all_distinct(it => it.to)
+
     if chosen.size == max_suggestions { break }
-    if not chosen.any(plan => plan.to.id == move.to) { chosen.push(plan_for(valley, move)) }
+    if not chosen.any(it => it.to == move.to) { chosen.push(move) }
   }
 
   chosen
@@ -31,16 +55,26 @@ export query options(user: User, db: State, crew_id: Text) -> List<Plan> {
     every plan in result { plan.crew_id == crew_id and is_true_plan(db, plan) }
   }
 
+  // There's one plan for each post that it could go to.
+  claim if succeeds {
+    every to: Text {
+      if can_move(db, crew_id, to) {
+        any plan in result { plan.to.id == to }
+      }
+    }
+  }
+
+  claim if succeeds {
+    every one in result {
+      every other in result { one.to.id != other.to.id or one == other }
+    }
+  }
+
   valley = snapshot.valley_of(db, user)
   crew = valley.crews.find_where(crew => crew.id == crew_id) else return []
   moves = valley.best_first(valley.moves_of(crew))
-  prove every move in moves { move.crew == crew and valley.allows(move) }
-  prove every move in moves {
-    if plan_for(valley, move) returns plan { plan.crew_id == crew_id and is_true_plan(db, plan) }
-  } by {
-    plans.plan_is_true(valley, db, move)
-  }
-
+  proof plans.plans_are_true(valley, db, moves)
+  proof plans.each_post_has_a_move(valley, db, crew, moves)
   moves.map(move => plan_for(valley, move))
 }
 
@@ -55,6 +89,11 @@ export mutation request(user: User, edit db: State, edit tx: Tx, seen: Seen<Plan
 
   // All that the dispatcher saw of the move's effect is still so.
   claim if succeeds { is_true_plan(old db, seen.value) }
+
+  // Any move that the dispatcher would be offered now is accepted.
+  claim if options(user, old db, seen.value.crew_id) returns offered {
+    if offered.has(seen.value) { succeeds }
+  }
 
   // It's sent to the post that the dispatcher chose, and no other crew is touched.
   claim if succeeds {
@@ -81,6 +120,9 @@ export mutation request(user: User, edit db: State, edit tx: Tx, seen: Seen<Plan
 // Otherwise two dispatchers could each take one of the last two crews from a post.
 fn check_effect(user: User, db: State, seen: Seen<Plan>) {
   claim if succeeds { is_true_plan(db, seen.value) }
+  claim if options(user, db, seen.value.crew_id) returns offered {
+    if offered.has(seen.value) { succeeds }
+  }
 
   plan = options(user, db, seen.value.crew_id).first_where(plan => plan.to.id == seen.value.to.id)
     else fail calls.invalid("Nothing was sent, because that post has been removed.")

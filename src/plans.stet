@@ -25,6 +25,7 @@ pub data Plan {
 
 pub fn plan_for(valley: Valley, move: Move) -> Plan {
   claim result.benefit == valley.benefit(move)
+  claim result.crew_id == valley.crews[move.crew].id and result.to.id == move.to
 
   crew = valley.crews[move.crew]
   gained = valley.covers.filter(cover => move.change_to(cover) is :gained)

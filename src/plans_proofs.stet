@@ -108,7 +108,7 @@ proof fn place_is_saved(valley: Valley, db: State, id: Text) {
   claim if place(valley, id) returns found { found.id == id and is_saved_place(db, found) }
 }
 
-pub proof fn plan_is_true(valley: Valley, db: State, move: Move) {
+proof fn plan_is_true(valley: Valley, db: State, move: Move) {
   require snapshot.mirrors(valley, db), valley.allows(move)
   claim if plan_for(valley, move) returns plan { is_true_plan(db, plan) }
 
@@ -121,4 +121,75 @@ pub proof fn plan_is_true(valley: Valley, db: State, move: Move) {
   list_is_true(valley, db, move, crew_id, :lost)
   list_is_true(valley, db, move, crew_id, :interrupted)
   list_is_true(valley, db, move, crew_id, :thinned)
+}
+
+pub proof fn plans_are_true(valley: Valley, db: State, moves: [Move]) {
+  require snapshot.mirrors(valley, db), every move in moves { valley.allows(move) }
+  claim every move in moves {
+    if plan_for(valley, move) returns plan { is_true_plan(db, plan) }
+  } by {
+    plan_is_true(valley, db, move)
+  }
+}
+
+// Every move that the saved rows allow is one that the snapshot allows.
+proof fn move_is_seen(valley: Valley, db: State, crew_id: Text, to: Text) {
+  require snapshot.mirrors(valley, db), can_move(db, crew_id, to)
+  claim any move: Move {
+    valley.allows(move) and valley.crews[move.crew].id == crew_id and move.to == to
+  }
+
+  prove any row in saved_crews(db) { row.id == crew_id }
+  prove any label in valley.crews.map(snapshot.crew_label) { label.id == crew_id }
+  prove any crew in valley.crews { crew.id == crew_id }
+  prove any post in snapshot.saved_posts(db) { post.id == to }
+  prove any post in valley.posts { post.id == to }
+
+  if valley.crews.find_where(crew => crew.id == crew_id) is some(crew)
+      and valley.crews[crew].report.status is :free(from) {
+    prove valley.allows(Move { crew, from, to })
+  }
+}
+
+// A limit on the benefit of the snapshot's moves is a limit on all that the saved rows allow.
+pub proof fn none_beats(valley: Valley, db: State, most: Int) {
+  require snapshot.mirrors(valley, db)
+  require every move: Move {
+    if valley.allows(move) { valley.benefit(move) <= most }
+  }
+
+  claim no_move_beats(db, most)
+
+  prove every move: Move {
+    if valley.allows(move) { benefit_of(db, valley.crews[move.crew].id, move.to) <= most }
+  } by {
+    benefit_is_true(valley, db, move)
+  }
+
+  prove every crew_id: Text {
+    every to: Text {
+      if can_move(db, crew_id, to) { benefit_of(db, crew_id, to) <= most }
+    }
+  } by {
+    move_is_seen(valley, db, crew_id, to)
+  }
+}
+
+pub proof fn each_post_has_a_move(valley: Valley, db: State, crew: Size, moves: [Move]) {
+  require snapshot.mirrors(valley, db), crew < valley.crews.size
+  require every move: Move {
+    if move.crew == crew and valley.allows(move) { moves.has(move) }
+  }
+
+  claim every to: Text {
+    if can_move(db, valley.crews[crew].id, to) {
+      any move in moves { move.to == to }
+    }
+  } by {
+    move_is_seen(valley, db, valley.crews[crew].id, to)
+    if valley.crews[crew].report.status is :free(from) {
+      prove valley.allows(Move { crew, from, to })
+      prove moves.has(Move { crew, from, to })
+    }
+  }
 }

@@ -36,6 +36,15 @@ pub spec fn benefit_of(db: State, crew_id: Str, to: Str) -> Int {
     - saved_districts(db).count(district => crews_now(db, district) > 0)
 }
 
+pub spec fn no_move_beats(db: State, benefit: Int) -> Bool {
+  opaque
+  every crew_id: Text {
+    every to: Text {
+      if can_move(db, crew_id, to) { benefit_of(db, crew_id, to) <= benefit }
+    }
+  }
+}
+
 spec fn would_be(db: State, crew_id: Str, to: Str, district: Label, change: Change) -> Bool {
   opaque
   now = crews_now(db, district)
