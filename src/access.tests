@@ -78,8 +78,10 @@ fn set_up_users(name: Str) -> Customer {
   expect signed_out.post("/_calls/sign_out", "").status() == 204
   (leaver, leaver_id) = invited("left-{name}", :supervisor, crew_id)
   (dispatcher, _) = invited("desk-{name}", :dispatcher)
-  work_a_shift(dispatcher, member, admin.send(Server.posts.list())[0].id)
   (_, spare_id) = invited("spare-{name}")
+
+  // These calls only work once, so they come after everyone who has to try them first.
+  work_a_shift(dispatcher, member, admin.send(Server.posts.list())[0].id)
   spare = Details { name: UserName("spare-{name}"), role: :crew, crew_id: none }
   _ = admin.send(Server.people.update(spare_id, Edit.of(spare, Details { ..spare, crew_id })))
   Customer {
