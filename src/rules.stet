@@ -92,26 +92,39 @@ pub State is saved_state.Stored {
 
     checks.guard_rule("a post reaches only districts that exist", districts_exist)
 
-    posts_exist = reports.all_changes(before.reports, (_, _, row) => match opened(row).status {
-      :free(post_id) => posts.has(post_id)
-      :moving(trip) => posts.has(trip.from) and posts.has(trip.to)
-      :off_duty | :busy | :on_break => true
-    })
-      and posts.all_changes(before.posts, (id, _, post) => {
-        post is not none or reports.all().values().all(row => not opened(row).status.involves(id))
-      })
+    // These two are all that a report or a request has to pass, so neither is ever refused here.
+    posts_exist = reports.all_new_values(
+      before.reports,
+      row => opened(row).status,
+      status => match status {
+        :free(post_id) => posts.has(post_id)
+        :moving(trip) => posts.has(trip.from) and posts.has(trip.to)
+        :off_duty | :busy | :on_break => true
+      },
+    )
 
-    checks.guard_rule("a crew is only at or between posts that exist", posts_exist)
+    kept_posts = checks.keeps_rule("a crew is only at or between posts that exist", posts_exist)
+    proved require kept_posts
 
     crews_exist = roster.all_new_values(before.roster, id => copy id, id => crews.has(id))
       and reports.all_changes(before.reports, (id, _, row) => {
         row is none or (crews.has(id) and row?.owner == id)
       })
-      and crews.all_changes(before.crews, (id, _, crew) => {
-        crew is not none or not (reports.has(id) or roster.all().values().has(id))
-      })
 
-    checks.guard_rule("people and reports belong to crews that exist", crews_exist)
+    kept_crews = checks.keeps_rule("people and reports belong to crews that exist", crews_exist)
+    proved require kept_crews
+
+    posts_stay = posts.all_changes(before.posts, (id, _, post) => {
+      post is not none or reports.all().values().all(row => not opened(row).status.involves(id))
+    })
+
+    checks.guard_rule("a post that's in use isn't removed", posts_stay)
+
+    crews_stay = crews.all_changes(before.crews, (id, _, crew) => {
+      crew is not none or not (reports.has(id) or roster.all().values().has(id))
+    })
+
+    checks.guard_rule("a crew that has people or a report isn't removed", crews_stay)
   }
 }
 

@@ -144,4 +144,18 @@ test "nothing is left referring to a row that isn't there" {
   expect not is_allowed("sue", :supervisor, db => db.crews.remove("two"))
   expect not is_allowed("sue", :supervisor, db => db.roster.put("cy", "three"))
   expect not may_set("ann", :crew, :busy, :free("nowhere"))
+  lost = Status.moving(Trip { from: "north", to: "nowhere" })
+  expect not may_set("dee", :dispatcher, :free("north"), lost)
+  expect not is_allowed("sue", :supervisor, :off_duty, db => {
+    db.roster.remove("ann")
+    db.crews.remove("one")
+  })
+}
+
+test "a report belongs to a crew that exists, and is kept under its id" {
+  (crew_id, owner) = (each("two", "three"), each("two", "three"))
+  expect (crew_id == "two" and owner == "two") == is_allowed("dee", :dispatcher, db => {
+    db.reports.put(crew_id, Private(owner, Report { status: :busy, revision: 1 }))
+    db.log.insert((now, crew_id, 1), entry_by("dee"))
+  })
 }
