@@ -46,6 +46,6 @@
 - A request is also refused if anything else that its confirmation showed has changed, such as which crews are already on the way.
 - A district that no post reaches counts as uncovered.
 - Two districts, two posts or two crews can't share a name, in any mix of capitals. A name has up to 40 characters.
-- A crew can only be removed while it's off duty. Someone who is disabled is taken off their crew.
+- A crew can only be removed while it's off duty. Someone who is disabled is taken off their crew, and can't be put on one until they're enabled.
 - The log keeps the names that crews, posts and people had at the time. A line that's over a week old is dropped at the next change of any crew's status.
 - The board and a crew's screen turn gray, with a warning, within 25 seconds of losing the server.

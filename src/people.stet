@@ -69,6 +69,12 @@ export mutation update(
   member = tx.members.get(id) else fail calls.not_found("That account has been removed.")
   saved = details_of(db, member)
   details = change.over(saved)
+
+  // The board would take them for someone who can report.
+  if member.disabled and details.crew_id is not none {
+    fail calls.invalid("Enable their account before you put them on a crew.")
+  }
+
   if details.role != saved.role {
     if id == staff.id {
       fail calls.forbidden("Only another supervisor can change your role.")

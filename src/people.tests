@@ -1,6 +1,7 @@
 import test_tabs { css, open_tab }
 import server/scenarios { TestClient, anonymous, checkpoint }
 import ./account { joined, mailed_code, signed_in }
+import ./board
 import ./crews
 import ./main { play }
 import ./people
@@ -103,6 +104,37 @@ test "nobody stays on a crew once they're disabled, or it's removed" with scenar
     late = Details { name: "cy", role: :crew, crew_id: one }
     expect admin.send(Server.people.invite("cy@example.com", late)) fails e
       and e.message == "That crew has been removed."
+  })
+}
+
+test "someone who is disabled can't be put back on a crew" with scenarios {
+  play(() => {
+    admin = signed_in("admin")
+    crew_id = admin.send(Server.crews.add("Medic 1"))
+    (_, ann_id) = invited("ann", :crew, crew_id)
+    admin.send(Server.people.set_disabled(ann_id, true))
+    was = details("ann", :crew)
+    rejoining = Server.people.update(ann_id, Edit.of(was, Details { ..was, crew_id }))
+    expect admin.send(rejoining) fails e
+      and e.message == "Enable their account before you put them on a crew."
+    expect admin.send(Server.board.current()).unstaffed == [crew_id]
+
+    admin.send(Server.people.set_disabled(ann_id, false))
+    _ = admin.send(rejoining)
+    expect admin.send(Server.board.current()).unstaffed.is_empty()
+  })
+}
+
+test "an invitation doesn't put someone who is disabled on a crew" with scenarios {
+  play(() => {
+    admin = signed_in("admin")
+    crew_id = admin.send(Server.crews.add("Medic 1"))
+    inviting =
+      Server.people.invite("ann@example.com", Details { name: "ann", role: :crew, crew_id })
+    admin.send(inviting)
+    admin.send(Server.people.set_disabled(id_of(admin, "ann"), true))
+    expect admin.send(inviting) fails _
+    expect admin.send(Server.board.current()).unstaffed == [crew_id]
   })
 }
 
