@@ -15,6 +15,7 @@ import server/saved_state
 import ./access
 import ./moves
 import ./people
+import ./privacy
 import ./recording
 import ./reports
 import ./routes
