@@ -48,9 +48,12 @@ proof fn changes_are_right(valley: Valley, move: Move, cover: Cover) {
 
   (crews, district) = (valley.crews, cover.district)
   others = crews[..move.crew] + crews[move.crew + 1..]
+
+  // The count is the crew that moves, if it's near, and the others.
   prove free_crews_near(crews, district)
     == free_crews_near(others, district) + Int(district.posts.has(move.from))
-  prove now == (cover.free_crews > 0)
+
+  // Only the others are still there afterward.
   prove after == (district.posts.has(move.to) or free_crews_near(others, district) > 0)
 }
 

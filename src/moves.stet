@@ -37,10 +37,7 @@ fn first_to_each_post(moves: [Move]) -> List<Move> {
   claim result.size <= max_suggestions and result.all_distinct(move => move.to)
 
   var chosen = List<Move>()
-  for at, move in moves {
-    invariant chosen.first() == moves[..at].first() and every it in chosen { moves.has(it) }
-    invariant chosen.size <= max_suggestions and chosen.all_distinct(it => it.to)
-
+  for move in moves {
     if chosen.size == max_suggestions { break }
     if not chosen.any(it => it.to == move.to) { chosen.push(move) }
   }

@@ -8,15 +8,8 @@ proof fn leaves_one_out(db: State, crew_id: Text, district: Label) {
     == crews_now(db, district) - Int(is_free_near(db, crew_id, district.id))
 
   crews = saved_crews(db)
-  prove any crew in crews { crew.id == crew_id }
   if crews.find_where(crew => crew.id == crew_id) is some(at) {
     prove every i, crew in crews { i == at or crew.id != crew_id }
-    count_differs_at(
-      crews,
-      at,
-      crew => is_free_near(db, crew.id, district.id),
-      crew => crew.id != crew_id and is_free_near(db, crew.id, district.id),
-    )
   }
 }
 
@@ -27,8 +20,6 @@ proof fn move_is_saved(valley: Valley, db: State, move: Move) {
   claim db.crews.row(crew.id) is some(row) and row.name == crew.name
   claim crew.report == saved_report(db, crew.id)
   claim can_move(db, crew.id, move.to)
-
-  prove any row in saved_crews(db) { row == snapshot.crew_label(crew) }
 }
 
 proof fn change_is_true(valley: Valley, db: State, move: Move, cover: Cover) {
@@ -140,10 +131,7 @@ proof fn move_is_seen(valley: Valley, db: State, crew_id: Text, to: Text) {
   }
 
   prove any row in saved_crews(db) { row.id == crew_id }
-  prove any label in valley.crews.map(snapshot.crew_label) { label.id == crew_id }
-  prove any crew in valley.crews { crew.id == crew_id }
   prove any post in snapshot.saved_posts(db) { post.id == to }
-  prove any post in valley.posts { post.id == to }
 
   if valley.crews.find_where(crew => crew.id == crew_id) is some(crew)
       and valley.crews[crew].report.status is :free(from) {
@@ -186,10 +174,8 @@ pub proof fn each_post_has_a_move(valley: Valley, db: State, crew: Size, moves: 
       any move in moves { move.to == to }
     }
   } by {
-    move_is_seen(valley, db, valley.crews[crew].id, to)
     if valley.crews[crew].report.status is :free(from) {
       prove valley.allows(Move { crew, from, to })
-      prove moves.has(Move { crew, from, to })
     }
   }
 }
