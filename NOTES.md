@@ -4,6 +4,7 @@
 - **Should a move get credit for a district that another crew is already driving to cover?** The spec says that a crew in transit covers nothing, so today it does. The board says who is already on the way, and of two moves with the same benefit it prefers the one that doubles up least.
 - **Does "the districts it would leave uncovered" include those that are only uncovered during the drive?** Today it doesn't: a benefit compares now with the moment of arrival. The board lists those districts beside the move, without subtracting them.
 - **When does transit begin?** Today it begins at the request, since the spec has no step for setting off. So the board doesn't count a crew that hasn't left its post yet.
+- **Should a crew that repeats "free" at the same post void a request that a dispatcher is confirming?** Today it does, and the dispatcher has to pick the move again. A repeat has to count as a report, or a held-up one could undo it.
 
 ## Rules that always hold
 

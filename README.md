@@ -12,25 +12,46 @@ Open http://127.0.0.1:8081 and sign in with those, as the first supervisor. Fill
 Anyone can create an account, but sees nothing until a supervisor gives them a role. Supervisors can demote or disable each other.
 
 ## What's proved, and what's tested
-`stet prove` shows these for every valley (src/coverage.stet). Reading the valley from the store, picking the three moves to show from the ranked list, and drawing the answers are only tested.
-- A district's count of crews is the number that are free at a post which reaches it, so a crew in transit counts for nothing.
-- A move's benefit is how many more districts would be covered once the crew has arrived.
-- Each suggested move would cover more districts than are covered now. If any move would, there's a suggestion, and no move beats the first one.
+The proofs run from the saved rows to what a query or a mutation returns. They take Stet's word for its store and for who is signed in, and say nothing of a call that panics or can't be saved. The page is only tested, both in what it draws and in what it sends back.
 
-It shows these for every mutation (src/rules.stet).
-- Only a supervisor changes the districts, the posts, the crews or who is on them.
+### Proved of what people are shown
+- The board has each district once. It's marked uncovered, one crew or more by the number of crews that are free at a post which reaches it, so a crew in transit counts for nothing. It names just those crews, and just the ones that are on the way (src/board.stet).
+- The board has each crew once, with its saved status. A crew member's screen has their own crew's (src/reports.stet).
+- A move's benefit is how many more districts would be covered once the crew has arrived. Its lists have just the districts that it would cover, leave uncovered, leave uncovered during the drive, and leave on one crew (src/plans_spec.stet).
+- Each suggested move would cover more districts than are covered now. If any move would, there's a suggestion, and no move of any free crew beats the first one. A free crew's own list has a move to every other post (src/moves.stet).
+
+Only tested: the order of names, the choice between equal moves, that the second and third suggestions are the next best, the warning that a move doubles up, the flags on the board, and the districts on a crew's screen.
+
+### Proved of reports and requests
+These are in src/reports.stet and src/moves.stet. Each screen is given the crew's saved revision, and a revision only goes up.
+- A "busy" from the crew or a dispatcher is accepted and saved, however old the screen is. From a screen that's up to date, so is any other report by the crew, unless it names a post that has gone.
+- Once a report, a request or a call-back has been accepted, no report from an earlier screen can change the status, except to busy. That holds even if the accepted report was a repeat.
+- A request is refused unless the crew is free and hasn't reported or been moved since the dispatcher looked, and the benefit and the four lists are still true. A move that's on the crew's list now is accepted, and sends that crew to that post and no other crew anywhere.
+- A call-back is accepted just when it's for the move that the dispatcher saw, and that's still on its way out.
+- Each change's line in the log says what happened, to which crew and by whom. Putting that into words is only tested, and so is dropping it after a week.
+
+### Proved of every mutation, including any that's added later
+These are in src/rules.stet, and are checked on every save as well.
+- Only a supervisor changes the districts, the posts, the crews, who is on them, or someone else's name.
 - Only someone on a crew can make it free or put it on a break. Only they or a dispatcher can make it busy or off duty.
 - Only a dispatcher sends a crew, and only from the post where it's free, or back to the post that it left.
-- Every change of status has a line in the log. What the line says is only tested.
+- Every change of status has a line in the log, under the account that made it. No line is edited, or removed before it's a week old.
+- No crew is put at or sent to a post that doesn't exist, and nobody is put on a crew that doesn't.
 
-It also shows that a crew's status can only be read for its own people and for dispatchers, and the log only for dispatchers (src/access.stet). That no reply gives them away by another route is tested.
+These are checked on every save, and not proved: a post or a crew that's in use isn't removed, and a post reaches only districts that exist.
 
-These are checked on every save, and not proved: the log names the right account and isn't rewritten, and nothing refers to a district, a post or a crew that has gone.
+### Proved of who can see what
+- A crew's status can only be read for its own people and for dispatchers, and the log only for dispatchers (src/access.stet).
+- For anyone else, a crew's saved status makes no difference to the reply or the refusal from the board, the moves, their own crew's screen or a report (src/privacy.stet). That leaves out the other routes, the log's rows, and how long a reply takes.
 
-These are tested: that an out-of-date request or report is refused while a fresh one or a "busy" is accepted, the choice between equal moves, races, lost replies, restarts, accounts, and all that the page shows. `stet test --scripts` also runs 300 districts, 60 posts and 60 crews through the built server.
+Every route is tested for leaks of a crew's status and of email addresses, and against each role (src/access.tests).
+
+### Also tested
+Races, held-up and lost requests, restarts, accounts, and that someone who is disabled stays off every crew. Generated shifts are played against two plain models, in src/shift.tests and src/old_screens.tests. `stet test --scripts` also runs 300 districts, 60 posts and 60 crews through the built server.
 
 ## Reading the code
 - src/ is the server. Start with status.stet and state.stet for the data, rules.stet and access.stet for what's allowed, coverage.stet for the arithmetic, and then reports.stet and moves.stet.
+- saved_spec.stet says what the saved rows mean, in the words that the claims use. Neither it nor any other `_spec` or `_proofs` file ever runs.
 - site/src/ is the page, with a `_screen` file for each address. share/ has what both sides use.
 - The page uses Stet's data tables, dialogs, menus, tabs, toasts and MultiSelect. The board's tiles and crew list aren't data tables, since they have one fixed order and no columns. Nor is the board in resizable panes, since it has to stack on a phone.
 
