@@ -61,3 +61,22 @@ pub fn Fixture.add_post(self, name: districts.Name, reaches: [Str]) -> Text {
   reached = @admin.send(Server.districts.list()).filter(district => reaches.has(district.name))
   @admin.send(Server.posts.add(Details { name, districts: reached.map(district => district.id) }))
 }
+
+// What a generated test has a crew say, and the status that it then has.
+pub table Word | status: Str {
+  depot    | "free at Depot"
+  ford     | "free at Ford"
+  busy     | "busy"
+  on_break | "on a break"
+  off_duty | "off duty"
+}
+
+pub fn Fixture.choice(self, word: Word) -> Choice {
+  match word {
+    :depot => :free(@depot)
+    :ford => :free(@ford)
+    :busy => :busy
+    :on_break => :on_break
+    :off_duty => :off_duty
+  }
+}

@@ -3,31 +3,13 @@
 import calls { Seen }
 import tasks
 import server/scenarios
-import ./fixture { Fixture, crew_of, say, small_valley, status_of }
+import ./fixture { Fixture, Word, crew_of, say, small_valley, status_of }
 import ./history
 import ./main { play }
 import ./moves
 import ./people { invited }
 import ./plans { Plan }
 import ./reports { Choice }
-
-table Word | status: Str {
-  depot    | "free at Depot"
-  ford     | "free at Ford"
-  busy     | "busy"
-  on_break | "on a break"
-  off_duty | "off duty"
-}
-
-fn Fixture.choice(self, word: Word) -> Choice {
-  match word {
-    :depot => :free(@depot)
-    :ford => :free(@ford)
-    :busy => :busy
-    :on_break => :on_break
-    :off_duty => :off_duty
-  }
-}
 
 type Phone = front | back
 type Step = press(Phone, Word, refreshes_first: Bool) | look | request

@@ -2,9 +2,10 @@
 import calls { Seen }
 import test_tabs { css }
 import server/scenarios { becomes_true, wait }
-import ./fixture { Fixture, crew_of, say, small_valley, status_of }
+import ./fixture { Fixture, Word, crew_of, say, small_valley, status_of }
 import ./main { play }
 import ./moves
+import ./people { invited }
 
 fn Fixture.send_to_summit(self) {
   plans = @dee.send(Server.moves.options(@medic_1))
@@ -37,5 +38,44 @@ test "a crew that taps Arrived just as it's called back isn't taken to be back"
     wait(2s)
     cab.tap(arrived)
     expect status_of(valley.ann) == "free at Depot"
+  })
+}
+
+table button_for(word: Word) -> Str {
+  :depot    => "We're free at Depot"
+  :ford     => "We're free at Ford"
+  :busy     => "We're busy"
+  :on_break => "We're on a break"
+  :off_duty => "Go off duty"
+}
+
+type News = crewmate_says(Word) | is_sent | is_called_back
+data Round { news: News, has_time_to_read: Bool, word: Word }
+
+test "no press but busy overrides news that the crew has had no time to read" (rounds: [Round; 6])
+    with scenarios, test_tabs {
+  set_time_limit(5m)
+  play(() => {
+    valley = small_valley()
+    (crewmate, _) = invited("cy", :crew, valley.medic_1)
+    cab = valley.ann.open_tab("/crew")
+    for round in rounds {
+      if round.news is :crewmate_says(word) {
+        say(crewmate, valley.choice(word))
+      } else {
+        say(crewmate, :free(valley.depot))
+        valley.send_to_summit()
+        if round.news is :is_called_back { valley.call_back() }
+      }
+
+      news = status_of(valley.ann)
+      wait(if round.has_time_to_read { 2s } else { 1s })
+      expect cab.title() == "Medic 1 is {news}"
+      if round.word is :off_duty and news == "off duty" { continue }  // It has no such button.
+
+      cab.click(button_for(round.word))
+      is_saved = round.has_time_to_read or round.word is :busy
+      expect status_of(valley.ann) == if is_saved { round.word.status } else { news }
+    }
   })
 }
