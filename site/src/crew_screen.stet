@@ -1,7 +1,6 @@
 // A crew's own screen, which is made for a phone in a cab.
 import icons { Icon }
 import locale
-import ../../share/standing { ShownCrew }
 import ../../src/reports { Choice, OwnCrew }
 import ./layout { Shell }
 import ./status_parts { Live, Since, StatusIcon, tone_of }
@@ -11,12 +10,7 @@ view CrewScreen() at "/crew" in Shell {
 
   if @found is some(own) {
     <title>"{own.crew.name} is {own.crew.standing.words()}"</title>
-    <div class="cab">
-      <Live>
-        <StatusCard own={own}/>
-        <StatusButtons own={own}/>
-      </Live>
-    </div>
+    <Cab own={own} key={own.crew.id}/>
   } else {
     <title>"My crew"</title>
     <div class="empty">
@@ -27,11 +21,40 @@ view CrewScreen() at "/crew" in Shell {
   }
 }
 
-fn report(crew: ShownCrew, choice: Choice) {
-  await Server.reports.set_status(crew.id, crew.revision, choice)
+const reading_time = 1500ms
+
+// News can change or move a button under a finger that's on its way down. So a report carries the
+// latest revision that the person can know of, which isn't always the one that's drawn.
+view Cab(own: OwnCrew) {
+  var read_revision = own.crew.revision
+
+  // The revisions that this screen's saved reports were sent with. Each led to the next revision,
+  // which isn't news here. If anything else came between them, the server refuses that one.
+  var reported_at = Set<Int>()
+
+  task wait_for_reading {
+    restart on own.crew.revision
+
+    await sleep(reading_time)
+    @read_revision = own.crew.revision
+  }
+
+  fn report(choice: Choice) {
+    var revision = @read_revision
+    while @reported_at.has(revision) { revision += 1 }
+    await Server.reports.set_status(own.crew.id, revision, choice)
+    @reported_at.add(revision)
+  }
+
+  <div class="cab">
+    <Live>
+      <StatusCard own={own} on.report={await report(value)}/>
+      <StatusButtons own={own} on.report={await report(value)}/>
+    </Live>
+  </div>
 }
 
-view StatusCard(own: OwnCrew) {
+view StatusCard(own: OwnCrew, on.report: Choice) {
   live standing = own.crew.standing
 
   <section class="status-card {tone_of(@standing)}">
@@ -52,7 +75,7 @@ view StatusCard(own: OwnCrew) {
       <p class="covering">{covering(own)}</p>
     </div>
     if @standing.destination() is some(post) {
-      <button class="primary big" on.click={await report(own.crew, :free(post.id))}>
+      <button class="primary big" on.click={await on.report(:free(post.id))}>
         <Icon name={icons.check}/>
         "We've arrived at {post.name}"
       </button>
@@ -69,18 +92,18 @@ fn covering(own: OwnCrew) -> Text {
   }
 }
 
-view StatusButtons(own: OwnCrew) {
+view StatusButtons(own: OwnCrew, on.report: Choice) {
   live standing = own.crew.standing
 
   <div class="choices">
-    <button class="big" aria-pressed={@standing is :busy} on.click={await report(own.crew, :busy)}>
+    <button class="big" aria-pressed={@standing is :busy} on.click={await on.report(:busy)}>
       <Icon name={icons.siren}/>
       "We're busy"
     </button>
     <button
       class="big"
       aria-pressed={@standing is :on_break}
-      on.click={await report(own.crew, :on_break)}
+      on.click={await on.report(:on_break)}
     >
       <Icon name={icons.coffee}/>
       "We're on a break"
@@ -96,14 +119,14 @@ view StatusButtons(own: OwnCrew) {
         class="big"
         aria-label="We're free at {post.name}"
         aria-pressed={@standing == :free(post)}
-        on.click={await report(own.crew, :free(post.id))}
+        on.click={await on.report(:free(post.id))}
       >
         {post.name}
       </button>
     }
   </div>
   if @standing is not :off_duty {
-    <button class="ghost" on.click={await report(own.crew, :off_duty)}>
+    <button class="ghost" on.click={await on.report(:off_duty)}>
       <Icon name={icons.moon}/>
       "Go off duty"
     </button>
