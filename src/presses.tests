@@ -1,4 +1,4 @@
-// What a press on a crew's phone comes to, when the screen has just changed.
+// What a press on a crew's phone comes to, when the screen has just changed or the signal is poor.
 import calls { Seen }
 import test_tabs { css }
 import server/scenarios { becomes_true, wait }
@@ -38,6 +38,20 @@ test "a crew that taps Arrived just as it's called back isn't taken to be back"
     wait(2s)
     cab.tap(arrived)
     expect status_of(valley.ann) == "free at Depot"
+  })
+}
+
+test "a crew that presses free by mistake, and then break, ends up on a break"
+    with scenarios, test_tabs {
+  play(() => {
+    valley = small_valley()
+    cab = valley.ann.open_tab("/crew")
+    cab.set_network(:late_request(1500ms))
+    cab.click("We're free at Depot")
+    wait(1s)
+    cab.click("We're on a break")
+    wait(5s)
+    expect status_of(valley.ann) == "on a break"
   })
 }
 
