@@ -1,6 +1,6 @@
 // What a press on a crew's phone comes to, when the screen has just changed or the signal is poor.
 import calls { Seen }
-import test_tabs { css }
+import test_tabs { BrowserTab, css }
 import server/scenarios { becomes_true, wait }
 import ./fixture { Fixture, Word, crew_of, say, small_valley, status_of }
 import ./main { play }
@@ -91,5 +91,60 @@ test "no press but busy overrides news that the crew has had no time to read" (r
       is_saved = round.has_time_to_read or round.word is :busy
       expect status_of(valley.ann) == if is_saved { round.word.status } else { news }
     }
+  })
+}
+
+type Signal = good | slow_request | slow_reply | lost_request | lost_reply
+
+fn set_signal(tab: BrowserTab, signal: Signal) {
+  tab.set_network(
+    match signal {
+      :good => :ok
+      :slow_request => :late_request(1900ms)
+      :slow_reply => :late_reply(1900ms)
+      :lost_request => :lost_request(1)
+      :lost_reply => :lost_reply(1)
+    },
+    only: if signal is :good { "" } else { "/_calls/reports/set_status" },
+  )
+}
+
+test "a crew's last press stands, whatever is still on its way" (signal: Signal, words: [Word; 3])
+    with scenarios, test_tabs {
+  set_time_limit(5m)
+  play(() => {
+    valley = small_valley()
+    say(valley.ann, :free(valley.summit))
+    cab = valley.ann.open_tab("/crew")
+    set_signal(cab, signal)
+    var last_word = words[0]
+    for word in words {
+      if not cab.is_visible(button_for(word)) { continue }  // It's off duty already.
+      cab.click(button_for(word))
+      last_word = word
+      wait(600ms)
+    }
+
+    wait(10s)
+    expect status_of(valley.ann) == last_word.status
+  })
+}
+
+test "presses that are on their way don't cancel a request that overtook them" (words: [Word; 3])
+    with scenarios, test_tabs {
+  set_time_limit(5m)
+  play(() => {
+    valley = small_valley()
+    say(valley.ann, :free(valley.depot))
+    cab = valley.ann.open_tab("/crew")
+    set_signal(cab, :slow_request)
+    for word in words {
+      cab.click(button_for(word))
+      wait(550ms)
+    }
+
+    valley.send_to_summit()
+    wait(10s)
+    expect status_of(valley.ann) == if words.has(:busy) { "busy" } else { "moving to Summit" }
   })
 }
