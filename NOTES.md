@@ -39,6 +39,7 @@
 - A crew starts off duty. A person reports for at most one crew, which may have any number of people, so all its shifts can be on it. A dispatcher or a supervisor can be on a crew too.
 - A crew confirms its arrival by saying that it's free at the post that it was sent to. Any other report ends the move, and the log says which post it never reached.
 - A report other than busy is refused if the crew has reported or been moved since the screen showed it, unless it repeats the current status. News counts as shown once it has been on a crew's screen for a second and a half, since it can change a button just as that's pressed.
+- Presses on one phone are sent in order, and don't count against each other, so a crew can correct one that's still on its way.
 - A repeat adds no line to the log and doesn't restart the crew's clock. But it counts as a report, so a report or a request that was made from an earlier screen is then refused.
 - A move can be called back once. The crew then stays in transit until it confirms that it's back.
 - A move that has gone unconfirmed for 20 minutes is flagged on the board, and so is a crew that's on duty with nobody on it. No status ever expires by itself.

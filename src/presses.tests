@@ -55,6 +55,23 @@ test "a crew that presses free by mistake, and then break, ends up on a break"
   })
 }
 
+test "a double tap on Arrived doesn't press the button that takes its place"
+    with scenarios, test_tabs {
+  play(() => {
+    valley = small_valley()
+    say(valley.ann, :free(valley.depot))
+    valley.send_to_summit()
+    cab = valley.ann.open_tab("/crew")
+    cab.resize(390, 800)
+    cab.point_at("We've arrived at Summit", 40.0, 30.0)
+    spot = cab.bounding_box("We've arrived at Summit")
+    cab.double_click("We've arrived at Summit")
+    wait(5s)
+    expect cab.bounding_box("We're busy").overlaps(spot)
+    expect status_of(valley.ann) == "free at Summit"
+  })
+}
+
 table button_for(word: Word) -> Str {
   :depot    => "We're free at Depot"
   :ford     => "We're free at Ford"

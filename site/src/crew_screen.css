@@ -10,6 +10,8 @@
   border-radius: calc(var(--radius) * 2);
   background: var(--tone-soft);
 }
+/* The status is about to change. The buttons stay lit, since they still take presses. */
+.sending .status-card { opacity: .6 }
 .status-card > div { --gap: .375rem }
 .status-card h1 { font-size: 2rem; line-height: 1.15; overflow-wrap: anywhere }
 

@@ -39,17 +39,20 @@ view Cab(own: OwnCrew) {
     @read_revision = own.crew.revision
   }
 
-  fn report(choice: Choice) {
-    var revision = @read_revision
+  // A press waits for the ones before it, so that a correction builds on what it corrects.
+  action report(choice: Choice, read_revision_then: Int) {
+    queue if running
+
+    var revision = read_revision_then
     while @reported_at.has(revision) { revision += 1 }
     await Server.reports.set_status(own.crew.id, revision, choice)
     @reported_at.add(revision)
   }
 
-  <div class="cab">
+  <div class="cab" class.sending={report.running}>
     <Live>
-      <StatusCard own={own} on.report={await report(value)}/>
-      <StatusButtons own={own} on.report={await report(value)}/>
+      <StatusCard own={own} on.report={report(value, @read_revision)}/>
+      <StatusButtons own={own} on.report={report(value, @read_revision)}/>
     </Live>
   </div>
 }
@@ -75,7 +78,7 @@ view StatusCard(own: OwnCrew, on.report: Choice) {
       <p class="covering">{covering(own)}</p>
     </div>
     if @standing.destination() is some(post) {
-      <button class="primary big" on.click={await on.report(:free(post.id))}>
+      <button class="primary big" on.click={on.report(:free(post.id))}>
         <Icon name={icons.check}/>
         "We've arrived at {post.name}"
       </button>
@@ -96,14 +99,14 @@ view StatusButtons(own: OwnCrew, on.report: Choice) {
   live standing = own.crew.standing
 
   <div class="choices">
-    <button class="big" aria-pressed={@standing is :busy} on.click={await on.report(:busy)}>
+    <button class="big" aria-pressed={@standing is :busy} on.click={on.report(:busy)}>
       <Icon name={icons.siren}/>
       "We're busy"
     </button>
     <button
       class="big"
       aria-pressed={@standing is :on_break}
-      on.click={await on.report(:on_break)}
+      on.click={on.report(:on_break)}
     >
       <Icon name={icons.coffee}/>
       "We're on a break"
@@ -119,14 +122,14 @@ view StatusButtons(own: OwnCrew, on.report: Choice) {
         class="big"
         aria-label="We're free at {post.name}"
         aria-pressed={@standing == :free(post)}
-        on.click={await on.report(:free(post.id))}
+        on.click={on.report(:free(post.id))}
       >
         {post.name}
       </button>
     }
   </div>
   if @standing is not :off_duty {
-    <button class="ghost" on.click={await on.report(:off_duty)}>
+    <button class="ghost" on.click={on.report(:off_duty)}>
       <Icon name={icons.moon}/>
       "Go off duty"
     </button>
