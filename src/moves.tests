@@ -298,3 +298,17 @@ test "a move shows what it interrupts, and what's awaited already" with scenario
     expect desk.is_visible("Posts with no free crew: Ford, Pass, Summit")
   })
 }
+
+test "a crew that's going to another post isn't said to be on the way to this one"
+    with scenarios, test_tabs {
+  play(() => {
+    valley = both_at_depot()
+    _ = try_request(valley.dee, best(valley.dee))
+    _ = valley.add_post("Pass", ["Dale", "Edge", "Fell"])
+    desk = valley.dee.open_tab("/board")
+    expect status_of(valley.ann) == "moving to Summit"
+    expect desk.texts(css(".best h3")) == ["Medic 2 from Depot to Pass"]
+    expect desk.texts(css(".best .alert"))
+      == ["Medic 1 is already on the way to Dale, Edge, and Fell."]
+  })
+}
