@@ -312,3 +312,30 @@ test "a crew that's going to another post isn't said to be on the way to this on
       == ["Medic 1 is already on the way to Dale, Edge, and Fell."]
   })
 }
+
+test "a warning of doubling up names just the districts that are awaited" (reaches: [Bool; 4])
+    with scenarios, test_tabs {
+  set_time_limit(5m)
+  play(() => {
+    valley = both_at_depot()
+    _ = try_request(valley.dee, best(valley.dee))  // Medic 1 goes to Summit, for Dale and Edge.
+    names: [Str] = ["Abbey", "Cross", "Dale", "Edge"]
+    var reached = List<Str>()
+    for i, name in names {
+      if reaches[i] { reached.push(name) }
+    }
+
+    _ = valley.add_post("Pass", reached)
+    desk = valley.dee.open_tab("/board")
+    desk.click("Move Medic 2")
+    desk.click("Request Medic 2 to Pass")
+    awaited = reached.filter(name => name is "Dale" | "Edge").join(" and ")
+    expected: List<Text> = if awaited.is_empty() {
+      []
+    } else {
+      ["Medic 1 is already on the way to {awaited}."]
+    }
+
+    expect desk.texts(css("dialog .alert")) == expected
+  })
+}
