@@ -214,7 +214,7 @@ test "the board offers one move to each post, and warns of doubling up" with sce
     _ = try_request(valley.admin, best(valley.admin))
     wait(2s)
     expect desk.texts(css(".best h3")) == ["Medic 2 from Depot to Summit"]
-    expect desk.is_visible("Medic 1 is already on the way there.")
+    expect desk.is_visible("Medic 1 is already on the way to Dale, Edge, and Fell.")
   })
 }
 

@@ -69,9 +69,9 @@ fn summary(plan: Plan) -> Text {
   text
 }
 
+// Those crews may be going to other posts than this plan's, so it speaks only of districts.
 fn overlap_warning(plan: Plan) -> Text? {
   if plan.already_coming.is_empty() { return none }
   verb = if plan.already_coming.size == 1 { "is" } else { "are" }
-  where_to = if plan.awaited == plan.gained { "there" } else { "to {locale.list(plan.awaited)}" }
-  "{locale.list(plan.already_coming)} {verb} already on the way {where_to}."
+  "{locale.list(plan.already_coming)} {verb} already on the way to {locale.list(plan.awaited)}."
 }
