@@ -30,3 +30,12 @@ test "a supervisor adds, renames and removes a crew on the page" with scenarios,
     expect tab.count(css("td strong")) == 0
   })
 }
+
+test "a second space doesn't make a second call sign" with scenarios {
+  play(() => {
+    admin = signed_in("admin")
+    _ = admin.send(Server.crews.add("Medic 1"))
+    expect admin.send(Server.crews.add("Medic  1")) fails e
+      and e.message == "There's already a crew called Medic 1."
+  })
+}
