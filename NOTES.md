@@ -47,7 +47,7 @@
 - The board suggests up to three moves, each to a different post. A dispatcher may request any other move, even one that does harm.
 - A request is also refused if anything else that its confirmation showed has changed, such as which crews are already on the way.
 - A district that no post reaches counts as uncovered.
-- Two districts, two posts or two crews can't share a name, in any mix of capitals. A name has up to 40 characters.
+- Two districts, two posts or two crews can't share a name, even with other capitals, extra spaces or invisible characters. A name has up to 40 characters.
 - A crew can only be removed while it's off duty. Someone who is disabled is taken off their crew, and can't be put on one until they're enabled.
 - The log keeps the names that crews, posts and people had at the time. A line that's over a week old is dropped at the next change of any crew's status.
 - The board and a crew's screen turn gray, with a warning, within 25 seconds of losing the server.
