@@ -64,11 +64,11 @@ pub fn Fixture.add_post(self, name: districts.Name, reaches: [Str]) -> Text {
 
 // What a generated test has a crew say, and the status that it then has.
 pub table Word | status: Str {
-  depot    | "free at Depot"
-  ford     | "free at Ford"
-  busy     | "busy"
-  on_break | "on a break"
-  off_duty | "off duty"
+  depot        | "free at Depot"
+  ford         | "free at Ford"
+  busy         | "busy"
+  on_break     | "on a break"
+  off_duty     | "off duty"
 }
 
 pub fn Fixture.choice(self, word: Word) -> Choice {

@@ -103,11 +103,7 @@ view StatusButtons(own: OwnCrew, on.report: Choice) {
       <Icon name={icons.siren}/>
       "We're busy"
     </button>
-    <button
-      class="big"
-      aria-pressed={@standing is :on_break}
-      on.click={on.report(:on_break)}
-    >
+    <button class="big" aria-pressed={@standing is :on_break} on.click={on.report(:on_break)}>
       <Icon name={icons.coffee}/>
       "We're on a break"
     </button>
