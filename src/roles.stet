@@ -12,6 +12,11 @@ pub table Role.rank(self) -> Int {
   :supervisor => 30
 }
 
+// Every claim about who may do what compares these ranks, so none of them could notice a slip here.
+// Someone who joins is given 0.
+claim Role.waiting.rank() == 0
+claim Role.waiting.rank() < Role.crew.rank() < Role.dispatcher.rank() < Role.supervisor.rank()
+
 pub fn with_rank(rank: Int) -> Role {
   Role.all.filter(role => role.rank() <= rank).max_by(role => role.rank()) else :waiting
 }
