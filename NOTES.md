@@ -1,10 +1,14 @@
 # Notes
 
 ## Open questions about the spec
-- **Should a move get credit for a district that another crew is already driving to cover?** The spec says that a crew in transit covers nothing, so today it does. The board says who is already on the way, and of two moves with the same benefit it prefers the one that doubles up least.
+- **Should a move get credit for a district that another crew is already driving to cover?** The spec says that a crew in transit covers nothing, so today it does. So the best move can send a second crew to the same post, and leave fewer districts covered once both have arrived than if it had stayed. The board says who is already on the way, and of two moves with the same benefit it prefers the one that doubles up least.
 - **Does "the districts it would leave uncovered" include those that are only uncovered during the drive?** Today it doesn't: a benefit compares now with the moment of arrival. The board lists those districts beside the move, without subtracting them.
 - **When does transit begin?** Today it begins at the request, since the spec has no step for setting off. So the board doesn't count a crew that hasn't left its post yet.
 - **Should a crew that repeats "free" at the same post void a request that a dispatcher is confirming?** Today it does, and the dispatcher has to pick the move again. A repeat has to count as a report, or a held-up one could undo it.
+- **Should a phone keep trying to send "busy" until it gets through?** Today it gives up after 30 seconds with no signal, and says so. The board counts the crew as cover until it presses again or a dispatcher marks it. If the phone kept trying, a "busy" could arrive long after the call was over.
+- **Should a dispatcher's "Mark as busy" be refused if the crew has changed since they chose it?** Today it's accepted however old it is, as a crew's own is. So a confirmation that was left open can end another dispatcher's move, and keep a free crew out of cover until that crew notices.
+- **Does someone who hasn't accepted their invitation count as being on a crew?** Today they do, though they can't report, so the board doesn't say "Nobody is on this crew" when they're the only one left.
+- **Should a session last for as long as it's in use?** Today it ends 30 days after signing in, even in the middle of a shift. The board or the crew's buttons are then hidden until that person signs in again.
 
 ## Rules that always hold
 

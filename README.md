@@ -23,8 +23,8 @@ The proofs run from the saved rows to what a query or a mutation returns. They t
 Only tested: the order of names, the choice between equal moves, that the second and third suggestions are the next best, the warning that a move doubles up, the flags on the board, and the districts on a crew's screen.
 
 ### Proved of reports and requests
-These are in src/reports.stet and src/moves.stet. Each screen is given the crew's saved revision, and a revision only goes up.
-- A "busy" from the crew or a dispatcher is accepted and saved, however old the screen is. From a screen that's up to date, so is any other report by the crew, unless it names a post that has gone.
+These are in src/reports.stet and src/moves.stet. Each screen is given the crew's saved revision, and a revision only goes up. That a phone sends back the one that the crew has had time to read is only tested (src/presses.tests).
+- A "busy" from the crew or a dispatcher that reaches the server is accepted and saved, however old the screen is. From a screen that's up to date, so is any other report by the crew, unless it names a post that has gone.
 - Once a report, a request or a call-back has been accepted, no report from an earlier screen can change the status, except to busy. That holds even if the accepted report was a repeat.
 - A request is refused unless the crew is free and hasn't reported or been moved since the dispatcher looked, and the benefit and the four lists are still true. A move that's on the crew's list now is accepted, and sends that crew to that post and no other crew anywhere.
 - A call-back is accepted just when it's for the move that the dispatcher saw, and that's still on its way out.
@@ -47,7 +47,7 @@ These are checked on every save, and not proved: a post or a crew that's in use 
 Every route is tested for leaks of a crew's status and of email addresses, and against each role (src/access.tests).
 
 ### Also tested
-Races, held-up and lost requests, restarts, accounts, and that someone who is disabled stays off every crew. Generated shifts are played against two plain models, in src/shift.tests and src/old_screens.tests. `stet test --scripts` also runs 300 districts, 60 posts and 60 crews through the built server.
+Races, held-up and lost requests, that a crew's last press stands on a poor signal, names that read the same, restarts, accounts, and that someone who is disabled stays off every crew. Generated shifts are played against two plain models, in src/shift.tests and src/old_screens.tests. `stet test --scripts` also runs 300 districts, 60 posts and 60 crews through the built server.
 
 ## Reading the code
 - src/ is the server. Start with status.stet and state.stet for the data, rules.stet and access.stet for what's allowed, coverage.stet for the arithmetic, and then reports.stet and moves.stet.
