@@ -1,10 +1,6 @@
 # Notes
 
 ## Open questions about the spec
-- **Should a move get credit for a district that another crew is already driving to cover?** The spec says that a crew in transit covers nothing, so today it does. So the best move can send a second crew to the same post, and leave fewer districts covered once both have arrived than if it had stayed. The board says who is already on the way, and of two moves with the same benefit it prefers the one that doubles up least.
-- **Does "the districts it would leave uncovered" include those that are only uncovered during the drive?** Today it doesn't: a benefit compares now with the moment of arrival. The board lists those districts beside the move, without subtracting them.
-- **When does transit begin?** Today it begins at the request, since the spec has no step for setting off. So the board doesn't count a crew that hasn't left its post yet.
-- **Should a crew that repeats "free" at the same post void a request that a dispatcher is confirming?** Today it does, and the dispatcher has to pick the move again. A repeat has to count as a report, or a held-up one could undo it.
 - **Should a phone keep trying to send "busy" until it gets through?** Today it gives up after 30 seconds with no signal, and says so. The board counts the crew as cover until it presses again or a dispatcher marks it. If the phone kept trying, a "busy" could arrive long after the call was over.
 - **Should a dispatcher's "Mark as busy" be refused if the crew has changed since they chose it?** Today it's accepted however old it is, as a crew's own is. So a confirmation that was left open can end another dispatcher's move, and keep a free crew out of cover until that crew notices.
 - **Does someone who hasn't accepted their invitation count as being on a crew?** Today they do, though they can't report, so the board doesn't say "Nobody is on this crew" when they're the only one left.
@@ -44,7 +40,10 @@
 - A crew confirms its arrival by saying that it's free at the post that it was sent to. Any other report ends the move, and the log says which post it never reached.
 - A report other than busy is refused if the crew has reported or been moved since the screen showed it, unless it repeats the current status. News counts as shown once it has been on a crew's screen for a second and a half, since it can change a button just as that's pressed.
 - Presses on one phone are sent in order, and don't count against each other, so a crew can correct one that's still on its way.
-- A repeat adds no line to the log and doesn't restart the crew's clock. But it counts as a report, so a report or a request that was made from an earlier screen is then refused.
+- A repeat adds no line to the log and doesn't restart the crew's clock. But it counts as a report, so a report or a request that was made from an earlier screen is then refused. A crew that repeats "free" therefore voids a request that's being confirmed, and the dispatcher has to pick the move again.
+- Transit begins at the request, so the board doesn't count a crew that has been sent and hasn't left its post yet.
+- A move's benefit compares now with the moment of arrival. Districts that are uncovered only during the drive are shown beside the move, and not subtracted.
+- A move's benefit counts a district that another crew is driving to, and the board warns of it.
 - A move can be called back once. The crew then stays in transit until it confirms that it's back.
 - A move that has gone unconfirmed for 20 minutes is flagged on the board, and so is a crew that's on duty with nobody on it. No status ever expires by itself.
 - Of moves with the same benefit, the best is the one that doubles up least with crews in transit. After that, it's the one that leaves the fewest districts uncovered, then the fewest uncovered during the drive, and then the most with a second crew. A last tie goes by the crew's name, and then the post's.
