@@ -3,11 +3,13 @@
 //     Depot    Abbey Bridge
 //     Ford           Bridge Cross
 //     Summit                      Dale Edge Fell
+import calls { Seen }
 import server/scenarios { TestClient }
 import ../share/standing { ShownCrew }
 import ./account { signed_in }
 import ./crews
 import ./districts
+import ./moves
 import ./people { invited }
 import ./posts { Details }
 import ./reports
@@ -60,6 +62,16 @@ pub fn say(member: TestClient, choice: Choice) {
 pub fn Fixture.add_post(self, name: districts.Name, reaches: [Str]) -> Text {
   reached = @admin.send(Server.districts.list()).filter(district => reaches.has(district.name))
   @admin.send(Server.posts.add(Details { name, districts: reached.map(district => district.id) }))
+}
+
+pub fn Fixture.send_to_summit(self) {
+  plans = @dee.send(Server.moves.options(@medic_1))
+  plan = plans.first_where(plan => plan.to.id == @summit) else panic("it isn't free elsewhere")
+  @dee.send(Server.moves.request(Seen.of(plan)))
+}
+
+pub fn Fixture.call_back(self) {
+  @dee.send(Server.moves.call_back(@medic_1, crew_of(@ann).revision))
 }
 
 // What a generated test has a crew say, and the status that it then has.

@@ -13,7 +13,7 @@ fn send_ann(valley: Fixture) {
   )
 }
 
-fn latest_words(dispatcher: TestClient) -> List<Text> {
+pub fn latest_words(dispatcher: TestClient) -> List<Text> {
   dispatcher.send(Server.history.latest()).map(line => "{line.crew} {line.what}")
 }
 

@@ -1,21 +1,9 @@
 // What a press on a crew's phone comes to, when the screen has just changed or the signal is poor.
-import calls { Seen }
 import test_tabs { BrowserTab, css }
 import server/scenarios { becomes_true, wait }
-import ./fixture { Fixture, Word, crew_of, say, small_valley, status_of }
+import ./fixture { Word, say, small_valley, status_of }
 import ./main { play }
-import ./moves
 import ./people { invited }
-
-fn Fixture.send_to_summit(self) {
-  plans = @dee.send(Server.moves.options(@medic_1))
-  plan = plans.first_where(plan => plan.to.id == @summit) else panic("it isn't free elsewhere")
-  @dee.send(Server.moves.request(Seen.of(plan)))
-}
-
-fn Fixture.call_back(self) {
-  @dee.send(Server.moves.call_back(@medic_1, crew_of(@ann).revision))
-}
 
 test "a crew that taps Arrived just as it's called back isn't taken to be back"
     with scenarios, test_tabs {
@@ -72,7 +60,7 @@ test "a double tap on Arrived doesn't press the button that takes its place"
   })
 }
 
-table button_for(word: Word) -> Str {
+pub table button_for(word: Word) -> Str {
   :depot    => "We're free at Depot"
   :ford     => "We're free at Ford"
   :busy     => "We're busy"
