@@ -1,8 +1,9 @@
 // What becomes of a crew's presses while its phone can't reach the server.
+import test_server
 import test_tabs { BrowserTab, css }
-import server/scenarios { becomes_true, wait }
+import server/scenarios { becomes_true, kill, start, wait }
 import ./board { districts_at }
-import ./fixture { Fixture, Word, say, small_valley, status_of }
+import ./fixture { Fixture, Word, crew_of, say, small_valley, status_of }
 import ./history { latest_words }
 import ./main { play }
 import ./presses { button_for }
@@ -84,5 +85,60 @@ test "a late busy ends a move" with scenarios, test_tabs {
     cab.set_network(:ok)
     wait(1m)
     expect latest_words(valley.dee)[0] == "Medic 1 became busy, before reaching Summit"
+  })
+}
+
+// With the last two kinds of loss the screen's queries still work, and only a save is affected.
+type Outage = offline | server_down | requests_lost | replies_lost | saves_lost | receipts_lost
+
+// The page's own retries end after 30 seconds, so these fall on both sides of that.
+table Pause | length: Duration {
+  brief     | 1s
+  short     | 25s
+  long      | 45s
+  very_long | 4m
+}
+
+fn during(outage: Outage, cab: BrowserTab, scene: fn()) {
+  always = test_server.every_time
+  match outage {
+    :offline => cab.set_network(:offline)
+    :requests_lost => cab.set_network(:lost_request(always), only: "/_calls/")
+    :replies_lost => cab.set_network(:lost_reply(always), only: "/_calls/")
+    :saves_lost => cab.set_network(:lost_request(always))
+    :receipts_lost => cab.set_network(:lost_reply(always))
+    :server_down => kill()
+  }
+
+  scene()
+  if outage is :server_down { start([]) } else { cab.set_network(:ok) }
+}
+
+test "after any outage the last press stands, unless it's a free that the phone gave up on" (
+  outage: Outage,
+  presses: [(Word, Pause); 3],
+) with scenarios, test_tabs {
+  set_time_limit(5m)
+  play(() => {
+    valley = small_valley()
+    say(valley.ann, :free(valley.summit))
+    cab = valley.ann.open_tab("/crew")
+    during(outage, cab, () => {
+      for (word, pause) in presses {
+        cab.click(button_for(word))
+        wait(pause.length)
+      }
+    })
+
+    wait(1m)
+    expect unsent(cab).is_empty()
+    (last_word, status) = (presses[2].0, status_of(valley.ann))
+    if status != last_word.status {
+      expect last_word is (:depot | :ford) and cab.count(css("[role=alert]")) > 0
+    }
+
+    // Each press that's kept is saved, and none is saved twice.
+    kept = presses.count(((word, _)) => word is not (:depot | :ford))
+    expect kept <= crew_of(valley.ann).revision - 1 <= presses.size
   })
 }
