@@ -4,6 +4,8 @@ An ambulance standby board. It shows which districts have no free crew nearby, w
 
 A crew only sees a request while its screen is open, and there's no sound or push message. So use the board beside the radio, and not in its place.
 
+With no signal, a phone keeps trying "busy", "on a break" and "off duty", and says which presses haven't been sent. Closing, reloading or leaving the crew's screen loses what's waiting. A late press meets the same rules as any held-up report, so a late "busy" is saved even over a crewmate's newer report, and the crew then has to say again that it's free.
+
 ## Starting it
     ADMIN_EMAIL=you@example.com ADMIN_PASSWORD=a-long-password stet run --watch
 
@@ -47,7 +49,7 @@ These are checked on every save, and not proved: a post or a crew that's in use 
 Every route is tested for leaks of a crew's status and of email addresses, and against each role (src/access.tests).
 
 ### Also tested
-Races, held-up and lost requests, that a crew's last press stands on a poor signal, names that read the same, restarts, accounts, and that someone who is disabled stays off every crew. Generated shifts are played against two plain models, in src/shift.tests and src/old_screens.tests. `stet test --scripts` also runs 300 districts, 60 posts and 60 crews through the built server.
+Races, held-up and lost requests, that a crew's last press stands on a poor signal and after an outage (src/no_signal.tests), names that read the same, restarts, accounts, and that someone who is disabled stays off every crew. Generated shifts are played against two plain models, in src/shift.tests and src/old_screens.tests. `stet test --scripts` also runs 300 districts, 60 posts and 60 crews through the built server.
 
 ## Reading the code
 - src/ is the server. Start with status.stet and state.stet for the data, rules.stet and access.stet for what's allowed, coverage.stet for the arithmetic, and then reports.stet and moves.stet.

@@ -6,6 +6,7 @@ import ./board { districts_at }
 import ./fixture { Fixture, Word, crew_of, say, small_valley, status_of }
 import ./history { latest_words }
 import ./main { play }
+import ./people { invited }
 import ./presses { button_for }
 
 // Ann's phone, which has just lost its signal while Medic 1 is free at Depot.
@@ -88,6 +89,35 @@ test "a late busy ends a move" with scenarios, test_tabs {
   })
 }
 
+test "a late busy is saved even over a crewmate's newer report" with scenarios, test_tabs {
+  play(() => {
+    valley = small_valley()
+    cab = cut_off_at_depot(valley)
+    for _ in 0..3 { cab.click("We're busy") }
+    expect unsent(cab) == ["Not sent yet: busy"]
+    cab.hide()
+    wait(20m)
+    say(invited("cy", :crew, valley.medic_1).0, :free(valley.ford))
+    cab.set_network(:ok)
+    wait(1m)
+    expect status_of(valley.ann) == "busy"
+  })
+}
+
+test "a free with no signal gives up, and says so" with scenarios, test_tabs {
+  play(() => {
+    valley = small_valley()
+    cab = cut_off_at_depot(valley)
+    cab.click("We're free at Ford")
+    wait(45s)
+    expect unsent(cab).is_empty()
+    cab.set_network(:ok)
+    wait(1m)
+    expect cab.is_visible("The server can't be reached. Please try again.")
+    expect status_of(valley.ann) == "free at Depot"
+  })
+}
+
 // With the last two kinds of loss the screen's queries still work, and only a save is affected.
 type Outage = offline | server_down | requests_lost | replies_lost | saves_lost | receipts_lost
 
@@ -114,6 +144,24 @@ fn during(outage: Outage, cab: BrowserTab, scene: fn()) {
   if outage is :server_down { start([]) } else { cab.set_network(:ok) }
 }
 
+test "a press whose replies are all lost is saved once, and the next builds on it"
+    with scenarios, test_tabs {
+  first = each(Word.busy, Word.ford)
+  play(() => {
+    valley = small_valley()
+    cab = valley.ann.open_tab("/crew")
+    during(:receipts_lost, cab, () => {
+      for word in [first, :on_break] {
+        cab.click(button_for(word))
+        wait(3m)
+      }
+    })
+
+    wait(1m)
+    expect status_of(valley.ann) == "on a break" and crew_of(valley.ann).revision == 2
+  })
+}
+
 test "after any outage the last press stands, unless it's a free that the phone gave up on" (
   outage: Outage,
   presses: [(Word, Pause); 3],
@@ -123,22 +171,25 @@ test "after any outage the last press stands, unless it's a free that the phone 
     valley = small_valley()
     say(valley.ann, :free(valley.summit))
     cab = valley.ann.open_tab("/crew")
+    var pressed = List<Word>()
     during(outage, cab, () => {
       for (word, pause) in presses {
+        if word is :off_duty and cab.is_visible("Off duty") { continue }  // It has no such button.
         cab.click(button_for(word))
+        pressed.push(word)
         wait(pause.length)
       }
     })
 
     wait(1m)
     expect unsent(cab).is_empty()
-    (last_word, status) = (presses[2].0, status_of(valley.ann))
+    (last_word, status) = (pressed[pressed.size - 1], status_of(valley.ann))
     if status != last_word.status {
       expect last_word is (:depot | :ford) and cab.count(css("[role=alert]")) > 0
     }
 
     // Each press that's kept is saved, and none is saved twice.
-    kept = presses.count(((word, _)) => word is not (:depot | :ford))
-    expect kept <= crew_of(valley.ann).revision - 1 <= presses.size
+    kept = pressed.count(word => word is not (:depot | :ford))
+    expect kept <= crew_of(valley.ann).revision - 1 <= pressed.size
   })
 }

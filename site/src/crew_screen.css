@@ -34,3 +34,18 @@
   outline-offset: -2px;
   background: var(--selected);
 }
+
+/* This lies over the header, where it moves no button and the page's own notices can't cover it. */
+.unsent {
+  position: fixed;
+  inset: 0 0 auto;
+  z-index: 100;
+  display: block;
+  padding-block: .5rem;
+  border-radius: 0;
+  text-align: center;
+  pointer-events: none;
+  animation: unless-quick .4s step-end;
+}
+.unsent strong { font-size: 1.125rem }
+@keyframes unless-quick { from { opacity: 0 } }

@@ -1,8 +1,10 @@
 // A crew's own screen, which is made for a phone in a cab.
 import icons { Icon }
 import locale
-import ../../src/reports { Choice, OwnCrew }
+import ../../share/standing { Standing }
+import ../../src/reports { OwnCrew }
 import ./layout { Shell }
+import ./sending
 import ./status_parts { Live, Since, StatusIcon, tone_of }
 
 view CrewScreen() at "/crew" in Shell {
@@ -32,6 +34,9 @@ view Cab(own: OwnCrew) {
   // which isn't news here. If anything else came between them, the server refuses that one.
   var reported_at = Set<Int>()
 
+  // The presses that the server hasn't answered, oldest first.
+  var unsent = List<Standing>()
+
   task wait_for_reading {
     restart on own.crew.revision
 
@@ -39,25 +44,49 @@ view Cab(own: OwnCrew) {
     @read_revision = own.crew.revision
   }
 
+  fn press(pressed: Standing) {
+    @unsent.push(pressed)
+    report(pressed, @read_revision)
+  }
+
   // A press waits for the ones before it, so that a correction builds on what it corrects.
-  action report(choice: Choice, read_revision_then: Int) {
+  action report(pressed: Standing, read_revision_then: Int) {
     queue if running
 
     var revision = read_revision_then
     while @reported_at.has(revision) { revision += 1 }
-    await Server.reports.set_status(own.crew.id, revision, choice)
+    await sending.send(own.crew.id, revision, pressed) catch error {
+      _ = @unsent.remove(0)
+      fail error
+    }
+
+    _ = @unsent.remove(0)
     @reported_at.add(revision)
   }
 
   <div class="cab" class.sending={report.running}>
     <Live>
-      <StatusCard own={own} on.report={report(value, @read_revision)}/>
-      <StatusButtons own={own} on.report={report(value, @read_revision)}/>
+      <StatusCard own={own} on.report={press(value)}/>
+      <StatusButtons own={own} on.report={press(value)}/>
     </Live>
+    if not @unsent.is_empty() { <Unsent presses={@unsent}/> }
   </div>
 }
 
-view StatusCard(own: OwnCrew, on.report: Choice) {
+view Unsent(presses: [Standing]) {
+  <div class="alert warning unsent" role="status">
+    <strong>"Not sent yet: {in_turn(presses)}"</strong>
+    <p>"Still trying. Keep this screen open."</p>
+  </div>
+}
+
+fn in_turn(presses: [Standing]) -> Text {
+  var words = presses.map(pressed => pressed.words())
+  words.dedup()
+  words.join(", then ")
+}
+
+view StatusCard(own: OwnCrew, on.report: Standing) {
   live standing = own.crew.standing
 
   <section class="status-card {tone_of(@standing)}">
@@ -78,7 +107,7 @@ view StatusCard(own: OwnCrew, on.report: Choice) {
       <p class="covering">{covering(own)}</p>
     </div>
     if @standing.destination() is some(post) {
-      <button class="primary big" on.click={on.report(:free(post.id))}>
+      <button class="primary big" on.click={on.report(:free(post))}>
         <Icon name={icons.check}/>
         "We've arrived at {post.name}"
       </button>
@@ -95,7 +124,7 @@ fn covering(own: OwnCrew) -> Text {
   }
 }
 
-view StatusButtons(own: OwnCrew, on.report: Choice) {
+view StatusButtons(own: OwnCrew, on.report: Standing) {
   live standing = own.crew.standing
 
   <div class="choices">
@@ -118,7 +147,7 @@ view StatusButtons(own: OwnCrew, on.report: Choice) {
         class="big"
         aria-label="We're free at {post.name}"
         aria-pressed={@standing == :free(post)}
-        on.click={on.report(:free(post.id))}
+        on.click={on.report(:free(post))}
       >
         {post.name}
       </button>
