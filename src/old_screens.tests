@@ -3,6 +3,7 @@
 import calls { Seen }
 import tasks
 import server/scenarios
+import ./board
 import ./fixture { Fixture, Word, crew_of, say, small_valley, status_of }
 import ./history
 import ./main { play }
@@ -12,7 +13,7 @@ import ./plans { Plan }
 import ./reports { Choice }
 
 type Phone = front | back
-type Step = press(Phone, Word, refreshes_first: Bool) | look | request
+type Step = press(Phone, Word, refreshes_first: Bool) | look | request | mark(is_busy: Bool)
 
 // The model knows nothing of revisions, only which screens have missed something.
 test "old screens are refused just as a plain model says" (steps: [Step; 20]) with scenarios {
@@ -20,7 +21,7 @@ test "old screens are refused just as a plain model says" (steps: [Step; 20]) wi
   play(() => {
     valley = small_valley()
     var status = Text("off duty"), revisions = [0, 0], has_missed = [false, false]
-    var seen: Plan? = none, has_desk_missed = false
+    var seen: Plan? = none, desk_revision = 0, has_desk_missed = false
     for step in steps {
       var is_saved = false
       match step {
@@ -39,6 +40,14 @@ test "old screens are refused just as a plain model says" (steps: [Step; 20]) wi
           offered = valley.dee.send(Server.moves.options(valley.medic_1))
           expect offered.size == if status.starts_with("free") { 2 } else { 0 }
           (seen, has_desk_missed) = (offered.first_where(plan => plan.to.name == "Summit"), false)
+          desk_revision = valley.dee.send(Server.board.current()).crews[0].revision
+        }
+        :mark(is_busy) => {
+          word: Word = if is_busy { :busy } else { :off_duty }
+          marking = Server.reports.set_status(valley.medic_1, desk_revision, valley.choice(word))
+          is_saved = word.status == status or not has_desk_missed
+          expect is_saved != (valley.dee.send(marking) fails _)
+          if is_saved { status = word.status }
         }
         :request => {
           plan = seen else continue

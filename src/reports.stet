@@ -92,6 +92,11 @@ export mutation set_status(
     saved_report(db, crew_id).status == was.status
   }
 
+  // Nobody outside the crew ends a move, or undoes a report, that they hadn't seen.
+  claim if not is_own and revision != was.revision {
+    saved_report(db, crew_id).status == was.status and identical(db.log, (old db).log)
+  }
+
   // From a screen that's up to date, a crew can say anything, of any post that exists.
   claim if is_own and is_crew(old db, crew_id) and revision == was.revision {
     succeeds or (choice is :free(post_id) and not is_post(old db, post_id))
