@@ -1,7 +1,6 @@
 # Notes
 
 ## Open questions about the spec
-- **Should a dispatcher's "Mark as busy" be refused if the crew has changed since they chose it?** Today it's accepted however old it is, as a crew's own is. So a confirmation that was left open can end another dispatcher's move, and keep a free crew out of cover until that crew notices.
 - **Does someone who hasn't accepted their invitation count as being on a crew?** Today they do, though they can't report, so the board doesn't say "Nobody is on this crew" when they're the only one left.
 - **Should a session last for as long as it's in use?** Today it ends 30 days after signing in, even in the middle of a shift. The board or the crew's buttons are then hidden until that person signs in again.
 
@@ -20,7 +19,8 @@
 - Only a crew itself can say that it's free, that it's on a break, or that it has arrived.
 - A crew can always say that it's busy, however old its screen is.
 - If a crew's last press is "busy" and its screen stays open, it becomes busy once the signal is back.
-- A report that was held up on the way never undoes a newer one, unless it says busy.
+- A report that was held up on the way never undoes a newer one, unless it's the crew's own "busy".
+- A dispatcher's mark never ends a move or undoes a report that they hadn't seen. A "busy" from someone on that crew is the crew's own, whatever their role and whichever screen it's from.
 
 ### Moves
 - A move's benefit is the districts it would cover, less the districts it would leave uncovered.
@@ -39,6 +39,7 @@
 - A crew starts off duty. A person reports for at most one crew, which may have any number of people, so all its shifts can be on it. A dispatcher or a supervisor can be on a crew too.
 - A crew confirms its arrival by saying that it's free at the post that it was sent to. Any other report ends the move, and the log says which post it never reached.
 - A report other than busy is refused if the crew has reported or been moved since the screen showed it, unless it repeats the current status. News counts as shown once it has been on a crew's screen for a second and a half, since it can change a button just as that's pressed.
+- A mark's confirmation says what the crew was when the dispatcher chose it. The mark is refused if the crew has reported or been moved since, unless it repeats the current status, and the refusal says what the crew is now.
 - Presses on one phone are sent in order, and don't count against each other, so a crew can correct one that's still on its way.
 - A phone keeps trying "busy", "on a break" and "off duty" until the server answers, and lists the presses that haven't been sent. A refusal is an answer. "Free" waits its turn, and then gives up after 30 seconds with no signal, and says so.
 - A repeat adds no line to the log and doesn't restart the crew's clock. But it counts as a report, so a report or a request that was made from an earlier screen is then refused. A crew that repeats "free" therefore voids a request that's being confirmed, and the dispatcher has to pick the move again.

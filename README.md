@@ -26,8 +26,9 @@ Only tested: the order of names, the choice between equal moves, that the second
 
 ### Proved of reports and requests
 These are in src/reports.stet and src/moves.stet. Each screen is given the crew's saved revision, and a revision only goes up. That a phone sends back the one that the crew has had time to read is only tested (src/presses.tests).
-- A "busy" from the crew or a dispatcher that reaches the server is accepted and saved, however old the screen is. From a screen that's up to date, so is any other report by the crew, unless it names a post that has gone.
-- Once a report, a request or a call-back has been accepted, no report from an earlier screen can change the status, except to busy. That holds even if the accepted report was a repeat.
+- A "busy" from anyone on the crew that reaches the server is accepted and saved, however old the screen is. From a screen that's up to date, so is any other report by the crew, unless it names a post that has gone.
+- Once a report, a request or a call-back has been accepted, no report or mark from an earlier screen can change the status, except a "busy" from someone on the crew. That holds even if the accepted report was a repeat.
+- A dispatcher's mark is accepted if their screen is up to date, or if it repeats the status. That the board sends the revision from when they chose it is only tested (src/marks.tests).
 - A request is refused unless the crew is free and hasn't reported or been moved since the dispatcher looked, and the benefit and the four lists are still true. A move that's on the crew's list now is accepted, and sends that crew to that post and no other crew anywhere.
 - A call-back is accepted just when it's for the move that the dispatcher saw, and that's still on its way out.
 - Each change's line in the log says what happened, to which crew and by whom. Putting that into words is only tested, and so is dropping it after a week.

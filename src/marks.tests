@@ -1,5 +1,5 @@
 // A dispatcher's mark, when the crew has changed since they chose it.
-import test_tabs { BrowserTab }
+import test_tabs { BrowserTab, css }
 import server/scenarios { wait }
 import ./fixture { say, small_valley, status_of }
 import ./history
@@ -30,6 +30,7 @@ test "a mark that was left open doesn't end another dispatcher's move" with scen
     expect valley.dee.send(Server.history.latest()).map(line => line.author) == ["dee", "ann"]
 
     choose_mark(desk, words)
+    expect desk.has_text(css("dialog"), "It's moving to Summit.")
     desk.click("Mark it")
     expect status_of(valley.ann) == words
   })

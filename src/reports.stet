@@ -83,7 +83,7 @@ export mutation set_status(
   claim if says(choice, was.status) { identical(db.log, (old db).log) }
 
   // A crew that has been called out never has to press twice, or stays on the board as cover.
-  claim if choice is :busy and is_crew(old db, crew_id) and (is_own or is_dispatcher(user)) {
+  claim if choice is :busy and is_crew(old db, crew_id) and is_own {
     succeeds and saved_report(db, crew_id).status is :busy
   }
 
@@ -102,6 +102,11 @@ export mutation set_status(
     succeeds or (choice is :free(post_id) and not is_post(old db, post_id))
   }
 
+  // A dispatcher's mark is accepted if they've missed nothing, or if it only repeats the status.
+  claim if choice is (:busy | :off_duty) and is_crew(old db, crew_id) and is_dispatcher(user) {
+    if revision == was.revision or says(choice, was.status) { succeeds }
+  }
+
   status: Status = match choice {
     :free(post_id) => :free(post_id)
     :busy => :busy
@@ -115,7 +120,8 @@ export mutation set_status(
   // Two people on a crew may both press the same button, so a repeat is never too late.
   if current.status == status { return recording.record_repeat(edit db, crew_id, current) }
 
-  if is_too_late(current, revision, status) {
+  is_from_crew = access.own_crew(db, user) == crew_id
+  if is_too_late(current, revision, status, is_from_crew) {
     words = showing.standing_of(db, current.status).words()
     fail calls.invalid("That wasn't saved, because {name} is now {words}. Check, and try again.")
   }
@@ -128,12 +134,12 @@ export mutation set_status(
 }
 
 // Whoever sent this report hadn't seen the latest one, which may have been a request to move.
-fn is_too_late(current: Report, seen_revision: Int, status: Status) -> Bool {
+fn is_too_late(current: Report, seen_revision: Int, status: Status, is_from_crew: Bool) -> Bool {
   // A crew that has been called out never has to press twice, or stays on the board as cover.
-  claim if status is :busy { not result }
+  claim if is_from_crew and status is :busy { not result }
 
   // A "free" that was held up on the way never undoes anything newer.
   claim if status is :free(_) { result == (seen_revision != current.revision) }
 
-  seen_revision != current.revision and status is not :busy
+  seen_revision != current.revision and not (is_from_crew and status is :busy)
 }

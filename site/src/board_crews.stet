@@ -112,7 +112,9 @@ action call_back(crew: ShownCrew, from: Place) {
 action mark(crew: ShownCrew, choice: Choice, words: Text) {
   overlap if running
 
-  detail = "It will cover nothing until the crew itself says that it's free."
+  // The mark replaces this status, which may have changed as the dispatcher chose it.
+  standing = crew.standing.words()
+  detail = "It's {standing}. It will cover nothing until the crew itself says that it's free."
   if await dialog.confirm("Mark {crew.name} as {words}?", detail, accept: "Mark it") {
     await Server.reports.set_status(crew.id, crew.revision, choice)
   }
