@@ -1,8 +1,13 @@
 // What a press on a crew's phone comes to, when a supervisor has just changed what's on it.
-import test_tabs
+import calls { Edit, Seen }
+import test_tabs { BoundingBox, BrowserTab, css }
 import server/scenarios { becomes_true, wait }
-import ./fixture { say, small_valley, status_of }
+import ./crews
+import ./districts { Name }
+import ./fixture { Fixture, say, small_valley, status_of }
 import ./main { play }
+import ./people
+import ./posts
 
 const refusal =
   "That wasn't saved, because a supervisor has just changed this screen. Check, and try again."
@@ -35,5 +40,96 @@ test "busy is saved just after a post is added" with scenarios, test_tabs {
     wait(500ms)
     cab.tap("We're busy")
     expect status_of(valley.ann) == "busy"
+  })
+}
+
+// Medic 1 is at Depot, which reaches Abbey and not Tarn.
+type Change =
+  | add_post
+  | rename_depot
+  | rename_ford
+  | remove_ford
+  | widen_depot
+  | widen_ford
+  | add_district
+  | rename_abbey
+  | rename_tarn
+  | remove_abbey
+  | add_crew
+  | rename_crew
+  | transfer_ann
+  | promote_ann
+
+const long_name: Name = "Upper Heath and the Reservoir Cottages"
+
+fn make(valley: Fixture, change: Change) {
+  admin = valley.admin
+  all_districts = admin.send(Server.districts.list())
+  (abbey, tarn) = (all_districts[0], all_districts[6])
+  [depot, ford, _] = admin.send(Server.posts.list()) else panic("the valley has three posts")
+  match change {
+    :add_post => _ = valley.add_post("Church", [])
+    :rename_depot | :rename_ford => {
+      post = if change is :rename_depot { depot } else { ford }
+      renamed = posts.Details { ..post.details, name: long_name }
+      _ = admin.send(Server.posts.update(post.id, Edit.of(post.details, renamed)))
+    }
+    :remove_ford => admin.send(Server.posts.remove(Seen.of(ford)))
+    :widen_depot | :widen_ford => {
+      post = if change is :widen_depot { depot } else { ford }
+      wider = posts.Details { ..post.details, districts: all_districts.map(it => it.id) }
+      _ = admin.send(Server.posts.update(post.id, Edit.of(post.details, wider)))
+    }
+    :add_district => _ = admin.send(Server.districts.add(long_name))
+    :rename_abbey | :rename_tarn => {
+      district = if change is :rename_abbey { abbey } else { tarn }
+      _ = admin.send(Server.districts.rename(district.id, Edit.of(district.name, long_name)))
+    }
+    :remove_abbey => admin.send(Server.districts.remove(Seen.of(abbey)))
+    :add_crew => _ = admin.send(Server.crews.add(long_name))
+    :rename_crew =>
+      _ = admin.send(Server.crews.rename(valley.medic_1, Edit.of(Name("Medic 1"), long_name)))
+    :transfer_ann | :promote_ann => {
+      ann = copy admin.send(Server.people.list())[0]
+      var details = copy ann.details
+      if change is :transfer_ann {
+        details.crew_id = valley.medic_2
+      } else {
+        details.role = :dispatcher
+      }
+
+      _ = admin.send(Server.people.update(ann.id, Edit.of(ann.details, details)))
+    }
+  }
+}
+
+fn buttons(cab: BrowserTab) -> (List<Text>, List<BoundingBox>) {
+  (cab.texts(css(".cab button")), cab.bounding_boxes(css(".cab button")))
+}
+
+// The browser says whether a button has moved, so this doesn't share the page's idea of that.
+test "any change that moves or renames a button holds up a press, and one that doesn't show never does"
+    with scenarios, test_tabs {
+  set_time_limit(5m)
+  change = Change.all[each(0..Change.all.size)]
+  play(() => {
+    valley = small_valley()
+    say(valley.ann, :free(valley.depot))
+    cab = valley.ann.open_tab("/crew")
+    cab.resize(360, 800)
+    (old_screen, old_buttons) = (cab.screen(), buttons(cab))
+    make(valley, change)
+    wait(1200ms)
+    (shows, has_moved) = (cab.screen() != old_screen, buttons(cab) != old_buttons)
+
+    cab.tap("We're on a break")
+    is_saved = status_of(valley.ann) == "on a break"
+    if has_moved { expect not is_saved }
+    if not shows { expect is_saved }
+    expect cab.is_visible(refusal) != is_saved
+
+    wait(800ms)
+    cab.tap("We're on a break")
+    expect status_of(valley.ann) == "on a break"
   })
 }
