@@ -39,6 +39,7 @@
 - A crew starts off duty. A person reports for at most one crew, which may have any number of people, so all its shifts can be on it. A dispatcher or a supervisor can be on a crew too.
 - A crew confirms its arrival by saying that it's free at the post that it was sent to. Any other report ends the move, and the log says which post it never reached.
 - A report other than busy is refused if the crew has reported or been moved since the screen showed it, unless it repeats the current status. News counts as shown once it has been on a crew's screen for a second and a half, since it can change a button just as that's pressed.
+- A supervisor's change that may move or rename a crew's buttons is news too. For a second and a half after it shows, the phone refuses any press but "busy", and says why. That covers adding, renaming or removing a post, changing the districts that the screen lists, renaming the crew, and changing the person's crew or role. A press that was made before the change still goes.
 - A mark's confirmation says what the crew was when the dispatcher chose it. The mark is refused if the crew has reported or been moved since, unless it repeats the current status, and the refusal says what the crew is now.
 - Presses on one phone are sent in order, and don't count against each other, so a crew can correct one that's still on its way.
 - A phone keeps trying "busy", "on a break" and "off duty" until the server answers, and lists the presses that haven't been sent. A refusal is an answer. "Free" waits its turn, and then gives up after 30 seconds with no signal, and says so.

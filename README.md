@@ -25,7 +25,7 @@ The proofs run from the saved rows to what a query or a mutation returns. They t
 Only tested: the order of names, the choice between equal moves, that the second and third suggestions are the next best, the warning that a move doubles up, the flags on the board, and the districts on a crew's screen.
 
 ### Proved of reports and requests
-These are in src/reports.stet and src/moves.stet. Each screen is given the crew's saved revision, and a revision only goes up. That a phone sends back the one that the crew has had time to read is only tested (src/presses.tests).
+These are in src/reports.stet and src/moves.stet. Each screen is given the crew's saved revision, and a revision only goes up. That a phone sends back the one that the crew has had time to read is only tested (src/presses.tests), and so is the wait after a supervisor moves its buttons (src/moved_buttons.tests).
 - A "busy" from anyone on the crew that reaches the server is accepted and saved, however old the screen is. From a screen that's up to date, so is any other report by the crew, unless it names a post that has gone.
 - Once a report, a request or a call-back has been accepted, no report or mark from an earlier screen can change the status, except a "busy" from someone on the crew. That holds even if the accepted report was a repeat.
 - A dispatcher's mark is accepted if their screen is up to date, or if it repeats the status. That the board sends the revision from when they chose it is only tested (src/marks.tests).

@@ -43,6 +43,34 @@ test "busy is saved just after a post is added" with scenarios, test_tabs {
   })
 }
 
+test "a press that was waiting for the signal isn't refused for a later change"
+    with scenarios, test_tabs {
+  play(() => {
+    valley = small_valley()
+    cab = valley.ann.open_tab("/crew")
+    cab.set_network(:offline)
+    cab.click("We're on a break")
+    wait(2m)
+    _ = valley.add_post("Church", [])
+    cab.set_network(:ok)
+    expect becomes_true(1m, () => status_of(valley.ann) == "on a break")
+  })
+}
+
+test "a second change starts the wait again, even if it undoes the first"
+    with scenarios, test_tabs {
+  play(() => {
+    valley = small_valley()
+    cab = valley.ann.open_tab("/crew")
+    _ = valley.add_post("Church", [])
+    wait(1s)
+    valley.admin.send(Server.posts.remove(Seen.of(valley.admin.send(Server.posts.list())[0])))
+    wait(1200ms)
+    cab.click("We're free at Depot")
+    expect status_of(valley.ann) == "off duty" and cab.is_visible(refusal)
+  })
+}
+
 // Medic 1 is at Depot, which reaches Abbey and not Tarn.
 type Change =
   | add_post

@@ -1,18 +1,23 @@
 // A crew's own screen, which is made for a phone in a cab.
+import calls
 import icons { Icon }
 import locale
 import ../../share/standing { Standing }
+import ../../src/account
 import ../../src/reports { OwnCrew }
 import ./layout { Shell }
+import ./rearranging { reading_time }
 import ./sending
 import ./status_parts { Live, Since, StatusIcon, tone_of }
 
 view CrewScreen() at "/crew" in Shell {
+  live me = await Server.account.me()
   live found = await Server.reports.own_crew()
+  live rearrangement = rearranging.watch(@found, @me.role)
 
   if @found is some(own) {
     <title>"{own.crew.name} is {own.crew.standing.words()}"</title>
-    <Cab own={own} key={own.crew.id}/>
+    <Cab own={own} is_rearranged={@rearrangement.is_recent} key={own.crew.id}/>
   } else {
     <title>"My crew"</title>
     <div class="empty">
@@ -23,11 +28,9 @@ view CrewScreen() at "/crew" in Shell {
   }
 }
 
-const reading_time = 1500ms
-
 // News can change or move a button under a finger that's on its way down. So a report carries the
 // latest revision that the person can know of, which isn't always the one that's drawn.
-view Cab(own: OwnCrew) {
+view Cab(own: OwnCrew, is_rearranged: Bool) {
   var read_revision = own.crew.revision
 
   // The revisions that this screen's saved reports were sent with. Each led to the next revision,
@@ -45,6 +48,12 @@ view Cab(own: OwnCrew) {
   }
 
   fn press(pressed: Standing) {
+    if is_rearranged and pressed is not :busy {
+      fail calls.invalid(
+        "That wasn't saved, because a supervisor has just changed this screen. Check, and try again."
+      )
+    }
+
     @unsent.push(pressed)
     report(pressed, @read_revision)
   }
