@@ -2,7 +2,6 @@
 
 ## Open questions about the spec
 - **Does someone who hasn't accepted their invitation count as being on a crew?** Today they do, though they can't report, so the board doesn't say "Nobody is on this crew" when they're the only one left.
-- **Should a session last for as long as it's in use?** Today it ends 30 days after signing in, even in the middle of a shift. The board or the crew's buttons are then hidden until that person signs in again.
 
 ## Rules that always hold
 

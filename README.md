@@ -13,6 +13,8 @@ Open http://127.0.0.1:8081 and sign in with those, as the first supervisor. Fill
 
 Anyone can create an account, but sees nothing until a supervisor gives them a role. Supervisors can demote or disable each other.
 
+A sign-in ends after 30 days without use, or 365 days after it began, whichever comes first. An open board or crew's screen counts as use, but the 365 days can still run out in the middle of a shift. Disabling someone signs them out at once.
+
 ## What's proved, and what's tested
 The proofs run from the saved rows to what a query or a mutation returns. They take Stet's word for its store and for who is signed in, and say nothing of a call that panics or can't be saved. The page is only tested, both in what it draws and in what it sends back.
 
@@ -50,7 +52,7 @@ These are checked on every save, and not proved: a post or a crew that's in use 
 Every route is tested for leaks of a crew's status and of email addresses, and against each role (src/access.tests).
 
 ### Also tested
-Races, held-up and lost requests, that a crew's last press stands on a poor signal and after an outage (src/no_signal.tests), names that read the same, restarts, accounts, and that someone who is disabled stays off every crew. Generated shifts are played against two plain models, in src/shift.tests and src/old_screens.tests. `stet test --scripts` also runs 300 districts, 60 posts and 60 crews through the built server.
+Races, held-up and lost requests, that a crew's last press stands on a poor signal and after an outage (src/no_signal.tests), names that read the same, restarts, accounts, how long a sign-in lasts, and that someone who is disabled stays off every crew. Generated shifts are played against two plain models, in src/shift.tests and src/old_screens.tests. `stet test --scripts` also runs 300 districts, 60 posts and 60 crews through the built server.
 
 ## Reading the code
 - src/ is the server. Start with status.stet and state.stet for the data, rules.stet and access.stet for what's allowed, coverage.stet for the arithmetic, and then reports.stet and moves.stet.

@@ -1,6 +1,7 @@
 // The server's routes.
 import server/backend
 import server/http
+import server/verbs { Verbs }
 import ./account
 import ./account_mail
 import ./board
@@ -34,6 +35,10 @@ pub fn add(edit router: backend.Router) {
   reports.add_routes(edit router)
   reset.add_routes(edit router)
   backend.add_sign_out(edit router, database)
+
+  // An open board or crew's screen asks for this. Just identifying the caller counts as use.
+  router.read("GET /in-use", (_: http.SignedIn<Text>) => http.empty(204))
+
   router.background(() => account_mail.send_codes(database))
   router.background(() => account_mail.send_links(database))
 }

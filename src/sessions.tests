@@ -80,6 +80,7 @@ test "any open board or crew's screen keeps its sign-in, until one of three thin
       }
     }
 
+    tab.show()  // A hidden tab needn't notice until someone looks at it.
     wait(15s)
     expect tab.is_visible("Sign in")
   })

@@ -68,6 +68,8 @@ pub const store_options: saved_state.Options = saved_state.Options {
   members: members.Options {
     token_transport: :cookie,
     names: :confirmed_emails,
+    lifetime: 24h * 365,
+    idle_timeout: 24h * 30,
     top_role: Role.supervisor.rank(),  // so that a supervisor who leaves can be removed by another
   },
 }

@@ -11,7 +11,7 @@ import ./board_moves { Suggestions }
 import ./layout { Shell }
 import ./log_screen { LatestLines }
 import ./move_dialogs { OptionsDialog, RequestDialog }
-import ./status_parts { Live }
+import ./status_parts { Live, stay_signed_in }
 
 view BoardScreen() at "/board" in Shell {
   live me = await Server.account.me()
@@ -23,6 +23,8 @@ view BoardScreen() at "/board" in Shell {
   // This is a copy, so what the dispatcher confirms stays the same while the board changes behind
   // it.
   var picked: Plan? = none
+
+  task count_as_use { await stay_signed_in() }
 
   if @shown.districts.is_empty() or @shown.posts.is_empty() or @shown.crews.is_empty() {
     <NotSetUp may_supervise={@me.may_supervise}/>

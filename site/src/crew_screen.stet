@@ -8,12 +8,14 @@ import ../../src/reports { OwnCrew }
 import ./layout { Shell }
 import ./rearranging { reading_time }
 import ./sending
-import ./status_parts { Live, Since, StatusIcon, tone_of }
+import ./status_parts { Live, Since, StatusIcon, stay_signed_in, tone_of }
 
 view CrewScreen() at "/crew" in Shell {
   live me = await Server.account.me()
   live found = await Server.reports.own_crew()
   live rearrangement = rearranging.watch(@found, @me.role)
+
+  task count_as_use { await stay_signed_in() }
 
   if @found is some(own) {
     <title>"{own.crew.name} is {own.crew.standing.words()}"</title>

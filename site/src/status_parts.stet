@@ -1,6 +1,7 @@
 // What the board and a crew's screen share.
 import icons { Icon }
 import notices
+import web
 import widgets/relative_time { RelativeTime }
 import ../../share/standing { Standing }
 import ../../src/account
@@ -59,4 +60,13 @@ pub view Live(children: view()) {
     </p>
   }
   <div class="stack live" class.stale={@is_stale}>children()</div>
+}
+
+// Keeps the sign-in from going idle, for as long as it's awaited. A query won't do, since one that
+// the page makes by itself doesn't count as use. The queries report an outage or a sign-out.
+pub fn stay_signed_in() {
+  loop {
+    await sleep(10s)
+    _ = await web.send("/in-use", web.Request { is_unattended: false })
+  }
 }
