@@ -19,7 +19,7 @@ pub fn invited(name: Str, role: Role = :crew, crew_id: Text? = none) -> (TestCli
 
 fn details(name: UserName, role: Role) -> Details { Details { name, role, crew_id: none } }
 
-fn id_of(staff: TestClient, name: Str) -> Text {
+pub fn id_of(staff: TestClient, name: Str) -> Text {
   everyone = staff.send(Server.people.list())
   copy (everyone.first_where(it => it.email == "{name}@example.com") else panic("not listed")).id
 }
