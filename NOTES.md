@@ -1,7 +1,7 @@
 # Notes
 
 ## Open questions about the spec
-- **Does someone who hasn't accepted their invitation count as being on a crew?** Today they do, though they can't report, so the board doesn't say "Nobody is on this crew" when they're the only one left.
+None.
 
 ## Rules that always hold
 
@@ -47,7 +47,7 @@
 - A move's benefit compares now with the moment of arrival. Districts that are uncovered only during the drive are shown beside the move, and not subtracted.
 - A move's benefit counts a district that another crew is driving to, and the board warns of it.
 - A move can be called back once. The crew then stays in transit until it confirms that it's back.
-- A move that has gone unconfirmed for 20 minutes is flagged on the board, and so is a crew that's on duty with nobody on it. No status ever expires by itself.
+- A move that has gone unconfirmed for 20 minutes is flagged on the board, and so is a crew that's on duty with nobody on it. Someone who is invited doesn't count for that flag until they accept. No status ever expires by itself.
 - Of moves with the same benefit, the best is the one that doubles up least with crews in transit. After that, it's the one that leaves the fewest districts uncovered, then the fewest uncovered during the drive, and then the most with a second crew. A last tie goes by the crew's name, and then the post's.
 - The board suggests up to three moves, each to a different post. A dispatcher may request any other move, even one that does harm.
 - A request is also refused if anything else that its confirmation showed has changed, such as which crews are already on the way.

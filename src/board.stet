@@ -3,11 +3,12 @@ part board_spec
 
 import server/backend { User }
 import ../share/standing { Place, ShownCrew }
+import ./access
 import ./coverage { Cover, Crew, Valley }
 import ./saved_spec { Label, is_dispatcher }
 import ./showing
 import ./snapshot
-import ./state { State }
+import ./state { State, database }
 
 pub type Level = uncovered | one_crew | covered
 
@@ -27,13 +28,7 @@ pub data ShownDistrict {
   has_post: Bool,
 }
 
-// `unstaffed` has the ids of the crews that nobody can report for.
-pub data Board {
-  districts: List<ShownDistrict>,
-  posts: List<Place>,
-  crews: List<ShownCrew>,
-  unstaffed: List<Text>,
-}
+pub data Board { districts: List<ShownDistrict>, posts: List<Place>, crews: List<ShownCrew> }
 
 export query current(user: User, db: State) -> Board {
   claim succeeds == is_dispatcher(user)
@@ -41,14 +36,25 @@ export query current(user: User, db: State) -> Board {
   claim if succeeds { are_true_crews(db, result.crews) }
 
   valley = snapshot.valley_of(db, user)
-  staffed = Set.of(db.roster.all().values())
   proof tiles_are_true(valley, db)
   Board {
     districts: valley.covers.map(cover => shown_district(valley, cover)),
     posts: showing.places(db),
     crews: shown_crews(db, valley.crews),
-    unstaffed: db.crews.all().keys().filter(id => not staffed.has(id)),
   }
+}
+
+// The ids of the crews that nobody can report for. This is apart from `current` since it needs the
+// accounts, and a query that reads those is only run again every two seconds.
+export query unstaffed(user: User) -> List<Text> {
+  access.check_may_dispatch(user)
+  (db, accounts) = (database.state(), database.members())
+  var staffed = Set<Text>()
+  for user_id, crew_id in db.roster.all().to_map() {
+    if accounts.get(user_id) is some(member) and not member.invited { staffed.add(crew_id) }
+  }
+
+  db.crews.all().keys().filter(id => not staffed.has(id))
 }
 
 fn shown_crews(db: State, crews: [Crew]) -> List<ShownCrew> {

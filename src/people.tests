@@ -117,11 +117,11 @@ test "someone who is disabled can't be put back on a crew" with scenarios {
     rejoining = Server.people.update(ann_id, Edit.of(was, Details { ..was, crew_id }))
     expect admin.send(rejoining) fails e
       and e.message == "Enable their account before you put them on a crew."
-    expect admin.send(Server.board.current()).unstaffed == [crew_id]
+    expect admin.send(Server.board.unstaffed()) == [crew_id]
 
     admin.send(Server.people.set_disabled(ann_id, false))
     _ = admin.send(rejoining)
-    expect admin.send(Server.board.current()).unstaffed.is_empty()
+    expect admin.send(Server.board.unstaffed()).is_empty()
   })
 }
 
@@ -134,7 +134,7 @@ test "an invitation doesn't put someone who is disabled on a crew" with scenario
     admin.send(inviting)
     admin.send(Server.people.set_disabled(id_of(admin, "ann"), true))
     expect admin.send(inviting) fails _
-    expect admin.send(Server.board.current()).unstaffed == [crew_id]
+    expect admin.send(Server.board.unstaffed()) == [crew_id]
   })
 }
 

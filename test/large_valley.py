@@ -77,6 +77,7 @@ def check_large_valley():
     board, plans = timed("board/current"), timed("moves/suggestions")
     assert sum(district["level"] != "uncovered" for district in board["districts"]) == covered(places)
     assert plans[0]["benefit"] == most - covered(places)
+    assert len(timed("board/unstaffed")) == CREWS  # all but the last that Sue joined
     timed("moves/request", seen=plans[0])
     everything = {"search": "", "filter": "", "sort": "", "page": 1, "page_size": 25}
     assert timed("history/search", query=everything)["total"] == CREWS + LOG_LINES + 1

@@ -8,7 +8,7 @@ import ../../src/moves
 import ../../src/reports { Choice }
 import ./status_parts { Since, StatusIcon, tone_of }
 
-pub view CrewPanel(shown: Board, on.move: Text) {
+pub view CrewPanel(shown: Board, unstaffed: [Text], on.move: Text) {
   live empty_posts =
     shown.posts.filter(post => not shown.crews.any(crew => crew.standing == :free(post)))
 
@@ -16,11 +16,7 @@ pub view CrewPanel(shown: Board, on.move: Text) {
     <h2>"Crews"</h2>
     <ul class="crews">
       for crew in shown.crews.sorted_by(crew => position(crew.standing)) {
-        <CrewRow
-          crew={crew}
-          is_unstaffed={shown.unstaffed.has(crew.id)}
-          on.move={on.move(crew.id)}
-        />
+        <CrewRow crew={crew} is_unstaffed={unstaffed.has(crew.id)} on.move={on.move(crew.id)}/>
       }
     </ul>
     if not @empty_posts.is_empty() {

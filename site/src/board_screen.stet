@@ -16,6 +16,7 @@ import ./status_parts { Live, stay_signed_in }
 view BoardScreen() at "/board" in Shell {
   live me = await Server.account.me()
   live shown = await Server.board.current()
+  live unstaffed = await Server.board.unstaffed()
   live suggested = await Server.moves.suggestions()
   live latest = await Server.history.latest()
   var choosing_for: Text? = none  // a crew's id
@@ -38,7 +39,7 @@ view BoardScreen() at "/board" in Shell {
           <Suggestions plans={@suggested} shown={@shown} on.pick={@picked = value}/>
         </div>
         <div class="roll">
-          <CrewPanel shown={@shown} on.move={@choosing_for = value}/>
+          <CrewPanel shown={@shown} unstaffed={@unstaffed} on.move={@choosing_for = value}/>
         </div>
         <div class="news"><LatestLines lines={@latest}/></div>
       </div>
