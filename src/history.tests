@@ -116,3 +116,16 @@ test "the log's second page goes on from its first" with scenarios, test_tabs {
     expect desk.texts(css("td strong")) == ["Medic 2"]
   })
 }
+
+test "Latest gives a line's day once that isn't today" with scenarios, test_tabs {
+  play(() => {
+    valley = small_valley()
+    say(valley.ann, :free(valley.depot))
+    for (pause, start) in [(1h, "9:00"), (72h, "Mar 1, 2027, 9:00")] {
+      wait(pause)
+      desk = valley.dee.open_tab("/board")
+      expect desk.texts(css(".latest time"))[0].starts_with(start)
+      desk.close()
+    }
+  })
+}
