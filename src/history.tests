@@ -1,6 +1,7 @@
 import calls { Edit, Seen }
-import test_tabs { css }
+import test_tabs { css, open_blank_tab }
 import server/scenarios { TestClient, move_clock, wait }
+import ./account { sign_in_by_form }
 import ./crews
 import ./fixture { Fixture, say, small_valley }
 import ./main { play }
@@ -127,5 +128,34 @@ test "Latest gives a line's day once that isn't today" with scenarios, test_tabs
       expect desk.texts(css(".latest time"))[0].starts_with(start)
       desk.close()
     }
+  })
+}
+
+// A scene starts at 9:00 UTC on March 1, which is still February 28 in Honolulu.
+table Zone | id: Str            | first_day: Str | until_midnight: Duration {
+  london   | "Europe/London"    | "Mar 1"        | 15h
+  tokyo    | "Asia/Tokyo"       | "Mar 1"        | 6h
+  honolulu | "Pacific/Honolulu" | "Feb 28"       | 1h
+}
+
+test "on an open board, just the lines from before the reader's midnight have their day"
+    with scenarios, test_tabs {
+  set_time_limit(2m)
+  zone = Zone.all[each(0..Zone.all.size)]
+  play(() => {
+    valley = small_valley()
+    wait(zone.until_midnight - 2m)
+    say(valley.ann, :busy)
+    desk = open_blank_tab()
+    desk.set_time_zone(zone.id)
+    desk.visit("/board")
+    sign_in_by_form(desk, "dee", "a-password")
+    expect desk.texts(css(".latest time"))[0].starts_with("11:58")
+
+    wait(3m)
+    say(valley.bo, :busy)
+    wait(2s)
+    times = desk.texts(css(".latest time"))
+    expect times[0].starts_with("12:01") and times[1].starts_with("{zone.first_day}, 2027, 11:58")
   })
 }
