@@ -55,4 +55,5 @@ None.
 - Two districts, two posts or two crews can't share a name, even with other capitals, extra spaces or invisible characters. A name has up to 40 characters.
 - A crew can only be removed while it's off duty. Someone who is disabled is taken off their crew, and can't be put on one until they're enabled.
 - The log keeps the names that crews, posts and people had at the time. A line that's over a week old is dropped at the next change of any crew's status.
+- The board's "Latest" gives a line's date as well as its time, unless it's from today by the reader's own clock and time zone.
 - The board and a crew's screen turn gray, with a warning, within 25 seconds of losing the server.

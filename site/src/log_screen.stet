@@ -48,16 +48,30 @@ view LogScreen(
 }
 
 pub view LatestLines(lines: [Line]) {
+  var now = Clock.now()
+
+  task keep_time {
+    loop {
+      await sleep(10s)
+      @now = Clock.now()
+    }
+  }
+
   if lines.is_empty() { return }
   <section class="group" aria-label="Latest">
     <h2>"Latest"</h2>
     <ul class="latest">
       for line in lines {
         <li>
-          <time class="muted">{locale.moment_time(line.at)}</time>
+          <time class="muted">{when(line.at, @now)}</time>
           <span class.warning={line.is_cut_short}>"{line.crew} {line.what}"</span>
         </li>
       }
     </ul>
   </section>
+}
+
+fn when(at: Moment, now: Moment) -> Text {
+  is_today = locale.local_date(at) == locale.local_date(now)
+  if is_today { locale.moment_time(at) } else { locale.date_time(at) }
 }
