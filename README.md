@@ -4,7 +4,7 @@ An ambulance standby board. It shows which districts have no free crew nearby, w
 
 A crew only sees a request while its screen is open, and there's no sound or push message. So use the board beside the radio, and not in its place.
 
-With no signal, a phone keeps trying "busy", "on a break" and "off duty", and says which presses haven't been sent. Closing, reloading or leaving the crew's screen loses what's waiting. A late press meets the same rules as any held-up report, so a late "busy" is saved even over a crewmate's newer report, and the crew then has to say again that it's free.
+With no signal, a phone keeps trying "busy", "on a break" and "off duty", and says which presses haven't been sent. Closing, reloading or leaving the crew's screen loses what's waiting, and so does the end of the sign-in. A late press meets the same rules as any held-up report, so a late "busy" is saved even over a crewmate's newer report, and the crew then has to say again that it's free.
 
 ## Starting it
     ADMIN_EMAIL=you@example.com ADMIN_PASSWORD=a-long-password stet run --watch
