@@ -1,7 +1,7 @@
 # Notes
 
 ## Open questions about the spec
-None.
+- Two crews are expected in the same districts, and one becomes overdue while a confirmation that names both is open. The move's benefit, districts and drive are the same, so the request is accepted. Should the names count as one of "its lists", and refuse it?
 
 ## Rules that always hold
 
@@ -10,11 +10,11 @@ None.
 - Someone who has joined sees only their own account, until a supervisor gives them a role.
 - A crew member sees their own crew, the posts, and the districts that their own post or move is for. They report for their own crew, and for no other.
 - A dispatcher also sees the board and its log, requests moves and calls them back, and can mark a crew busy or off duty.
-- A supervisor can do all that a dispatcher can. Only a supervisor lists districts, posts and crews, gives roles, puts people on crews, or sees email addresses.
+- A supervisor can do all that a dispatcher can. Only a supervisor lists districts, posts and crews, sets or clears drive times, gives roles, puts people on crews, or sees email addresses.
 
 ### Cover
 - A district is covered only by crews that are free at a post which reaches it.
-- A crew that is busy, on a break, off duty or in transit covers nothing.
+- A crew that is busy, on a break, off duty or in transit covers nothing. One in transit covers nothing until it confirms, however long ago it was due.
 - Only a crew itself can say that it's free, that it's on a break, or that it has arrived.
 - A crew can always say that it's busy, however old its screen is.
 - If a crew's last press is "busy" and its screen stays open, it becomes busy once the signal is back.
@@ -22,12 +22,19 @@ None.
 - A dispatcher's mark never ends a move or undoes a report that they hadn't seen. A "busy" from someone on that crew is the crew's own, whatever their role and whichever screen it's from.
 
 ### Moves
-- A move's benefit is the districts it would cover, less the districts it would leave uncovered.
-- No move of a free crew has a greater benefit than the one that the board suggests first.
-- The board never suggests a move that would leave as many districts uncovered as there are now, or more.
+- A crew is *expected* while it's in transit, out or back, and isn't overdue.
+- A move's benefit is the uncovered districts it would cover that no expected crew's destination reaches, less the districts it would leave uncovered, even if a crew is on the way to those.
+- No move of a free crew has a greater benefit than the one that the board suggests first, or the same benefit and a shorter drive.
+- A suggested move leaves fewer districts uncovered than not making it, whether all, some or none of the expected crews arrive.
 - Only a dispatcher moves a crew, and only a crew that is free.
 - A request is refused if the crew has since become busy, or another dispatcher has already moved it.
-- A request is refused if the move would no longer gain and lose the districts that the dispatcher saw.
+- A request is refused if its benefit, its lists of districts or its drive time have changed since the dispatcher saw them, even if that's because another crew has become overdue. Otherwise, time passing doesn't refuse it.
+
+### Drive times
+- A drive time is a whole number of minutes from 1 to 180, between two different posts that exist, and is the same both ways. Removing a post removes its times.
+- A pair with no time counts as 15 minutes, and is marked as a guess wherever those minutes show.
+- A crew is due at the time of the request plus the drive. If it's called back, it's due at the time of the call-back plus the same minutes as its way out. It's overdue from five minutes after it's due.
+- Changing a drive time alters no move that's under way.
 
 ### What's kept
 - The board holds nothing about calls or patients. A report is a choice from a list, and has nowhere to type.
@@ -45,12 +52,18 @@ None.
 - A repeat adds no line to the log and doesn't restart the crew's clock. But it counts as a report, so a report or a request that was made from an earlier screen is then refused. A crew that repeats "free" therefore voids a request that's being confirmed, and the dispatcher has to pick the move again.
 - Transit begins at the request, so the board doesn't count a crew that has been sent and hasn't left its post yet.
 - A move's benefit compares now with the moment of arrival. Districts that are uncovered only during the drive are shown beside the move, and not subtracted.
-- A move's benefit counts a district that another crew is driving to, and the board warns of it.
+- A move lists the uncovered districts that an expected crew will reach apart from those it gains, and names the crews. If it gains a district that an overdue crew's destination reaches, it warns that the crew is overdue.
+- Suggestions, a crew's own list of moves and the confirmation show the drive's minutes.
+- A moving crew's row, and each tile that names it, show when it's due, in the reader's time zone, or that it's overdue. A due time that rests on a guess is marked as one. A move from before drive times counts as a guess of 15 minutes.
+- While any crew is expected, a line under the headline says how many districts will still have no free crew once all the expected crews arrive. The headline and the tiles' groups show cover now.
+- The server's clock decides who is overdue, and an open board shows it within 15 seconds.
+- The board says that nothing is suggested because of crews on the way when some move would be suggested if no crew were expected.
+- Setup shows one post's drives at a time, and says how many pairs have no time. A change to a time is refused if someone else has changed it since it was shown.
 - A move can be called back once. The crew then stays in transit until it confirms that it's back.
-- A move that has gone unconfirmed for 20 minutes is flagged on the board, and so is a crew that's on duty with nobody on it. Someone who is invited doesn't count for that flag until they accept. No status ever expires by itself.
-- Of moves with the same benefit, the best is the one that doubles up least with crews in transit. After that, it's the one that leaves the fewest districts uncovered, then the fewest uncovered during the drive, and then the most with a second crew. A last tie goes by the crew's name, and then the post's.
+- The board flags a crew that's on duty with nobody on it. Someone who is invited doesn't count for that flag until they accept. No status ever expires by itself.
+- Of moves with the same benefit, the best has the shortest drive, and then doubles up least with crews in transit, overdue or not. After that, it's the one that leaves the fewest districts uncovered, then the fewest uncovered during the drive, and then the most with a second crew. A last tie goes by the crew's name, and then the post's.
 - The board suggests up to three moves, each to a different post. A dispatcher may request any other move, even one that does harm.
-- A request is also refused if anything else that its confirmation showed has changed, such as which crews are already on the way.
+- A request is also refused if anything else that its confirmation showed has changed, such as which crews are on the way, or whether the drive is a guess. A crew that has only become overdue doesn't count as such a change.
 - A district that no post reaches counts as uncovered.
 - Two districts, two posts or two crews can't share a name, even with other capitals, extra spaces or invisible characters. A name has up to 40 characters.
 - A crew can only be removed while it's off duty. Someone who is disabled is taken off their crew, and can't be put on one until they're enabled.
