@@ -104,7 +104,9 @@ fn work_a_shift(dispatcher: TestClient, member: TestClient, post_id: Text) {
   dispatcher.send(Server.moves.call_back(plans[0].crew_id, crew_of(member).revision))
 }
 
-const control_room_files = ["board", "crews", "districts", "history", "moves", "people", "posts"]
+const control_room_files = [
+  "board", "crews", "districts", "drives", "history", "moves", "people", "posts",
+]
 
 // Each role is refused whatever isn't listed for it, which includes a route that's added later.
 const open_to_all = """

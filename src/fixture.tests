@@ -3,12 +3,14 @@
 //     Depot    Abbey Bridge
 //     Ford           Bridge Cross
 //     Summit                      Dale Edge Fell
-import calls { Seen }
+import calls { Edit, Seen }
 import server/scenarios { TestClient }
+import ../share/drive { Minutes }
 import ../share/standing { ShownCrew }
 import ./account { signed_in }
 import ./crews
 import ./districts
+import ./drives
 import ./moves
 import ./people { invited }
 import ./posts { Details }
@@ -45,6 +47,20 @@ pub fn small_valley() -> Fixture {
     ford: admin.send(Server.posts.add(Details { name: "Ford", districts: ids[1..3] })),
     summit: admin.send(Server.posts.add(Details { name: "Summit", districts: ids[3..6] })),
   }
+}
+
+// The same, with every drive time set.
+pub fn timed_valley() -> Fixture {
+  valley = small_valley()
+  valley.set_drive(valley.depot, valley.ford, 6)
+  valley.set_drive(valley.ford, valley.summit, 8)
+  valley.set_drive(valley.depot, valley.summit, 12)
+  valley
+}
+
+pub fn Fixture.set_drive(self, from: Text, to: Text, time: Minutes?) {
+  listed = @admin.send(Server.drives.list(from)).drives.first_where(it => it.to.id == to)
+  _ = @admin.send(Server.drives.set(from, to, Edit.of(listed?.time, time)))
 }
 
 pub fn crew_of(member: TestClient) -> ShownCrew {

@@ -55,5 +55,9 @@ export mutation remove(staff: Staff, edit db: State, seen: Seen<ListedPost>) {
     }
   }
 
+  for pair in db.drives.all().keys() {
+    if pair.0 == id or pair.1 == id { db.drives.remove(pair) }
+  }
+
   db.posts.remove(id)
 }

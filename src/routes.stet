@@ -7,6 +7,7 @@ import ./account_mail
 import ./board
 import ./crews
 import ./districts
+import ./drives
 import ./history
 import ./moves
 import ./people
@@ -28,6 +29,7 @@ pub fn add(edit router: backend.Router) {
   board.add_routes(edit router)
   crews.add_routes(edit router)
   districts.add_routes(edit router)
+  drives.add_routes(edit router)
   history.add_routes(edit router)
   moves.add_routes(edit router)
   people.add_routes(edit router)

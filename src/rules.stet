@@ -11,7 +11,7 @@ pub State is saved_state.Stored {
   staff_role = Role.supervisor.rank()
 
   fn rules(before: State, after: State, edit tx: saved_state.Tx) {
-    State { names, districts, posts, crews, roster, reports, log } = after
+    State { names, districts, posts, drives, crews, roster, reports, log } = after
     is_supervisor = tx.role >= Role.supervisor.rank()
     is_dispatcher = tx.role >= Role.dispatcher.rank()
     own_crew = if tx.role >= Role.crew.rank() { before.roster.get(tx.user_id) } else { none }
@@ -23,6 +23,7 @@ pub State is saved_state.Stored {
 
     same_setup = districts.all_changes(before.districts, (_, _, _) => false)
       and posts.all_changes(before.posts, (_, _, _) => false)
+      and drives.all_changes(before.drives, (_, _, _) => false)
       and crews.all_changes(before.crews, (_, _, _) => false)
       and roster.all_changes(before.roster, (_, _, _) => false)
     kept_setup = tx.keeps_rule("only a supervisor sets up the valley", is_supervisor or same_setup)
@@ -80,7 +81,7 @@ pub State is saved_state.Stored {
   // Nothing refers to a row that isn't there. A release also tests these on the rows it starts
   // with.
   fn invariants(before: State, after: State, edit checks: saved_state.Checks) {
-    State { districts, posts, crews, roster, reports, .. } = after
+    State { districts, posts, drives, crews, roster, reports, .. } = after
 
     districts_exist = posts.all_changes(before.posts, (_, _, new_post) => {
       post = new_post else return true
@@ -91,6 +92,15 @@ pub State is saved_state.Stored {
       })
 
     checks.guard_rule("a post reaches only districts that exist", districts_exist)
+
+    drives_join_posts = drives.all_changes(before.drives, (pair, _, time) => {
+      time is none or (pair.0 < pair.1 and posts.has(pair.0) and posts.has(pair.1))
+    })
+      and posts.all_changes(before.posts, (id, _, post) => {
+        post is not none or drives.all().keys().all(pair => pair.0 != id and pair.1 != id)
+      })
+
+    checks.guard_rule("a drive time is saved once, for two posts that exist", drives_join_posts)
 
     // These two are all that a report or a request has to pass, so neither is ever refused here.
     posts_exist = reports.all_new_values(

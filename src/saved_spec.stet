@@ -2,6 +2,7 @@
 // and on purpose share no code with what they judge.
 import server/backend { User }
 import server/private_rows
+import ../share/drive { Minutes }
 import ../share/standing { Place, ShownCrew, Standing }
 import ./roles { Role }
 import ./state { State }
@@ -34,6 +35,10 @@ pub spec fn saved_crews(db: State) -> [Label] {
 
 pub spec fn reaches(db: State, post_id: Str, district_id: Str) -> Bool {
   db.posts.row(post_id) is some(post) and post.districts.has(district_id)
+}
+
+pub spec fn saved_time(db: State, from: Text, to: Text) -> Minutes? {
+  if from <= to { db.drives.row((from, to)) } else { db.drives.row((to, from)) }
 }
 
 pub spec fn is_free_near(db: State, crew_id: Str, district_id: Str) -> Bool {

@@ -7,6 +7,7 @@ import server/members
 import server/private_rows { Private }
 import server/saved_state
 import server/store
+import ../share/drive { Minutes }
 import ./roles { Role }
 import ./status { LogEntry, Report }
 
@@ -40,6 +41,13 @@ pub ByName is store.Indexes<Text, Crew> {
   fn add_keys(edit self, _id: Text, row: Crew) { @name.add_unique(unicode.name_key(row.name)) }
 }
 
+// The ids of two posts. The lesser comes first, so that a drive has one time for both ways.
+pub type Pair = (Text, Text)
+
+pub fn pair_of(one: Str, other: Str) -> Pair {
+  if one < other { (one, other) } else { (other, one) }
+}
+
 // The time of a report, the crew's id and the report's revision.
 pub type LogKey = (Moment, Text, Int)
 
@@ -50,6 +58,7 @@ pub type State {
   pub names: store.Table<Text, UserName> = store.Table(),
   pub districts: store.Table<Text, District, store.InMemory, ByName> = store.Table(),
   pub posts: store.Table<Text, Post, store.InMemory, ByName> = store.Table(),
+  pub drives: store.Table<Pair, Minutes> = store.Table(),
   pub crews: store.Table<Text, Crew, store.InMemory, ByName> = store.Table(),
   pub roster: store.Table<Text, Text> = store.Table(),  // each person's crew, by user id
 

@@ -59,6 +59,7 @@ test "only a supervisor sets up the valley" {
   may = role is :supervisor
   expect may == is_allowed("bo", role, db => db.districts.put("weir", District { name: "Weir" }))
   expect may == is_allowed("bo", role, db => db.posts.remove("south"))
+  expect may == is_allowed("bo", role, db => db.drives.put(("north", "south"), 5))
   expect may == is_allowed("bo", role, db => db.crews.put("two", Crew { name: "Deux" }))
   expect may == is_allowed("bo", role, db => db.roster.put("bo", "one"))
 }
@@ -158,4 +159,18 @@ test "a report belongs to a crew that exists, and is kept under its id" {
     db.reports.put(crew_id, Private(owner, Report { status: :busy, revision: 1 }))
     db.log.insert((now, crew_id, 1), entry_by("dee"))
   })
+}
+
+test "a drive time is saved once, for two posts that exist" {
+  pair: Pair = each(("south", "north"), ("north", "north"), ("north", "west"), ("east", "north"))
+  expect not is_allowed("sue", :supervisor, db => db.drives.put(pair, 5))
+}
+
+test "a post isn't removed without its drive times" {
+  var before = valley(:busy), tx = saved_state.fake_tx("sue", now, Role.supervisor.rank())
+  before.drives.insert(("north", "south"), 5)
+  var after = copy before
+  after.posts.remove(each("north", "south"))
+  saved_state.run_rules(before, after, edit tx)
+  expect tx.broken_rule is not none
 }
