@@ -9,8 +9,9 @@ import ./state { State, pair_of }
 
 pub data ListedDrive { to: Place, time: Minutes? }
 
-// `drives` has the one to each other post. `untimed_pairs` is counted over the whole valley.
-pub data PostDrives { drives: List<ListedDrive>, untimed_pairs: Int }
+// `drives` go from the post whose id is `from` to each other one. `untimed_pairs` is counted over
+// the whole valley.
+pub data PostDrives { from: Text, drives: List<ListedDrive>, untimed_pairs: Int }
 
 export query list(_: Staff, db: State, from: Text) -> PostDrives {
   claim succeeds
@@ -19,6 +20,7 @@ export query list(_: Staff, db: State, from: Text) -> PostDrives {
   posts = showing.places(db)
   others = posts.filter(post => db.posts.has(from) and post.id != from)
   PostDrives {
+    from,
     drives: others.map(to => ListedDrive { to, time: db.drives.get(pair_of(from, to.id)) }),
     untimed_pairs: posts.size * (posts.size - 1) / 2 - db.drives.size(),
   }

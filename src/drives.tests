@@ -1,6 +1,7 @@
 import calls { Seen }
 import tasks
-import server/scenarios { TestClient, kill, start }
+import test_tabs { css, role }
+import server/scenarios { TestClient, kill, start, wait }
 import ./fixture { Fixture, small_valley, timed_valley }
 import ./main { play }
 import ./posts
@@ -90,5 +91,64 @@ test "of two changes to a drive at once, from either end, one is refused" with s
       expect refused[0] != refused[1]
       expect valley.drives_from(valley.depot)[0] == ("Ford", if refused[0] { 8 } else { 7 })
     })
+  })
+}
+
+// ## Through the page
+
+test "a supervisor sets, changes and clears a post's drives" with scenarios, test_tabs {
+  play(() => {
+    valley = small_valley()
+    tab = valley.admin.open_tab("/setup")
+    tab.click(role(:tab, "Drive times"))
+    expect tab.is_visible("3 pairs of posts have no drive time, and count as 15 minutes (a guess).")
+    tab.type("Drives from", "Ford")
+    expect tab.texts(css("td strong")) == ["Depot", "Summit"]
+    expect tab.texts(css(".drive")) == ["15 minutes (a guess)", "15 minutes (a guess)"]
+    for (to, typed) in [("Depot", "6"), ("Summit", "180"), ("Depot", "1")] {
+      tab.click("Edit the drive to {to}")
+      tab.type("Minutes", typed)
+      tab.click("Save")
+      wait(1s)
+    }
+
+    expect tab.texts(css(".drive")) == ["1 minute", "180 minutes"]
+    expect tab.is_visible("1 pair of posts has no drive time, and counts as 15 minutes (a guess).")
+    valley.set_drive(valley.depot, valley.summit, 12)
+    wait(2s)
+    expect tab.is_visible("Every pair of posts has a drive time.")
+
+    tab.type("Drives from", "Summit")
+    expect tab.texts(css(".drive")) == ["12 minutes", "180 minutes"]
+    tab.click("Clear the drive to Ford")
+    expect tab.texts(css(".drive")) == ["12 minutes", "15 minutes (a guess)"]
+    expect valley.drives_from(valley.ford) == [("Depot", 1), ("Summit", none)]
+  })
+}
+
+test "the form says why a time is refused" with scenarios, test_tabs {
+  play(() => {
+    valley = timed_valley()
+    tab = valley.admin.open_tab("/setup?part=drives&from={valley.depot}")
+    tab.click("Edit the drive to Ford")
+    for typed in ["0", "181", "7.5"] {
+      tab.type("Minutes", typed)
+      tab.click("Save")
+      wait(1s)
+      expect tab.has_text(css("dialog"), "Enter a whole number")
+      expect valley.drives_from(valley.depot)[0] == ("Ford", 6)
+    }
+  })
+}
+
+test "a post that's removed takes its table with it" with scenarios, test_tabs {
+  play(() => {
+    valley = timed_valley()
+    tab = valley.admin.open_tab("/setup?part=drives&from={valley.ford}")
+    valley.remove_ford()
+    _ = valley.add_post("Ford", [])
+    wait(2s)
+    expect tab.value("Drives from") == "" and tab.count(css(".drive")) == 0
+    expect tab.is_visible("2 pairs of posts have no drive time, and count as 15 minutes (a guess).")
   })
 }

@@ -64,7 +64,8 @@ test "no screen is wider than a phone" with scenarios, test_tabs {
     cab.resize(360, 740)
     expect not cab.overflows_horizontally(css("html"))
     office.resize(360, 740)
-    for address in ["/board", "/log", "/setup", "/setup?part=posts", "/people"] {
+    drives = "/setup?part=drives&from={shift.supervisor.send(Server.posts.list())[0].id}"
+    for address in ["/board", "/log", "/setup", "/setup?part=posts", drives, "/people"] {
       office.visit(address)
       expect not office.overflows_horizontally(css("html"))
     }

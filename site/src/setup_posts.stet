@@ -62,7 +62,7 @@ view PostButtons(post: ListedPost, choices: [Option]) {
     name={post.details.name}
     on.edit={@is_editing = true}
     on.remove={
-      detail = "Crews will no longer be able to stand by there."
+      detail = "Crews will no longer be able to stand by there, and its drive times will go."
       if await dialog.confirm(
         "Remove {post.details.name}?",
         detail,
