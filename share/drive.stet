@@ -2,6 +2,13 @@
 
 pub type Minutes = Int where 1 <= it <= 180, "Enter a whole number of minutes from 1 to 180."
 
+// The ids of two posts. The lesser comes first, so that a drive has one time for both ways.
+pub type Pair = (Text, Text)
+
+pub fn pair_of(one: Str, other: Str) -> Pair {
+  if one < other { (one, other) } else { (other, one) }
+}
+
 pub data Drive { minutes: Minutes, is_guess: Bool = false }
 
 // What a pair of posts counts as until a supervisor gives it a time.

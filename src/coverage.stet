@@ -2,6 +2,7 @@
 // of the valley, and knows nothing of the store or of who is asking.
 part coverage_spec
 
+import ../share/drive { Drive, Minutes, Pair, pair_of }
 import ./status { Report }
 
 // `posts` has the ids of those that reach it.
@@ -24,11 +25,17 @@ pub type Valley {
   pub readonly posts: List<Post>,
   pub readonly crews: List<Crew>,
   pub readonly covers: List<Cover>,
+  pub readonly drives: Map<Pair, Minutes>,
 }
   claim every cover in @covers { cover.free_crews == free_crews_near(@crews, cover.district) }
 
-pub fn Valley.new(districts: [District], take posts: List<Post>, take crews: List<Crew>) -> Valley {
-  claim result.posts == posts and result.crews == crews
+pub fn Valley.new(
+  districts: [District],
+  take posts: List<Post>,
+  take crews: List<Crew>,
+  take drives: Map<Pair, Minutes>,
+) -> Valley {
+  claim result.posts == posts and result.crews == crews and identical(result.drives, drives)
   claim result.covers.map(cover => cover.district) == districts
 
   covers = districts.map(district => Cover {
@@ -37,7 +44,7 @@ pub fn Valley.new(districts: [District], take posts: List<Post>, take crews: Lis
     is_awaited: crews.any(crew => crew.is_coming_to(district)),
   })
 
-  Valley { posts, crews, covers }
+  Valley { posts, crews, covers, drives }
 }
 
 // What a move does to one district.
@@ -64,6 +71,10 @@ pub data Move { crew: Size, from: Text, to: Text }
 pub fn Move.change_to(self, cover: Cover) -> Change {
   posts = cover.district.posts
   change_for(cover.free_crews, posts.has(@from), posts.has(@to))
+}
+
+pub fn Valley.drive(self, move: Move) -> Drive {
+  Drive.of(@drives.get(pair_of(move.from, move.to)))
 }
 
 fn Valley.count(self, move: Move, change: Change) -> Int {
@@ -94,10 +105,10 @@ pub fn Valley.helpful_moves(self) -> List<Move> {
   // Each is a move that a free crew could make, and none leaves the valley worse off.
   claim every move in result { @allows(move) and @covered_after(move) > @covered_now() }
 
-  // If any move would help, the first one here helps at least as much.
+  // If any move would help, the first one here helps more, or as much and is no farther.
   claim every move: Move {
     if @allows(move) and @covered_after(move) > @covered_now() {
-      result.size > 0 and @covered_after(result[0]) >= @covered_after(move)
+      result.size > 0 and @is_as_good(result[0], move)
     }
   }
 
@@ -115,12 +126,13 @@ pub fn Valley.helpful_moves(self) -> List<Move> {
 
 pub fn Valley.best_first(self, moves: [Move]) -> List<Move> {
   claim is_permutation(result, moves)
-  claim every move in result { @benefit(result[0]) >= @benefit(move) }
+  claim every move in result { @is_as_good(result[0], move) }
 
-  moves.sorted_by(move => (-@benefit(move), @drawbacks(move)))
+  moves.sorted_by(move => (-@benefit(move), @drive(move).minutes, @drawbacks(move)))
 }
 
-// This chooses between moves that have the same benefit, and the first number matters most.
+// This chooses between moves that have the same benefit and drive, and the first number matters
+// most.
 fn Valley.drawbacks(self, move: Move) -> (Int, Int, Int, Int) {
   doubled_up = @covers.count(cover => cover.is_awaited and move.change_to(cover) is :gained)
   backup_lost = @count(move, :thinned) - @count(move, :backed_up)

@@ -1,7 +1,7 @@
 import ./status { Status, Trip }
 
 // Each post is written as its letter and the districts that it reaches, as in "A123".
-fn valley_of(posts: [Str], statuses: [Status]) -> Valley {
+fn valley_of(posts: [Str], statuses: [Status], drives: Map<Pair, Minutes> = Map()) -> Valley {
   districts = ["1", "2", "3", "4", "5", "6"].map(name => District {
     id: name,
     name,
@@ -9,7 +9,7 @@ fn valley_of(posts: [Str], statuses: [Status]) -> Valley {
   })
 
   crews = statuses.map(status => Crew { id: "", name: "", report: Report { status } })
-  Valley(districts, posts.map(post => Post { id: post[..1], name: post[..1] }), crews)
+  Valley(districts, posts.map(post => Post { id: post[..1], name: post[..1] }), crews, drives)
 }
 
 fn advice(valley: Valley) -> List<Text> {
@@ -37,7 +37,24 @@ test "a district that both posts reach is neither gained nor lost" {
     == [:lost, :interrupted, :gained, :gained, :unchanged, :unchanged]
 }
 
-test "of two moves with the same benefit, the one that doesn't double up comes first" {
+test "of two moves with the same benefit, the shorter drive comes first, and a guess is 15" {
+  minutes: Minutes = each(14, 15, 16)
+  var drives = Map<Pair, Minutes>()
+  drives[("A", "B")] = minutes
+  drives[("A", "D")] = 180
+  expect advice(valley_of(["A1", "B23", "C12", "D1234"], [:free("A")], drives))
+    == if minutes < 15 {
+      ["A to D: 3", "A to B: 1", "A to C: 1"]
+    } else {
+      ["A to D: 3", "A to C: 1", "A to B: 1"]
+    }
+
+  drives[("A", "C")] = 16
+  expect advice(valley_of(["A1", "B23", "C12"], [:free("A")], drives))[0]
+    == if minutes < 16 { "A to B: 1" } else { "A to C: 1" }
+}
+
+test "then the one that doesn't double up" {
   moving = Status.moving(Trip { from: "A", to: "B" })
   expect advice(valley_of(["A", "B12", "C34"], [:free("A"), moving])) == ["A to C: 2", "A to B: 2"]
 }

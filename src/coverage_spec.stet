@@ -37,6 +37,11 @@ spec fn Valley.covered_after(self, move: Move) -> Int {
   @covers.count(cover => @is_covered_after(move, cover.district))
 }
 
+spec fn Valley.is_as_good(self, move: Move, other: Move) -> Bool {
+  @benefit(move) > @benefit(other)
+    or (@benefit(move) == @benefit(other) and @drive(move).minutes <= @drive(other).minutes)
+}
+
 // A district's count of crews is enough to tell whether a move gains it or loses it.
 proof fn changes_are_right(valley: Valley, move: Move, cover: Cover) {
   require valley.allows(move), cover.free_crews == free_crews_near(valley.crews, cover.district)

@@ -1,11 +1,11 @@
 // The supervisor's drive times between posts.
 import calls { Edit }
 import server/backend { Staff }
-import ../share/drive { Minutes }
+import ../share/drive { Minutes, pair_of }
 import ../share/standing { Place }
 import ./saved_spec { is_post, saved_time }
 import ./showing
-import ./state { State, pair_of }
+import ./state { State }
 
 pub data ListedDrive { to: Place, time: Minutes? }
 

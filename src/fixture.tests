@@ -90,6 +90,12 @@ pub fn Fixture.call_back(self) {
   @dee.send(Server.moves.call_back(@medic_1, crew_of(@ann).revision))
 }
 
+// Adds Medic 3, Medic 4 and so on, each with one person, and returns that person.
+pub fn Fixture.add_crew(self, number: Int) -> TestClient {
+  crew_id = @admin.send(Server.crews.add(crews.Name("Medic {number}")))
+  invited("medic-{number}", :crew, crew_id).0
+}
+
 // What a generated test has a crew say, and the status that it then has.
 pub table Word | status: Str {
   depot        | "free at Depot"

@@ -23,12 +23,25 @@ export query suggestions(user: User, db: State) -> List<Plan> {
   }
 
   // No move of any free crew beats the first. If there's none, no move would help.
-  claim if succeeds { no_move_beats(db, result.first()?.benefit else 0) }
+  claim if succeeds {
+    if result.first() is some(best) {
+      no_move_beats(db, best.benefit, best.drive.minutes)
+    } else {
+      no_move_beats(db, 0, 0)
+    }
+  }
 
   valley = snapshot.valley_of(db, user)
   moves = first_to_each_post(valley.helpful_moves())
   proof plans.plans_are_true(valley, db, moves)
-  proof plans.none_beats(valley, db, if moves.size > 0 { valley.benefit(moves[0]) } else { 0 })
+  proof {
+    if moves.first() is some(best) {
+      plans.none_beats(valley, db, valley.benefit(best), valley.drive(best).minutes)
+    } else {
+      plans.none_beats(valley, db, 0, 0)
+    }
+  }
+
   moves.map(move => plan_for(valley, move))
 }
 

@@ -3,6 +3,7 @@
 part plans_proofs
 part plans_spec
 
+import ../share/drive { Drive }
 import ../share/standing { Place }
 import ./coverage { Change, Cover, Move, Valley }
 
@@ -14,6 +15,7 @@ pub data Plan {
   revision: Int,
   from: Place,
   to: Place,
+  drive: Drive,
   benefit: Int,
   gained: List<Text>,
   lost: List<Text>,
@@ -24,7 +26,7 @@ pub data Plan {
 }
 
 pub fn plan_for(valley: Valley, move: Move) -> Plan {
-  claim result.benefit == valley.benefit(move)
+  claim result.benefit == valley.benefit(move) and result.drive == valley.drive(move)
   claim result.crew_id == valley.crews[move.crew].id and result.to.id == move.to
 
   crew = valley.crews[move.crew]
@@ -36,6 +38,7 @@ pub fn plan_for(valley: Valley, move: Move) -> Plan {
     revision: crew.report.revision,
     from: place(valley, move.from),
     to: place(valley, move.to),
+    drive: valley.drive(move),
     benefit: valley.benefit(move),
     gained: names(valley, move, :gained),
     lost: names(valley, move, :lost),

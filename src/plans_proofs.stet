@@ -139,24 +139,29 @@ proof fn move_is_seen(valley: Valley, db: State, crew_id: Text, to: Text) {
   }
 }
 
-// A limit on the benefit of the snapshot's moves is a limit on all that the saved rows allow.
-pub proof fn none_beats(valley: Valley, db: State, most: Int) {
+// What none of the snapshot's moves beats, none that the saved rows allow does.
+pub proof fn none_beats(valley: Valley, db: State, most: Int, minutes: Int) {
   require snapshot.mirrors(valley, db)
   require every move: Move {
-    if valley.allows(move) { valley.benefit(move) <= most }
+    if valley.allows(move) {
+      valley.benefit(move) < most
+        or (valley.benefit(move) == most and valley.drive(move).minutes >= minutes)
+    }
   }
 
-  claim no_move_beats(db, most)
+  claim no_move_beats(db, most, minutes)
 
   prove every move: Move {
-    if valley.allows(move) { benefit_of(db, valley.crews[move.crew].id, move.to) <= most }
+    if valley.allows(move) {
+      not beats(db, valley.crews[move.crew].id, move.to, most, minutes)
+    }
   } by {
     benefit_is_true(valley, db, move)
   }
 
   prove every crew_id: Text {
     every to: Text {
-      if can_move(db, crew_id, to) { benefit_of(db, crew_id, to) <= most }
+      if can_move(db, crew_id, to) { not beats(db, crew_id, to, most, minutes) }
     }
   } by {
     move_is_seen(valley, db, crew_id, to)

@@ -4,7 +4,7 @@ part of plans
 
 import ./saved_spec {
   Label, is_crew, is_free_near, is_post, is_saved_place, reaches, saved_crews, saved_districts,
-  saved_report,
+  saved_drive, saved_report,
 }
 import ./snapshot
 import ./state { State }
@@ -36,11 +36,18 @@ pub spec fn benefit_of(db: State, crew_id: Str, to: Str) -> Int {
     - saved_districts(db).count(district => crews_now(db, district) > 0)
 }
 
-pub spec fn no_move_beats(db: State, benefit: Int) -> Bool {
+// The move has a greater benefit than this, or the same benefit and a shorter drive.
+spec fn beats(db: State, crew_id: Text, to: Text, benefit: Int, minutes: Int) -> Bool {
+  :free(from) = saved_report(db, crew_id).status else return false
+  benefit_of(db, crew_id, to) > benefit
+    or (benefit_of(db, crew_id, to) == benefit and saved_drive(db, from, to).minutes < minutes)
+}
+
+pub spec fn no_move_beats(db: State, benefit: Int, minutes: Int) -> Bool {
   opaque
   every crew_id: Text {
     every to: Text {
-      if can_move(db, crew_id, to) { benefit_of(db, crew_id, to) <= benefit }
+      if can_move(db, crew_id, to) { not beats(db, crew_id, to, benefit, minutes) }
     }
   }
 }
@@ -75,6 +82,7 @@ pub spec fn is_true_plan(db: State, plan: Plan) -> Bool {
     and report.status == :free(plan.from.id)
     and is_saved_place(db, plan.from)
     and is_saved_place(db, plan.to)
+    and plan.drive == saved_drive(db, plan.from.id, plan.to.id)
     and plan.benefit == benefit_of(db, plan.crew_id, plan.to.id)
     and lists(db, plan, plan.gained, :gained)
     and lists(db, plan, plan.lost, :lost)

@@ -2,7 +2,7 @@
 // and on purpose share no code with what they judge.
 import server/backend { User }
 import server/private_rows
-import ../share/drive { Minutes }
+import ../share/drive { Drive, Minutes }
 import ../share/standing { Place, ShownCrew, Standing }
 import ./roles { Role }
 import ./state { State }
@@ -39,6 +39,11 @@ pub spec fn reaches(db: State, post_id: Str, district_id: Str) -> Bool {
 
 pub spec fn saved_time(db: State, from: Text, to: Text) -> Minutes? {
   if from <= to { db.drives.row((from, to)) } else { db.drives.row((to, from)) }
+}
+
+pub spec fn saved_drive(db: State, from: Text, to: Text) -> Drive {
+  minutes = saved_time(db, from, to) else return Drive { minutes: 15, is_guess: true }
+  Drive { minutes, is_guess: false }
 }
 
 pub spec fn is_free_near(db: State, crew_id: Str, district_id: Str) -> Bool {

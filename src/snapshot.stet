@@ -14,7 +14,7 @@ pub fn valley_of(db: State, user: User) -> Valley {
   claim if succeeds { mirrors(result, db) }
 
   access.check_may_dispatch(user)
-  Valley(districts_of(db), posts_of(db), crews_of(db, user))
+  Valley(districts_of(db), posts_of(db), crews_of(db, user), db.drives.all().to_map())
 }
 
 fn crews_of(db: State, user: User) -> List<Crew> {

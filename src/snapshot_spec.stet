@@ -1,6 +1,8 @@
 // What it means for a Valley to be the saved one.
 part of snapshot
 
+import ../share/drive { Pair }
+
 pub spec fn district_label(district: District) -> Label {
   Label { id: district.id, name: district.name }
 }
@@ -22,7 +24,7 @@ pub spec fn are_saved_crews(crews: [Crew], db: State) -> Bool {
     and every crew in crews { crew.report == saved_report(db, crew.id) }
 }
 
-// It has each saved district, post and crew once, and nothing else.
+// It has each saved district, post, crew and drive time once, and nothing else.
 pub spec fn mirrors(valley: Valley, db: State) -> Bool {
   are_saved_crews(valley.crews, db)
     and is_permutation(valley.posts, saved_posts(db))
@@ -31,6 +33,7 @@ pub spec fn mirrors(valley: Valley, db: State) -> Bool {
       saved_districts(db),
     )
     and every cover in valley.covers { has_its_posts(cover.district, db) }
+    and every pair: Pair { valley.drives.get(pair) == db.drives.row(pair) }
 }
 
 // If two tests agree, one picks from the valley what the other picks from the saved rows.

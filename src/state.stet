@@ -7,7 +7,7 @@ import server/members
 import server/private_rows { Private }
 import server/saved_state
 import server/store
-import ../share/drive { Minutes }
+import ../share/drive { Minutes, Pair }
 import ./roles { Role }
 import ./status { LogEntry, Report }
 
@@ -39,13 +39,6 @@ pub ByName is store.Indexes<Text, Post> {
 
 pub ByName is store.Indexes<Text, Crew> {
   fn add_keys(edit self, _id: Text, row: Crew) { @name.add_unique(unicode.name_key(row.name)) }
-}
-
-// The ids of two posts. The lesser comes first, so that a drive has one time for both ways.
-pub type Pair = (Text, Text)
-
-pub fn pair_of(one: Str, other: Str) -> Pair {
-  if one < other { (one, other) } else { (other, one) }
 }
 
 // The time of a report, the crew's id and the report's revision.

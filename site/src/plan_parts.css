@@ -15,6 +15,10 @@
 .large { width: 4.5rem; height: 4.5rem }
 .large b { font-size: 1.875rem; line-height: 1 }
 
+.drive { display: flex; align-items: center; gap: .375rem; margin: 0 }
+.drive :global(svg) { flex: none; width: 1em; height: 1em }
+.plan .drive { font-size: .8125rem }
+
 .effects { display: grid; gap: .125rem; margin: 0 }
 .effects dt { display: inline; margin-inline-end: .5rem; font-size: inherit; font-weight: 600 }
 .effects dd { display: inline; margin: 0 }

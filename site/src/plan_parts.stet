@@ -1,4 +1,5 @@
 // The ways of showing what a move would do.
+import icons { Icon }
 import locale
 import ../../src/plans { Plan }
 
@@ -25,6 +26,7 @@ pub view Benefit(plan: Plan, is_large: Bool = false) {
 }
 
 pub view Effects(plan: Plan) {
+  <DriveTime plan={plan}/>
   <dl class="effects">
     <Effect label="Covers" names={plan.gained} tone="success"/>
     <Effect label="Leaves uncovered" names={plan.lost} tone="danger"/>
@@ -32,6 +34,10 @@ pub view Effects(plan: Plan) {
     <Effect label="Leaves on one crew" names={plan.thinned} tone="muted"/>
   </dl>
   if overlap_warning(plan) is some(warning) { <p class="alert warning">{warning}</p> }
+}
+
+view DriveTime(plan: Plan) {
+  <p class="drive"><Icon name={icons.clock}/>"Drive: " <span>{plan.drive.words()}</span></p>
 }
 
 view Effect(label: Str, names: [Text], tone: Literal) {
@@ -45,6 +51,7 @@ pub view PlanRow(plan: Plan, on.pick) {
     <Benefit plan={plan}/>
     <div>
       <strong>"{plan.crew} to {plan.to.name}"</strong>
+      <DriveTime plan={plan}/>
       <small class="muted">{summary(plan)}</small>
       if overlap_warning(plan) is some(warning) { <small class="warning">{warning}</small> }
     </div>

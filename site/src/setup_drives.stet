@@ -26,7 +26,11 @@ pub view DriveList(listed: PostDrives, all_posts: [ListedPost], edit post_id: Te
 
   // Until the new post's drives have come, `listed` still has the last one's.
   if @picked is some(post) and post.id == listed.from {
-    <DriveTable key={post.id} from={Place { id: post.id, name: post.details.name }} drives={listed.drives}/>
+    <DriveTable
+      key={post.id}
+      from={Place { id: post.id, name: post.details.name }}
+      drives={listed.drives}
+    />
   }
 }
 
@@ -43,8 +47,12 @@ data DriveRow { id: Text, name: Text, minutes: Int }
 DriveRow is fields.Fields
 
 view DriveTable(from: Place, drives: List<ListedDrive>) {
-  live rows =
-    drives.map(it => DriveRow { id: it.to.id, name: it.to.name, minutes: Drive.of(it.time).minutes })
+  live rows = drives.map(it => DriveRow {
+    id: it.to.id,
+    name: it.to.name,
+    minutes: Drive.of(it.time).minutes,
+  })
+
   live columns = [
     data_table.column("name", "To", width: 240),
     data_table.column("minutes", "Drive, either way"),
@@ -57,7 +65,9 @@ view DriveTable(from: Place, drives: List<ListedDrive>) {
       listed = drives.first_where(it => it.to.id == row.id) else return
       match field {
         "name" => <strong>{row.name}</strong>
-        "minutes" => <span class="drive" class.warning={listed.time is none}>{Drive.of(listed.time).words()}</span>
+        "minutes" => <span class="drive" class.warning={listed.time is none}>
+          {Drive.of(listed.time).words()}
+        </span>
         else => <DriveButtons from={from} listed={listed}/>
       }
     }
@@ -68,7 +78,11 @@ view DriveButtons(from: Place, listed: ListedDrive) {
   var is_editing = false
 
   <span class="row-buttons">
-    <button class="ghost icon" aria-label="Edit the drive to {listed.to.name}" on.click={@is_editing = true}>
+    <button
+      class="ghost icon"
+      aria-label="Edit the drive to {listed.to.name}"
+      on.click={@is_editing = true}
+    >
       <Icon name={icons.pencil}/>
     </button>
     <button
@@ -80,7 +94,9 @@ view DriveButtons(from: Place, listed: ListedDrive) {
       <Icon name={icons.eraser}/>
     </button>
   </span>
-  if @is_editing { <DriveDialog from={from} listed={listed} on.close={@is_editing = false}/> }
+  if @is_editing {
+    <DriveDialog from={from} listed={listed} on.close={@is_editing = false}/>
+  }
 }
 
 view DriveDialog(from: Place, listed: ListedDrive, on.close) {
@@ -96,7 +112,14 @@ view DriveDialog(from: Place, listed: ListedDrive, on.close) {
       }
     >
       <h2>"Drive between {from.name} and {listed.to.name}"</h2>
-      <Field label="Minutes" value={edit @draft} inputmode="numeric" required autofocus autocomplete="off"/>
+      <Field
+        label="Minutes"
+        value={edit @draft}
+        inputmode="numeric"
+        required
+        autofocus
+        autocomplete="off"
+      />
       <FormButtons on.cancel={on.close()}/>
     </form>
   </dialog.Dialog>
