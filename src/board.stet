@@ -1,7 +1,7 @@
 // What a dispatcher sees: each district's cover, and each crew's status.
 part board_spec
 
-import server/backend { User }
+import server/backend { Now, User }
 import ../share/standing { Place, ShownCrew }
 import ./access
 import ./coverage { Cover, Crew, Valley }
@@ -28,12 +28,21 @@ pub data ShownDistrict {
   has_post: Bool,
 }
 
-pub data Board { districts: List<ShownDistrict>, posts: List<Place>, crews: List<ShownCrew> }
+// When a crew in transit is due. `is_guess` says that its drive had no time.
+pub data Arrival { key crew_id: Text, crew: Text, due: Moment, is_guess: Bool, is_overdue: Bool }
 
-export query current(user: User, db: State) -> Board {
+pub data Board {
+  districts: List<ShownDistrict>,
+  posts: List<Place>,
+  crews: List<ShownCrew>,
+  arrivals: List<Arrival>,
+}
+
+export query current(user: User, db: State, now: Now) -> Board {
   claim succeeds == is_dispatcher(user)
   claim if succeeds { are_true_districts(db, result.districts) }
   claim if succeeds { are_true_crews(db, result.crews) }
+  claim if succeeds { are_true_arrivals(db, now, result.arrivals) }
 
   valley = snapshot.valley_of(db, user)
   proof tiles_are_true(valley, db)
@@ -41,6 +50,7 @@ export query current(user: User, db: State) -> Board {
     districts: valley.covers.map(cover => shown_district(valley, cover)),
     posts: showing.places(db),
     crews: shown_crews(db, valley.crews),
+    arrivals: valley.crews.filter_map(crew => arrival_of(crew, now)),
   }
 }
 
@@ -64,6 +74,17 @@ fn shown_crews(db: State, crews: [Crew]) -> List<ShownCrew> {
   shown = crews.map(crew => showing.crew(db, crew.id, crew.name, crew.report))
   prove shown.map(it => Label { id: it.id, name: it.name }) == crews.map(snapshot.crew_label)
   shown
+}
+
+fn arrival_of(crew: Crew, now: Moment) -> Arrival? {
+  :moving(trip) = crew.report.status else return none
+  Arrival {
+    crew_id: crew.id,
+    crew: crew.name,
+    due: crew.report.due() else panic("a move is saved with its time"),
+    is_guess: trip.drive.is_guess,
+    is_overdue: not crew.report.is_expected(now),
+  }
 }
 
 fn shown_district(valley: Valley, cover: Cover) -> ShownDistrict {

@@ -1,13 +1,37 @@
 // What it means for the board to be true of the saved rows.
 part of board
 
-import ./saved_spec { is_coming_near, is_free_near, is_saved_crew, saved_crews, saved_districts }
+import ./saved_spec {
+  is_coming_near, is_expected, is_free_near, is_saved_crew, saved_crews, saved_districts,
+  saved_report,
+}
 
 // Each crew is there once, as it was last saved.
 spec fn are_true_crews(db: State, shown: [ShownCrew]) -> Bool {
   opaque
   is_permutation(shown.map(it => Label { id: it.id, name: it.name }), saved_crews(db))
     and every crew in shown { is_saved_crew(db, crew) }
+}
+
+// Each crew in transit is there, and is due when its saved drive ends.
+spec fn are_true_arrivals(db: State, now: Moment, arrivals: [Arrival]) -> Bool {
+  opaque
+  every arrival in arrivals { is_true_arrival(db, now, arrival) }
+    and every crew in saved_crews(db) {
+      if saved_report(db, crew.id).status is :moving(_) {
+        any arrival in arrivals { arrival.crew_id == crew.id }
+      }
+    }
+}
+
+spec fn is_true_arrival(db: State, now: Moment, arrival: Arrival) -> Bool {
+  report = saved_report(db, arrival.crew_id)
+  db.crews.row(arrival.crew_id)?.name == arrival.crew
+    and report.status is :moving(trip)
+    and report.since is some(sent)
+    and arrival.due == sent + trip.drive.minutes * 1m
+    and arrival.is_guess == trip.drive.is_guess
+    and arrival.is_overdue == (not is_expected(db, now, arrival.crew_id))
 }
 
 // Each district is there once, and none looks better or worse covered than it is.

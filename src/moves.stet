@@ -5,7 +5,7 @@ import ./access
 import ./coverage { Move }
 import ./plans { Plan, can_move, is_true_plan, no_move_beats, plan_for }
 import ./recording
-import ./saved_spec { is_crew, is_dispatcher, saved_report }
+import ./saved_spec { is_crew, is_dispatcher, saved_drive, saved_report }
 import ./showing
 import ./snapshot
 import ./state { State }
@@ -111,6 +111,7 @@ export mutation request(user: User, edit db: State, edit tx: Tx, seen: Seen<Plan
       and trip.to == seen.value.to.id
       and was.status == :free(trip.from)
       and not trip.is_return
+      and trip.drive == saved_drive(old db, trip.from, trip.to)
       and recording.is_recorded(old db, db, tx, seen.value.crew_id)
   }
 
@@ -124,7 +125,8 @@ export mutation request(user: User, edit db: State, edit tx: Tx, seen: Seen<Plan
   if to == from { fail calls.invalid("{name} is at that post already.") }
 
   check_effect(user, db, seen)
-  recording.record(edit db, tx, crew_id, name, current, :moving(Trip { from, to }))
+  trip = Trip { from, to, drive: seen.value.drive }
+  recording.record(edit db, tx, crew_id, name, current, :moving(trip))
 }
 
 // Otherwise two dispatchers could each take one of the last two crews from a post.
@@ -158,6 +160,7 @@ export mutation call_back(user: User, edit db: State, edit tx: Tx, crew_id: Text
       and back.is_return
       and back.to == trip.from
       and back.from == trip.to
+      and back.drive == trip.drive
       and recording.is_recorded(old db, db, tx, crew_id)
   }
 
@@ -168,7 +171,7 @@ export mutation call_back(user: User, edit db: State, edit tx: Tx, crew_id: Text
   :moving(trip) = current.status else fail has_changed(db, name, current)
   if trip.is_return or current.revision != revision { fail has_changed(db, name, current) }
 
-  way_back = Trip { from: trip.to, to: trip.from, is_return: true }
+  way_back = Trip { from: trip.to, to: trip.from, is_return: true, drive: trip.drive }
   recording.record(edit db, tx, crew_id, name, current, :moving(way_back))
 }
 

@@ -189,7 +189,7 @@ test "a dispatcher requests the best move, and the crew confirms" with scenarios
     desk.click("Request the move")
     wait(2s)
     expect districts_at(desk, :uncovered).size == 7
-    expect desk.texts(css(".coming")) == List.filled(3, Text("Medic 1 on the way"))
+    expect desk.texts(css(".coming")) == List.filled(3, Text("Medic 1 due at 9:15 AM (a guess)"))
     expect cab.texts(css("h1")) == ["Move to Summit"]
     expect cab.is_visible("You'll cover Dale, Edge, and Fell once you confirm that you're there.")
 
@@ -261,14 +261,14 @@ test "a dispatcher picks a move of their own, and calls it back when it's overdu
     desk.click("Request Medic 1 to Ford")
     desk.click("Request the move")
     wait(19m)
-    expect not desk.is_visible("Arrival not confirmed")
+    expect not desk.is_visible("Overdue")
     wait(2m)
-    expect desk.is_visible("Arrival not confirmed")
+    expect desk.is_visible("Overdue")
 
     desk.click("Call back Medic 1")
     desk.click("Call it back")
     expect desk.texts(css(".standing")) == ["Returning to Depot", "Free at Summit"]
-    expect not desk.is_visible("Arrival not confirmed") and not desk.is_visible("Call back Medic 1")
+    expect not desk.is_visible("Overdue") and not desk.is_visible("Call back Medic 1")
     expect valley.ann.open_tab("/crew").texts(css("h1")) == ["Go back to Depot"]
   })
 }

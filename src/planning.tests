@@ -1,6 +1,8 @@
 // Drive times and crews on the way, as a dispatcher sees them.
-import test_tabs { BrowserTab, css }
-import server/scenarios { TestClient, wait }
+import test_tabs { BrowserTab, css, open_blank_tab }
+import server/scenarios { TestClient, becomes_true, kill, move_clock, start, wait }
+import ./account { sign_in_by_form }
+import ./board { districts_at }
 import ./fixture { Fixture, say, status_of, timed_valley }
 import ./main { play }
 
@@ -30,6 +32,16 @@ fn moves_in(desk: BrowserTab, part: Str) -> List<Text> {
 }
 
 fn suggested(desk: BrowserTab) -> List<Text> { moves_in(desk, ".moves") }
+
+fn dues(desk: BrowserTab) -> List<Text> { desk.texts(css(".crew .due")) }
+
+// A scene starts just after 9:00.
+fn wait_until(minute: Int) { wait(Clock.now().round_down(1h) + minute * 1m - Clock.now()) }
+
+fn request_best(desk: BrowserTab) {
+  desk.click("Request this move")
+  desk.click("Request the move")
+}
 
 const refusal = "Nothing was sent, because that move's effect has changed. Look at the board again."
 
@@ -71,5 +83,60 @@ test "a request is refused if its drive has changed" with scenarios, test_tabs {
     valley.set_drive(valley.depot, valley.ford, 7)
     desk.click("Request the move")
     expect status_of(valley.ann) == "moving to Summit"
+  })
+}
+
+test "a move keeps its due time through a change to its drive, and a restart"
+    with scenarios, test_tabs {
+  play(() => {
+    (valley, _) = free_at([:depot, :depot])
+    valley.set_drive(valley.depot, valley.summit, 30)
+    wait_until(3)
+    valley.send_to_summit()
+    valley.set_drive(valley.depot, valley.summit, 5)
+    kill()
+    start([])
+    desk = valley.dee.open_tab("/board")
+    wait_until(37)
+    expect dues(desk) == ["Due at 9:33 AM"]
+    expect desk.texts(css(".coming")) == List.filled(3, Text("Medic 1 due at 9:33 AM"))
+    wait_until(39)
+    expect dues(desk) == ["Overdue"]
+    expect desk.texts(css(".coming")) == List.filled(3, Text("Medic 1 overdue"))
+
+    // The way back takes as long as the way out was to, and not the drive's new time.
+    valley.call_back()
+    wait(1s)
+    expect dues(desk) == ["Due at 10:09 AM"]
+  })
+}
+
+test "an overdue crew covers nothing, however long ago it was due" with scenarios, test_tabs {
+  play(() => {
+    (valley, _) = free_at([:depot])
+    valley.send_to_summit()
+    move_clock(24h * 20)
+    desk = valley.dee.open_tab("/board")
+    expect dues(desk) == ["Overdue"] and districts_at(desk, :uncovered).size == 7
+  })
+}
+
+test "a tile gives each crew's own time, in the reader's zone" with scenarios, test_tabs {
+  play(() => {
+    (valley, _) = free_at([:depot, :ford])
+    desk = open_blank_tab()
+    desk.set_time_zone("Asia/Kolkata")
+    desk.visit("/board")
+    sign_in_by_form(desk, "dee", "a-password")
+    valley.set_drive(valley.ford, valley.summit, none)
+    valley.send_to_summit()
+    wait(1s)
+    desk.click("Move Medic 2")
+    desk.click("Request Medic 2 to Summit")
+    desk.click("Request the move")
+    expect dues(desk) == ["Due at 2:42 PM", "Due at 2:45 PM (a guess)"]
+    wait_until(18)
+    expect desk.texts(css(".coming"))[..2]
+      == ["Medic 1 overdue", "Medic 2 due at 2:45 PM (a guess)"]
   })
 }

@@ -1,7 +1,7 @@
 // Proves that a crew's status makes no difference to what an outsider is told, even in a refusal.
 // Nothing calls this code. A new export that reads a report needs a line here.
 import calls { Seen }
-import server/backend { Tx, User }
+import server/backend { Now, Tx, User }
 import server/private_rows { Private }
 import ./board
 import ./moves
@@ -30,14 +30,20 @@ fn outcome<T, E>(call: fn() -> T fails E) -> Outcome<T, E> {
   :replied(call() catch refusal { return :refused(refusal) })
 }
 
-pub fn queries_hide_it(db: State, user: User, secret: Secret, crew_id: Text) -> ProofOnly<Bool>
-    fails nothing {
+pub fn queries_hide_it(
+  db: State,
+  user: User,
+  now: Now,
+  secret: Secret,
+  crew_id: Text,
+) -> ProofOnly<Bool> fails nothing {
   claim result
 
   if not is_outsider(db, user, secret) { return proof_only(true) }
   other = with_secret(copy db, secret)
   own = (outcome(() => reports.own_crew(user, db)), outcome(() => reports.own_crew(user, other)))
-  boards = (outcome(() => board.current(user, db)), outcome(() => board.current(user, other)))
+  boards =
+    (outcome(() => board.current(user, db, now)), outcome(() => board.current(user, other, now)))
   best = (outcome(() => moves.suggestions(user, db)), outcome(() => moves.suggestions(user, other)))
   all = (
     outcome(() => moves.options(user, db, crew_id)),

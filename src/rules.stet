@@ -138,7 +138,7 @@ pub State is saved_state.Stored {
   }
 }
 
-// A move starts where the crew is free. A return turns a move round, once.
+// A move starts where the crew is free. A return turns a move round, once, and takes as long.
 fn can_follow(earlier: Status, later: Status) -> Bool {
   :moving(trip) = later else return true
   if not trip.is_return { return earlier == :free(trip.from) }
@@ -146,6 +146,7 @@ fn can_follow(earlier: Status, later: Status) -> Bool {
     and not first.is_return
     and first.from == trip.to
     and first.to == trip.from
+    and first.drive == trip.drive
 }
 
 fn opened(row: Private<Report>?) -> Report {

@@ -57,6 +57,14 @@ pub spec fn is_coming_near(db: State, crew_id: Str, district_id: Str) -> Bool {
   saved_report(db, crew_id).status is :moving(trip) and reaches(db, trip.to, district_id)
 }
 
+// It's in transit, out or back, and five minutes haven't yet passed since it was due.
+pub spec fn is_expected(db: State, now: Moment, crew_id: Str) -> Bool {
+  report = saved_report(db, crew_id)
+  report.status is :moving(trip)
+    and report.since is some(sent)
+    and now < sent + trip.drive.minutes * 1m + 5m
+}
+
 pub spec fn is_saved_place(db: State, place: Place) -> Bool {
   db.posts.row(place.id) is some(post) and post.name == place.name
 }

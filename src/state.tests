@@ -1,5 +1,6 @@
 // These tests break each rule on purpose. The mutations never do, so nothing else would notice if a
 // rule were weakened or removed.
+import ../share/drive { Drive }
 import ./status { Status, Trip }
 
 const now = Moment.epoch() + 1000h
@@ -90,6 +91,15 @@ test "only a crew that's on its way out is called back" {
   expect not may_set("dee", :dispatcher, each(Status.busy, Status.free("south")), homeward)
   again = Status.moving(Trip { from: "north", to: "south", is_return: true })
   expect not may_set("dee", :dispatcher, homeward, again)
+}
+
+test "a move keeps its minutes, on its way out and on its way back" {
+  drive = Drive { minutes: 5 }
+  quicker = each(
+    Trip { from: "north", to: "south", drive },
+    Trip { from: "south", to: "north", is_return: true, drive },
+  )
+  expect not may_set("sue", :supervisor, each(outward, homeward), :moving(quicker))
 }
 
 test "every change of status has a new revision, and is in the log" {

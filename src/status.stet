@@ -1,8 +1,11 @@
 // What a crew is doing. Nothing here is typed by anyone, so nothing can be about a call or a
 // patient.
+import ../share/drive { Drive, guess }
 
-// `from` and `to` are posts' ids. A return is a move that a dispatcher has called back.
-pub data Trip { from: Text, to: Text, is_return: Bool = false } where from != to
+// `from` and `to` are posts' ids. A return is a move that a dispatcher has called back. `drive` is
+// what it was at the request, and its default is for a move that was saved before there were any.
+pub data Trip { from: Text, to: Text, is_return: Bool = false, drive: Drive = guess }
+  where from != to
 
 pub type Status = off_duty | free(post_id: Text) | busy | on_break | moving(Trip)
 
@@ -10,6 +13,19 @@ pub type Status = off_duty | free(post_id: Text) | busy | on_break | moving(Trip
 // post and come back is still known to have changed. `since` is when the status began. The defaults
 // are those of a crew that has never reported.
 pub data Report { status: Status = :off_duty, since: Moment? = none, revision: Int = 0 }
+
+const overdue_after = 5m
+
+// This is none unless the crew is in transit.
+pub fn Report.due(self) -> Moment? {
+  :moving(trip) = @status else return none
+  (try @since) + trip.drive.minutes * 1m
+}
+
+// The crew is in transit, and isn't overdue.
+pub fn Report.is_expected(self, now: Moment) -> Bool {
+  @due() is some(due) and now < due + overdue_after
+}
 
 // Whether the crew is at this post, or is moving to or from it.
 pub fn Status.involves(self, post_id: Str) -> Bool {

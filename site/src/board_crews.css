@@ -28,4 +28,5 @@
   color: var(--tone);
 }
 .standing { color: var(--tone) }
+.due { margin: 0; font-size: .8125rem }
 .empty-posts { font-size: .875rem }

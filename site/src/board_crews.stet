@@ -3,9 +3,10 @@ import icons { Icon }
 import widgets/dialog
 import widgets/menus
 import ../../share/standing { Place, ShownCrew, Standing }
-import ../../src/board { Board }
+import ../../src/board { Arrival, Board }
 import ../../src/moves
 import ../../src/reports { Choice }
+import ./board_districts { due_words }
 import ./status_parts { Since, StatusIcon, tone_of }
 
 pub view CrewPanel(shown: Board, unstaffed: [Text], on.move: Text) {
@@ -16,7 +17,12 @@ pub view CrewPanel(shown: Board, unstaffed: [Text], on.move: Text) {
     <h2>"Crews"</h2>
     <ul class="crews">
       for crew in shown.crews.sorted_by(crew => position(crew.standing)) {
-        <CrewRow crew={crew} is_unstaffed={unstaffed.has(crew.id)} on.move={on.move(crew.id)}/>
+        <CrewRow
+          crew={crew}
+          arrival={shown.arrivals.first_where(it => it.crew_id == crew.id)}
+          is_unstaffed={unstaffed.has(crew.id)}
+          on.move={on.move(crew.id)}
+        />
       }
     </ul>
     if not @empty_posts.is_empty() {
@@ -35,15 +41,15 @@ table position(standing: Standing) -> Int {
   :off_duty                      => 4
 }
 
-view CrewRow(crew: ShownCrew, is_unstaffed: Bool, on.move) {
+view CrewRow(crew: ShownCrew, arrival: Arrival?, is_unstaffed: Bool, on.move) {
   <li class="crew {tone_of(crew.standing)}">
     <span class="symbol"><StatusIcon standing={crew.standing}/></span>
     <div>
       <strong>{crew.name}</strong>
       <Since at={crew.since}/>
       <p class="standing">{capitalized(crew.standing.words())}</p>
-      if crew.standing.destination() is not none and crew.since is some(sent) {
-        <OverdueBadge sent={sent} key={crew.revision}/>
+      if arrival is some(it) {
+        <p class="due"><span class={if it.is_overdue { "badge warning" }}>{capitalized(due_words(it))}</span></p>
       }
       if is_unstaffed and crew.standing is not :off_duty {
         <span class="badge warning">"Nobody is on this crew"</span>
@@ -80,20 +86,6 @@ view CrewRow(crew: ShownCrew, is_unstaffed: Bool, on.move) {
 
 // Each status begins with an English word, so its first byte is a whole letter.
 fn capitalized(words: Str) -> Text { "{words[..1].upper_ascii()}{words[1..]}" }
-
-const overdue_after = 20m
-
-// A crew that forgets to confirm covers nothing, so someone should ask it.
-view OverdueBadge(sent: Moment) {
-  var is_overdue = false
-
-  task watch {
-    while Clock.now() < sent + overdue_after { await sleep(10s) }
-    @is_overdue = true
-  }
-
-  if @is_overdue { <span class="badge warning">"Arrival not confirmed"</span> }
-}
 
 action call_back(crew: ShownCrew, from: Place) {
   overlap if running

@@ -24,3 +24,5 @@
 .call-signs > :not(:last-child)::after { content: "," }
 .coming { display: flex; align-items: center; gap: .25rem }
 .coming :global(svg) { flex: none; width: 1em; height: 1em }
+.overdue { font-weight: 600 }
+.when { display: inline-block }

@@ -1,7 +1,7 @@
 // The board's districts, in a group for each level of cover.
 import icons { Icon }
 import locale
-import ../../src/board { Level, ShownDistrict }
+import ../../src/board { Arrival, Level, ShownDistrict }
 
 table heading(level: Level) -> Str {
   :uncovered => "No free crew"
@@ -9,20 +9,20 @@ table heading(level: Level) -> Str {
   :covered   => "Two or more crews"
 }
 
-pub view DistrictGroups(districts: [ShownDistrict]) {
+pub view DistrictGroups(districts: [ShownDistrict], arrivals: [Arrival]) {
   for level in Level.all key level {
     group = districts.filter(district => district.level == level)
     if group.is_empty() { continue }
     <section class="group level-{level.name}" aria-label={heading(level)}>
       <h2>{heading(level)} <span class="count">"{group.size}"</span></h2>
       <ul class="tiles">
-        for district in group { <DistrictTile district={district}/> }
+        for district in group { <DistrictTile district={district} arrivals={arrivals}/> }
       </ul>
     </section>
   }
 }
 
-view DistrictTile(district: ShownDistrict) {
+view DistrictTile(district: ShownDistrict, arrivals: [Arrival]) {
   <li class="tile">
     <strong>{district.name}</strong>
     if not district.crews.is_empty() {
@@ -31,10 +31,17 @@ view DistrictTile(district: ShownDistrict) {
       </small>
     }
     if not district.has_post { <small>"No post reaches it"</small> }
-    if not district.coming.is_empty() {
-      <small class="coming">
-        <Icon name={icons.navigation}/>"{locale.list(district.coming)} on the way"
+    for arrival in arrivals if district.coming.has(arrival.crew) {
+      <small class="coming" class.overdue={arrival.is_overdue}>
+        <Icon name={if arrival.is_overdue { icons.triangle_alert } else { icons.navigation }}/>
+        <span>"{arrival.crew} " <span class="when">{due_words(arrival)}</span></span>
       </small>
     }
   </li>
+}
+
+// These words can follow a crew's name.
+pub fn due_words(arrival: Arrival) -> Text {
+  if arrival.is_overdue { return "overdue" }
+  "due at {locale.moment_time(arrival.due)}{if arrival.is_guess { " (a guess)" } else { "" }}"
 }

@@ -34,7 +34,9 @@ view BoardScreen() at "/board" in Shell {
     <Live>
       <Summary shown={@shown}/>
       <div class="board">
-        <div class="stack districts"><DistrictGroups districts={@shown.districts}/></div>
+        <div class="stack districts">
+          <DistrictGroups districts={@shown.districts} arrivals={@shown.arrivals}/>
+        </div>
         <div class="advice">
           <Suggestions plans={@suggested} shown={@shown} on.pick={@picked = value}/>
         </div>
