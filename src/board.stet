@@ -44,7 +44,7 @@ export query current(user: User, db: State, now: Now) -> Board {
   claim if succeeds { are_true_crews(db, result.crews) }
   claim if succeeds { are_true_arrivals(db, now, result.arrivals) }
 
-  valley = snapshot.valley_of(db, user)
+  valley = snapshot.valley_of(db, user, now)
   proof tiles_are_true(valley, db)
   Board {
     districts: valley.covers.map(cover => shown_district(valley, cover)),

@@ -18,51 +18,70 @@ pub fn Crew.is_coming_to(self, district: District) -> Bool {
   @report.status is :moving(trip) and district.posts.has(trip.to)
 }
 
-// `is_awaited` says that a crew in transit will cover the district once it arrives.
-pub data Cover { district: District, free_crews: Int, is_awaited: Bool }
+pub fn Crew.is_expected_in(self, district: District, now: Moment) -> Bool {
+  @is_coming_to(district) and @report.is_expected(now)
+}
+
+// `has_crew_coming` says that a crew in transit will cover the district once it arrives, and
+// `is_awaited` that such a crew isn't overdue.
+pub data Cover { district: District, free_crews: Int, has_crew_coming: Bool, is_awaited: Bool }
 
 pub type Valley {
   pub readonly posts: List<Post>,
   pub readonly crews: List<Crew>,
   pub readonly covers: List<Cover>,
   pub readonly drives: Map<Pair, Minutes>,
+  pub readonly now: Moment,
 }
   claim every cover in @covers { cover.free_crews == free_crews_near(@crews, cover.district) }
+  claim every cover in @covers {
+    cover.is_awaited == has_expected_crew(@crews, @now, cover.district)
+  }
 
 pub fn Valley.new(
   districts: [District],
   take posts: List<Post>,
   take crews: List<Crew>,
   take drives: Map<Pair, Minutes>,
+  now: Moment,
 ) -> Valley {
   claim result.posts == posts and result.crews == crews and identical(result.drives, drives)
-  claim result.covers.map(cover => cover.district) == districts
+  claim result.covers.map(cover => cover.district) == districts and result.now == now
 
   covers = districts.map(district => Cover {
     district,
     free_crews: crews.count(crew => crew.covers(district)),
-    is_awaited: crews.any(crew => crew.is_coming_to(district)),
+    has_crew_coming: crews.any(crew => crew.is_coming_to(district)),
+    is_awaited: crews.any(crew => crew.is_expected_in(district, now)),
   })
 
-  Valley { posts, crews, covers, drives }
+  Valley { posts, crews, covers, drives, now }
 }
 
 // What a move does to one district.
 pub type Change =
-  | gained       // It has no crew, and would have one.
+  | gained       // It has no crew and expects none, and would have one.
+  | awaited      // It has no crew, and would have one, but expects one anyway.
   | lost         // It has only this crew, and would have none.
   | interrupted  // It has only this crew, and would have none until that arrives.
   | backed_up    // It has one other crew, and would have two.
   | thinned      // It has two crews, and would have one.
   | unchanged
 
-table change_for(free_crews: Int, old_post_reaches: Bool, new_post_reaches: Bool) -> Change {
-  0 | _     | true  => :gained
-  1 | true  | false => :lost
-  1 | true  | true  => :interrupted
-  1 | false | true  => :backed_up
-  2 | true  | false => :thinned
-  _ | _     | _     => :unchanged
+// An expected crew may never arrive, so it takes away a gain but never excuses a loss.
+table change_for(
+  free_crews: Int,
+  is_awaited: Bool,
+  old_post_reaches: Bool,
+  new_post_reaches: Bool,
+) -> Change {
+  0 | false | _     | true  => :gained
+  0 | true  | _     | true  => :awaited
+  1 | _     | true  | false => :lost
+  1 | _     | true  | true  => :interrupted
+  1 | _     | false | true  => :backed_up
+  2 | _     | true  | false => :thinned
+  _ | _     | _     | _     => :unchanged
 }
 
 // `crew` is a position in the valley's crews, and `from` and `to` are posts' ids.
@@ -70,7 +89,7 @@ pub data Move { crew: Size, from: Text, to: Text }
 
 pub fn Move.change_to(self, cover: Cover) -> Change {
   posts = cover.district.posts
-  change_for(cover.free_crews, posts.has(@from), posts.has(@to))
+  change_for(cover.free_crews, cover.is_awaited, posts.has(@from), posts.has(@to))
 }
 
 pub fn Valley.drive(self, move: Move) -> Drive {
@@ -82,7 +101,7 @@ fn Valley.count(self, move: Move, change: Change) -> Int {
 }
 
 pub fn Valley.benefit(self, move: Move) -> Int {
-  claim if @allows(move) { result == @covered_after(move) - @covered_now() }
+  claim if @allows(move) { result == @earned_by(move) }
 
   proof {
     if @allows(move) { changes_add_up(self, move, @covers.size) }
@@ -100,16 +119,15 @@ pub fn Valley.moves_of(self, crew: Size) -> List<Move> {
   @posts.filter(post => post.id != from).map(post => Move { crew, from, to: post.id })
 }
 
-// The moves that would leave fewer districts uncovered, with the best first.
+// The moves whose benefit is above zero, with the best first.
 pub fn Valley.helpful_moves(self) -> List<Move> {
   // Each is a move that a free crew could make, and none leaves the valley worse off.
-  claim every move in result { @allows(move) and @covered_after(move) > @covered_now() }
+  claim every move in result { @allows(move) and @earned_by(move) > 0 }
+  claim every move in result { @covered_after(move) > @covered_now() }
 
   // If any move would help, the first one here helps more, or as much and is no farther.
   claim every move: Move {
-    if @allows(move) and @covered_after(move) > @covered_now() {
-      result.size > 0 and @is_as_good(result[0], move)
-    }
+    if @allows(move) and @earned_by(move) > 0 { result.size > 0 and @is_as_good(result[0], move) }
   }
 
   var moves = List<Move>()
@@ -134,7 +152,8 @@ pub fn Valley.best_first(self, moves: [Move]) -> List<Move> {
 // This chooses between moves that have the same benefit and drive, and the first number matters
 // most.
 fn Valley.drawbacks(self, move: Move) -> (Int, Int, Int, Int) {
-  doubled_up = @covers.count(cover => cover.is_awaited and move.change_to(cover) is :gained)
+  doubled_up =
+    @covers.count(cover => cover.has_crew_coming and move.change_to(cover) is (:gained | :awaited))
   backup_lost = @count(move, :thinned) - @count(move, :backed_up)
   (doubled_up, @count(move, :lost), @count(move, :interrupted), backup_lost)
 }

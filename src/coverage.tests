@@ -1,15 +1,23 @@
 import ./status { Status, Trip }
 
+const sent = Moment.epoch() + 1000h
+const late = sent + 20m
+
 // Each post is written as its letter and the districts that it reaches, as in "A123".
-fn valley_of(posts: [Str], statuses: [Status], drives: Map<Pair, Minutes> = Map()) -> Valley {
+fn valley_of(
+  posts: [Str],
+  statuses: [Status],
+  drives: Map<Pair, Minutes> = Map(),
+  now: Moment = sent,
+) -> Valley {
   districts = ["1", "2", "3", "4", "5", "6"].map(name => District {
     id: name,
     name,
     posts: Set.of(posts.filter(post => post.contains(name)).map(post => Text(post[..1]))),
   })
 
-  crews = statuses.map(status => Crew { id: "", name: "", report: Report { status } })
-  Valley(districts, posts.map(post => Post { id: post[..1], name: post[..1] }), crews, drives)
+  crews = statuses.map(status => Crew { id: "", name: "", report: Report { status, since: sent } })
+  Valley(districts, posts.map(post => Post { id: post[..1], name: post[..1] }), crews, drives, now)
 }
 
 fn advice(valley: Valley) -> List<Text> {
@@ -37,6 +45,17 @@ test "a district that both posts reach is neither gained nor lost" {
     == [:lost, :interrupted, :gained, :gained, :unchanged, :unchanged]
 }
 
+test "an expected crew takes away a gain, but doesn't excuse a loss" {
+  statuses = [Status.free("A"), :moving(Trip { from: "C", to: "B", is_return: each(false, true) })]
+  move = Move { crew: 0, from: "A", to: "C" }
+  for (now, second, benefit) in [(sent, Change.awaited, 1), (late, Change.gained, 2)] {
+    valley = valley_of(["A1", "B12", "C234"], statuses, now: now)
+    expect valley.covers.map(cover => move.change_to(cover))[..4]
+      == [:lost, second, :gained, :gained]
+    expect valley.benefit(move) == benefit
+  }
+}
+
 test "of two moves with the same benefit, the shorter drive comes first, and a guess is 15" {
   minutes: Minutes = each(14, 15, 16)
   var drives = Map<Pair, Minutes>()
@@ -56,7 +75,10 @@ test "of two moves with the same benefit, the shorter drive comes first, and a g
 
 test "then the one that doesn't double up" {
   moving = Status.moving(Trip { from: "A", to: "B" })
-  expect advice(valley_of(["A", "B12", "C34"], [:free("A"), moving])) == ["A to C: 2", "A to B: 2"]
+  expect advice(valley_of(["A", "B12", "C34"], [:free("A"), moving], now: late))
+    == ["A to C: 2", "A to B: 2"]
+  expect advice(valley_of(["A", "B1", "C123", "D45"], [:free("A"), moving]))
+    == ["A to D: 2", "A to C: 2"]
 }
 
 test "then the one that leaves no district uncovered, even for the drive" {

@@ -13,6 +13,15 @@ pub spec fn free_crews_near(crews: [Crew], district: District) -> Int {
   crews.count(crew => is_free_near(crew, district))
 }
 
+pub spec fn has_expected_crew(crews: [Crew], now: Moment, district: District) -> Bool {
+  any crew in crews {
+    crew.report.status is :moving(trip)
+      and district.posts.has(trip.to)
+      and crew.report.since is some(sent)
+      and now < sent + trip.drive.minutes * 1m + 5m
+  }
+}
+
 // The move takes a free crew from the post where it is to another one.
 pub spec fn Valley.allows(self, move: Move) -> Bool {
   move.crew < @crews.size
@@ -37,6 +46,17 @@ spec fn Valley.covered_after(self, move: Move) -> Int {
   @covers.count(cover => @is_covered_after(move, cover.district))
 }
 
+// The move would be the first to cover this district only by beating an expected crew to it.
+spec fn Valley.doubles_up(self, move: Move, district: District) -> Bool {
+  not @is_covered(district)
+    and district.posts.has(move.to)
+    and has_expected_crew(@crews, @now, district)
+}
+
+spec fn Valley.earned_by(self, move: Move) -> Int {
+  @covered_after(move) - @covered_now() - @covers.count(cover => @doubles_up(move, cover.district))
+}
+
 spec fn Valley.is_as_good(self, move: Move, other: Move) -> Bool {
   @benefit(move) > @benefit(other)
     or (@benefit(move) == @benefit(other) and @drive(move).minutes <= @drive(other).minutes)
@@ -45,10 +65,12 @@ spec fn Valley.is_as_good(self, move: Move, other: Move) -> Bool {
 // A district's count of crews is enough to tell whether a move gains it or loses it.
 proof fn changes_are_right(valley: Valley, move: Move, cover: Cover) {
   require valley.allows(move), cover.free_crews == free_crews_near(valley.crews, cover.district)
+  require cover.is_awaited == has_expected_crew(valley.crews, valley.now, cover.district)
 
   spec (now, after) =
     (valley.is_covered(cover.district), valley.is_covered_after(move, cover.district))
-  claim (move.change_to(cover) == :gained) == (after and not now)
+  claim (move.change_to(cover) is (:gained | :awaited)) == (after and not now)
+  claim (move.change_to(cover) == :awaited) == valley.doubles_up(move, cover.district)
   claim (move.change_to(cover) == :lost) == (now and not after)
 
   (crews, district) = (valley.crews, cover.district)
@@ -62,7 +84,8 @@ proof fn changes_are_right(valley: Valley, move: Move, cover: Cover) {
   prove after == (district.posts.has(move.to) or free_crews_near(others, district) > 0)
 }
 
-// Over the first `size` districts, gains less losses is the change in how many are covered.
+// Over the first `size` districts, gains less losses is the change in how many are covered,
+// apart from those that are awaited.
 proof fn changes_add_up(valley: Valley, move: Move, size: Int) {
   require valley.allows(move), 0 <= size <= valley.covers.size
 
@@ -71,6 +94,7 @@ proof fn changes_add_up(valley: Valley, move: Move, size: Int) {
       - covers.count(cover => move.change_to(cover) == :lost)
     == covers.count(cover => valley.is_covered_after(move, cover.district))
       - covers.count(cover => valley.is_covered(cover.district))
+      - covers.count(cover => valley.doubles_up(move, cover.district))
 
   if size > 0 {
     changes_add_up(valley, move, size - 1)

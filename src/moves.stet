@@ -1,6 +1,6 @@
 // How a dispatcher finds a move, requests it and calls it back.
 import calls { Seen }
-import server/backend { Tx, User }
+import server/backend { Now, Tx, User }
 import ./access
 import ./coverage { Move }
 import ./plans { Plan, can_move, is_true_plan, no_move_beats, plan_for }
@@ -14,24 +14,24 @@ import ./status { Report, Trip }
 const max_suggestions = 3
 
 // The best move comes first. The others each go to a different post, so that they're real choices.
-export query suggestions(user: User, db: State) -> List<Plan> {
+export query suggestions(user: User, db: State, now: Now) -> List<Plan> {
   claim succeeds == is_dispatcher(user)
 
   // Each says truly what it would do, and would leave fewer districts uncovered.
   claim if succeeds {
-    every plan in result { is_true_plan(db, plan) and plan.benefit > 0 }
+    every plan in result { is_true_plan(db, now, plan) and plan.benefit > 0 }
   }
 
   // No move of any free crew beats the first. If there's none, no move would help.
   claim if succeeds {
     if result.first() is some(best) {
-      no_move_beats(db, best.benefit, best.drive.minutes)
+      no_move_beats(db, now, best.benefit, best.drive.minutes)
     } else {
-      no_move_beats(db, 0, 0)
+      no_move_beats(db, now, 0, 0)
     }
   }
 
-  valley = snapshot.valley_of(db, user)
+  valley = snapshot.valley_of(db, user, now)
   moves = first_to_each_post(valley.helpful_moves())
   proof plans.plans_are_true(valley, db, moves)
   proof {
@@ -59,10 +59,10 @@ fn first_to_each_post(moves: [Move]) -> List<Move> {
 }
 
 // Every move that one crew could make, however bad, with the best first.
-export query options(user: User, db: State, crew_id: Text) -> List<Plan> {
+export query options(user: User, db: State, now: Now, crew_id: Text) -> List<Plan> {
   claim succeeds == is_dispatcher(user)
   claim if succeeds {
-    every plan in result { plan.crew_id == crew_id and is_true_plan(db, plan) }
+    every plan in result { plan.crew_id == crew_id and is_true_plan(db, now, plan) }
   }
 
   // There's one plan for each post that it could go to.
@@ -80,7 +80,7 @@ export query options(user: User, db: State, crew_id: Text) -> List<Plan> {
     }
   }
 
-  valley = snapshot.valley_of(db, user)
+  valley = snapshot.valley_of(db, user, now)
   crew = valley.crews.find_where(crew => crew.id == crew_id) else return []
   moves = valley.best_first(valley.moves_of(crew))
   proof plans.plans_are_true(valley, db, moves)
@@ -98,10 +98,10 @@ export mutation request(user: User, edit db: State, edit tx: Tx, seen: Seen<Plan
   }
 
   // All that the dispatcher saw of the move's effect is still so.
-  claim if succeeds { is_true_plan(old db, seen.value) }
+  claim if succeeds { is_true_plan(old db, tx.now, seen.value) }
 
   // Any move that the dispatcher would be offered now is accepted.
-  claim if options(user, old db, seen.value.crew_id) returns offered {
+  claim if options(user, old db, tx.now, seen.value.crew_id) returns offered {
     if offered.has(seen.value) { succeeds }
   }
 
@@ -124,19 +124,20 @@ export mutation request(user: User, edit db: State, edit tx: Tx, seen: Seen<Plan
   if current.revision != seen.value.revision { fail has_changed(db, name, current) }
   if to == from { fail calls.invalid("{name} is at that post already.") }
 
-  check_effect(user, db, seen)
+  check_effect(user, db, tx.now, seen)
   trip = Trip { from, to, drive: seen.value.drive }
   recording.record(edit db, tx, crew_id, name, current, :moving(trip))
 }
 
 // Otherwise two dispatchers could each take one of the last two crews from a post.
-fn check_effect(user: User, db: State, seen: Seen<Plan>) {
-  claim if succeeds { is_true_plan(db, seen.value) }
-  claim if options(user, db, seen.value.crew_id) returns offered {
+fn check_effect(user: User, db: State, now: Now, seen: Seen<Plan>) {
+  claim if succeeds { is_true_plan(db, now, seen.value) }
+  claim if options(user, db, now, seen.value.crew_id) returns offered {
     if offered.has(seen.value) { succeeds }
   }
 
-  plan = options(user, db, seen.value.crew_id).first_where(plan => plan.to.id == seen.value.to.id)
+  plan = options(user, db, now, seen.value.crew_id)
+      .first_where(plan => plan.to.id == seen.value.to.id)
     else fail calls.invalid("Nothing was sent, because that post has been removed.")
   seen.check_unchanged(
     plan,

@@ -89,6 +89,24 @@ test "a crew that says busy just as it's sent ends up busy" with scenarios {
   })
 }
 
+test "of two dispatchers who each fill the same gap at once, one is refused" with scenarios {
+  set_time_limit(2m)
+  play(() => {
+    valley = both_at_depot()
+    members = [copy valley.ann, valley.add_crew(3), valley.add_crew(4), valley.add_crew(5)]
+    for member in members { say(member, :free(valley.depot)) }
+    plans = members[..2].map(it => copy valley.dee.send(Server.moves.options(crew_of(it).id))[0])
+    desks = [valley.dee, valley.admin]
+    simulate(only: [], () => {
+      answers = tasks.map_index(2, i => try_request(desks[i], plans[i]))
+      winner = answers.find("sent") else panic("both were refused")
+      expect answers[1 - winner].contains("that move's effect has changed")
+      expect status_of(members[winner]) == "moving to Summit"
+      expect status_of(members[1 - winner]) == "free at Depot"
+    })
+  })
+}
+
 test "two dispatchers can't empty a post by each taking a crew that seemed spare" with scenarios {
   play(() => {
     valley = both_at_depot()
@@ -202,7 +220,8 @@ test "a dispatcher requests the best move, and the crew confirms" with scenarios
   })
 }
 
-test "the board offers one move to each post, and warns of doubling up" with scenarios, test_tabs {
+test "the board offers one move to each post, and none that only doubles up"
+    with scenarios, test_tabs {
   play(() => {
     valley = both_at_depot()
     desk = valley.dee.open_tab("/board")
@@ -213,8 +232,7 @@ test "the board offers one move to each post, and warns of doubling up" with sce
 
     _ = try_request(valley.admin, best(valley.admin))
     wait(2s)
-    expect desk.texts(css(".best h3")) == ["Medic 2 from Depot to Summit"]
-    expect desk.is_visible("Medic 1 is already on the way to Dale, Edge, and Fell.")
+    expect desk.count(css(".best, .plan")) == 0
   })
 }
 
@@ -293,7 +311,7 @@ test "a move shows what it interrupts, and what's awaited already" with scenario
     desk = valley.dee.open_tab("/board")
     expect desk.texts(css(".effects dt"))
       == ["Covers", "Leaves uncovered", "Uncovered until it arrives"]
-    expect desk.texts(css(".effects dd")) == ["Cross, Dale, Tarn", "Abbey", "Bridge"]
+    expect desk.texts(css(".effects dd")) == ["Cross, Tarn", "Abbey", "Bridge"]
     expect desk.is_visible("Medic 1 is already on the way to Dale.")
     expect desk.is_visible("Posts with no free crew: Ford, Pass, Summit")
   })
@@ -307,8 +325,9 @@ test "a crew that's going to another post isn't said to be on the way to this on
     _ = valley.add_post("Pass", ["Dale", "Edge", "Fell"])
     desk = valley.dee.open_tab("/board")
     expect status_of(valley.ann) == "moving to Summit"
-    expect desk.texts(css(".best h3")) == ["Medic 2 from Depot to Pass"]
-    expect desk.texts(css(".best .alert"))
+    desk.click("Move Medic 2")
+    desk.click("Request Medic 2 to Pass")
+    expect desk.texts(css("dialog .awaited"))
       == ["Medic 1 is already on the way to Dale, Edge, and Fell."]
   })
 }
@@ -336,6 +355,6 @@ test "a warning of doubling up names just the districts that are awaited" (reach
       ["Medic 1 is already on the way to {awaited}."]
     }
 
-    expect desk.texts(css("dialog .alert")) == expected
+    expect desk.texts(css("dialog .awaited")) == expected
   })
 }

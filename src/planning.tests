@@ -43,6 +43,21 @@ fn request_best(desk: BrowserTab) {
   desk.click("Request the move")
 }
 
+fn open_request(desk: BrowserTab, crew: Str, post: Str) {
+  desk.click("Move {crew}")
+  desk.click("Request {crew} to {post}")
+}
+
+// At 9:00, Dee sends Medic 1 from Depot to Summit. Medic 2 and Medic 3 are still at Depot.
+fn one_on_the_way() -> (Fixture, List<TestClient>, BrowserTab) {
+  (valley, members) = free_at([:depot, :depot, :depot])
+  desk = valley.dee.open_tab("/board")
+  expect suggested(desk)[0] == "Medic 1 from Depot to Summit, +3, 12 minutes"
+  request_best(desk)
+  wait(1s)
+  (valley, members, desk)
+}
+
 const refusal = "Nothing was sent, because that move's effect has changed. Look at the board again."
 
 test "of equal moves the nearest is suggested, and a guess is marked" with scenarios, test_tabs {
@@ -131,12 +146,118 @@ test "a tile gives each crew's own time, in the reader's zone" with scenarios, t
     valley.set_drive(valley.ford, valley.summit, none)
     valley.send_to_summit()
     wait(1s)
-    desk.click("Move Medic 2")
-    desk.click("Request Medic 2 to Summit")
+    open_request(desk, "Medic 2", "Summit")
     desk.click("Request the move")
     expect dues(desk) == ["Due at 2:42 PM", "Due at 2:45 PM (a guess)"]
     wait_until(18)
     expect desk.texts(css(".coming"))[..2]
       == ["Medic 1 overdue", "Medic 2 due at 2:45 PM (a guess)"]
+  })
+}
+
+test "a move gets no credit for where a crew is expected, and can still be requested"
+    with scenarios, test_tabs {
+  play(() => {
+    (valley, _, desk) = one_on_the_way()
+    expect desk.texts(css("h1")) == ["5 districts have no free crew"]
+    expect districts_at(desk, :uncovered) == ["Cross", "Dale", "Edge", "Fell", "Tarn"]
+    expect desk.texts(css(".coming")) == List.filled(3, Text("Medic 1 due at 9:12 AM"))
+    expect suggested(desk) == ["Medic 2 from Depot to Ford, +1, 6 minutes"]
+
+    desk.click("Move Medic 2")
+    expect moves_in(desk, "dialog")
+      == ["Medic 2 to Ford, +1, 6 minutes", "Medic 2 to Summit, 0, 12 minutes"]
+    expect desk.texts(css("dialog .plan div small")) == [
+      "Covers Cross.",
+      "Covers nothing new.",
+      "Medic 1 is already on the way to Dale, Edge, and Fell.",
+    ]
+    desk.click("Request Medic 2 to Summit")
+    desk.click("Request the move")
+    expect status_of(valley.bo) == "moving to Summit"
+  })
+}
+
+const overdue_warning = "Medic 1 is overdue, and may yet cover some of the same districts."
+
+test "an open board gives credit again once the crew is overdue" with scenarios, test_tabs {
+  play(() => {
+    (valley, _, desk) = one_on_the_way()
+    wait_until(17)
+    expect suggested(desk) == ["Medic 2 from Depot to Ford, +1, 6 minutes"]
+    expect dues(desk) == ["Due at 9:12 AM"]
+    if each(false, true) { desk.hide() }
+    wait(15s)
+    expect dues(desk) == ["Overdue"] and desk.is_visible("Moving to Summit")
+    expect suggested(desk)
+      == ["Medic 2 from Depot to Summit, +3, 12 minutes", "Medic 2 to Ford, +1, 6 minutes"]
+    expect desk.texts(css(".moves .warning")) == [overdue_warning]
+
+    wait_until(20)
+    say(valley.ann, :free(valley.summit))
+    desk.show()
+    wait(1s)
+    expect desk.texts(css("h1")) == ["2 districts have no free crew"]
+    expect suggested(desk) == ["Medic 2 from Depot to Ford, +1, 6 minutes"]
+  })
+}
+
+test "a crew that becomes overdue voids just the requests that it changes"
+    with scenarios, test_tabs {
+  play(() => {
+    (valley, members, desk) = one_on_the_way()
+    other_desk = valley.admin.open_tab("/board")
+    wait_until(16)
+    open_request(desk, "Medic 2", "Summit")
+    open_request(other_desk, "Medic 3", "Ford")
+    wait_until(18)
+    desk.click("Request the move")
+    expect desk.is_visible(refusal) and status_of(valley.bo) == "free at Depot"
+    desk.click("Cancel")
+    wait(1s)
+    open_request(desk, "Medic 2", "Summit")
+    expect desk.texts(css("dialog .warning")) == [overdue_warning]
+
+    other_desk.click("Request the move")
+    expect status_of(members[2]) == "moving to Ford"
+    expect dues(other_desk) == ["Overdue", "Due at 9:24 AM"]
+  })
+}
+
+test "a district that would be left is subtracted until the crew on the way confirms"
+    with scenarios, test_tabs {
+  play(() => {
+    (valley, _) = free_at([:depot, :ford])
+    desk = valley.dee.open_tab("/board")
+    open_request(desk, "Medic 2", "Depot")
+    desk.click("Request the move")
+    expect suggested(desk) == ["Medic 1 from Depot to Summit, +1, 12 minutes"]
+    expect desk.texts(css(".best dd")) == ["Dale, Edge, Fell", "Abbey, Bridge"]
+    say(valley.bo, :free(valley.depot))
+    wait(1s)
+    expect suggested(desk)[0] == "Medic 1 from Depot to Summit, +3, 12 minutes"
+  })
+}
+
+test "a crew that's called back is expected at the post that it left" with scenarios, test_tabs {
+  play(() => {
+    (valley, _) = free_at([:depot, :ford, :ford])
+    valley.send_to_summit()
+    desk = valley.dee.open_tab("/board")
+    expect suggested(desk) == ["Medic 2 from Ford to Depot, +1, 6 minutes"]
+    wait_until(4)
+    valley.call_back()
+    wait(1s)
+    expect dues(desk) == ["Due at 9:16 AM"]
+    expect desk.texts(css("h1")) == ["5 districts have no free crew"]
+    expect suggested(desk) == ["Medic 2 from Ford to Summit, +3, 8 minutes"]
+
+    // Taking the time into account mustn't hold up the news of a report.
+    wait_until(6)
+    say(valley.ann, :busy)
+    wait(600ms)
+    expect suggested(desk)
+      == ["Medic 2 from Ford to Summit, +3, 8 minutes", "Medic 2 to Depot, +1, 6 minutes"]
+    expect dues(desk).is_empty()
   })
 }

@@ -5,10 +5,11 @@ part plans_spec
 
 import ../share/drive { Drive }
 import ../share/standing { Place }
-import ./coverage { Change, Cover, Move, Valley }
+import ./coverage { Change, Cover, Crew, Move, Valley }
 
-// The lists have the names of the districts that would change in each way. Of the gained ones,
-// `awaited` has those that the crews in `already_coming` will cover anyway.
+// The first five lists have the names of the districts that would change in each way. `expected`
+// names the crews on the way to the awaited ones, and `overdue` those on the way to the gained
+// ones.
 pub data Plan {
   crew_id: Text,
   crew: Text,
@@ -22,7 +23,8 @@ pub data Plan {
   interrupted: List<Text>,
   thinned: List<Text>,
   awaited: List<Text>,
-  already_coming: List<Text>,
+  expected: List<Text>,
+  overdue: List<Text>,
 }
 
 pub fn plan_for(valley: Valley, move: Move) -> Plan {
@@ -30,8 +32,7 @@ pub fn plan_for(valley: Valley, move: Move) -> Plan {
   claim result.crew_id == valley.crews[move.crew].id and result.to.id == move.to
 
   crew = valley.crews[move.crew]
-  gained = valley.covers.filter(cover => move.change_to(cover) is :gained)
-  coming = valley.crews.filter(other => gained.any(cover => other.is_coming_to(cover.district)))
+  expected = coming_to(valley, move, :awaited).filter(other => other.report.is_expected(valley.now))
   Plan {
     crew_id: crew.id,
     crew: crew.name,
@@ -44,13 +45,19 @@ pub fn plan_for(valley: Valley, move: Move) -> Plan {
     lost: names(valley, move, :lost),
     interrupted: names(valley, move, :interrupted),
     thinned: names(valley, move, :thinned),
-    awaited: gained.filter(cover => cover.is_awaited).map(cover => cover.district.name),
-    already_coming: coming.map(other => other.name),
+    awaited: names(valley, move, :awaited),
+    expected: expected.map(other => other.name),
+    overdue: coming_to(valley, move, :gained).map(other => other.name),
   }
 }
 
 fn names(valley: Valley, move: Move, change: Change) -> List<Text> {
   valley.covers.filter(cover => move.change_to(cover) == change).map(cover => cover.district.name)
+}
+
+fn coming_to(valley: Valley, move: Move, change: Change) -> List<Crew> {
+  covers = valley.covers.filter(cover => move.change_to(cover) == change)
+  valley.crews.filter(crew => covers.any(cover => crew.is_coming_to(cover.district)))
 }
 
 fn place(valley: Valley, id: Str) -> Place {

@@ -25,6 +25,7 @@ proof fn move_is_saved(valley: Valley, db: State, move: Move) {
 proof fn change_is_true(valley: Valley, db: State, move: Move, cover: Cover) {
   require snapshot.are_saved_crews(valley.crews, db), snapshot.has_its_posts(cover.district, db)
   require cover.free_crews == coverage.free_crews_near(valley.crews, cover.district)
+  require cover.is_awaited == coverage.has_expected_crew(valley.crews, valley.now, cover.district)
   require move.crew < valley.crews.size
   require is_crew(db, valley.crews[move.crew].id),
     saved_report(db, valley.crews[move.crew].id).status == :free(move.from)
@@ -32,7 +33,8 @@ proof fn change_is_true(valley: Valley, db: State, move: Move, cover: Cover) {
   spec crew_id = valley.crews[move.crew].id
   spec district = snapshot.district_label(cover.district)
   claim every change: Change {
-    (move.change_to(cover) == change) == would_be(db, crew_id, move.to, district, change)
+    (move.change_to(cover) == change)
+      == would_be(db, valley.now, crew_id, move.to, district, change)
   }
 
   snapshot.picks_agree(
@@ -51,15 +53,16 @@ proof fn change_is_true(valley: Valley, db: State, move: Move, cover: Cover) {
 proof fn list_is_true(valley: Valley, db: State, move: Move, crew_id: Text, change: Change) {
   require snapshot.mirrors(valley, db), valley.allows(move), valley.crews[move.crew].id == crew_id
 
-  spec picked = saved_districts(db).filter(it => would_be(db, crew_id, move.to, it, change))
+  spec picked =
+    saved_districts(db).filter(it => would_be(db, valley.now, crew_id, move.to, it, change))
   claim is_permutation(names(valley, move, change), picked.map(district => district.name))
   claim valley.covers.count(cover => move.change_to(cover) == change)
-    == saved_districts(db).count(it => would_be(db, crew_id, move.to, it, change))
+    == saved_districts(db).count(it => would_be(db, valley.now, crew_id, move.to, it, change))
 
   move_is_saved(valley, db, move)
   prove every cover in valley.covers {
     (move.change_to(cover) == change)
-      == would_be(db, crew_id, move.to, snapshot.district_label(cover.district), change)
+      == would_be(db, valley.now, crew_id, move.to, snapshot.district_label(cover.district), change)
   } by {
     change_is_true(valley, db, move, cover)
   }
@@ -69,29 +72,30 @@ proof fn list_is_true(valley: Valley, db: State, move: Move, crew_id: Text, chan
     cover => snapshot.district_label(cover.district),
     saved_districts(db),
     cover => move.change_to(cover) == change,
-    it => would_be(db, crew_id, move.to, it, change),
+    it => would_be(db, valley.now, crew_id, move.to, it, change),
   )
 }
 
-proof fn gains_less_losses(db: State, crew_id: Text, to: Text, districts: [Label]) {
-  claim districts.count(it => would_be(db, crew_id, to, it, :gained))
-      - districts.count(it => would_be(db, crew_id, to, it, :lost))
+proof fn gains_less_losses(db: State, now: Moment, crew_id: Text, to: Text, districts: [Label]) {
+  claim districts.count(it => would_be(db, now, crew_id, to, it, :gained))
+      - districts.count(it => would_be(db, now, crew_id, to, it, :lost))
     == districts.count(it => crews_after(db, crew_id, to, it) > 0)
       - districts.count(it => crews_now(db, it) > 0)
+      - districts.count(it => doubles_up(db, now, to, it))
 
   if districts.size > 0 {
-    gains_less_losses(db, crew_id, to, districts[..districts.size - 1])
+    gains_less_losses(db, now, crew_id, to, districts[..districts.size - 1])
   }
 }
 
 pub proof fn benefit_is_true(valley: Valley, db: State, move: Move) {
   require snapshot.mirrors(valley, db), valley.allows(move)
-  claim valley.benefit(move) == benefit_of(db, valley.crews[move.crew].id, move.to)
+  claim valley.benefit(move) == benefit_of(db, valley.now, valley.crews[move.crew].id, move.to)
 
   crew_id = valley.crews[move.crew].id
   list_is_true(valley, db, move, crew_id, :gained)
   list_is_true(valley, db, move, crew_id, :lost)
-  gains_less_losses(db, crew_id, move.to, saved_districts(db))
+  gains_less_losses(db, valley.now, crew_id, move.to, saved_districts(db))
 }
 
 proof fn place_is_saved(valley: Valley, db: State, id: Text) {
@@ -101,7 +105,7 @@ proof fn place_is_saved(valley: Valley, db: State, id: Text) {
 
 proof fn plan_is_true(valley: Valley, db: State, move: Move) {
   require snapshot.mirrors(valley, db), valley.allows(move)
-  claim if plan_for(valley, move) returns plan { is_true_plan(db, plan) }
+  claim if plan_for(valley, move) returns plan { is_true_plan(db, valley.now, plan) }
 
   crew_id = valley.crews[move.crew].id
   move_is_saved(valley, db, move)
@@ -112,12 +116,13 @@ proof fn plan_is_true(valley: Valley, db: State, move: Move) {
   list_is_true(valley, db, move, crew_id, :lost)
   list_is_true(valley, db, move, crew_id, :interrupted)
   list_is_true(valley, db, move, crew_id, :thinned)
+  list_is_true(valley, db, move, crew_id, :awaited)
 }
 
 pub proof fn plans_are_true(valley: Valley, db: State, moves: [Move]) {
   require snapshot.mirrors(valley, db), every move in moves { valley.allows(move) }
   claim every move in moves {
-    if plan_for(valley, move) returns plan { is_true_plan(db, plan) }
+    if plan_for(valley, move) returns plan { is_true_plan(db, valley.now, plan) }
   } by {
     plan_is_true(valley, db, move)
   }
@@ -149,11 +154,11 @@ pub proof fn none_beats(valley: Valley, db: State, most: Int, minutes: Int) {
     }
   }
 
-  claim no_move_beats(db, most, minutes)
+  claim no_move_beats(db, valley.now, most, minutes)
 
   prove every move: Move {
     if valley.allows(move) {
-      not beats(db, valley.crews[move.crew].id, move.to, most, minutes)
+      not beats(db, valley.now, valley.crews[move.crew].id, move.to, most, minutes)
     }
   } by {
     benefit_is_true(valley, db, move)
@@ -161,7 +166,7 @@ pub proof fn none_beats(valley: Valley, db: State, most: Int, minutes: Int) {
 
   prove every crew_id: Text {
     every to: Text {
-      if can_move(db, crew_id, to) { not beats(db, crew_id, to, most, minutes) }
+      if can_move(db, crew_id, to) { not beats(db, valley.now, crew_id, to, most, minutes) }
     }
   } by {
     move_is_seen(valley, db, crew_id, to)

@@ -3,8 +3,8 @@
 part of plans
 
 import ./saved_spec {
-  Label, is_crew, is_free_near, is_post, is_saved_place, reaches, saved_crews, saved_districts,
-  saved_drive, saved_report,
+  Label, is_awaited, is_crew, is_free_near, is_post, is_saved_place, reaches, saved_crews,
+  saved_districts, saved_drive, saved_report,
 }
 import ./snapshot
 import ./state { State }
@@ -29,50 +29,65 @@ spec fn crews_after(db: State, crew_id: Str, to: Str, district: Label) -> Int {
   crews_during(db, crew_id, district) + Int(reaches(db, to, district.id))
 }
 
-// How many more districts would be covered once the crew has arrived.
-pub spec fn benefit_of(db: State, crew_id: Str, to: Str) -> Int {
+spec fn doubles_up(db: State, now: Moment, to: Str, district: Label) -> Bool {
+  crews_now(db, district) == 0 and reaches(db, to, district.id) and is_awaited(db, now, district.id)
+}
+
+// How many more districts would be covered once the crew has arrived, less those of them that an
+// expected crew will reach anyway.
+pub spec fn benefit_of(db: State, now: Moment, crew_id: Str, to: Str) -> Int {
   opaque
   saved_districts(db).count(district => crews_after(db, crew_id, to, district) > 0)
     - saved_districts(db).count(district => crews_now(db, district) > 0)
+    - saved_districts(db).count(district => doubles_up(db, now, to, district))
 }
 
 // The move has a greater benefit than this, or the same benefit and a shorter drive.
-spec fn beats(db: State, crew_id: Text, to: Text, benefit: Int, minutes: Int) -> Bool {
+spec fn beats(db: State, now: Moment, crew_id: Text, to: Text, benefit: Int, minutes: Int) -> Bool {
   :free(from) = saved_report(db, crew_id).status else return false
-  benefit_of(db, crew_id, to) > benefit
-    or (benefit_of(db, crew_id, to) == benefit and saved_drive(db, from, to).minutes < minutes)
+  benefit_of(db, now, crew_id, to) > benefit
+    or (benefit_of(db, now, crew_id, to) == benefit and saved_drive(db, from, to).minutes < minutes)
 }
 
-pub spec fn no_move_beats(db: State, benefit: Int, minutes: Int) -> Bool {
+pub spec fn no_move_beats(db: State, now: Moment, benefit: Int, minutes: Int) -> Bool {
   opaque
   every crew_id: Text {
     every to: Text {
-      if can_move(db, crew_id, to) { not beats(db, crew_id, to, benefit, minutes) }
+      if can_move(db, crew_id, to) { not beats(db, now, crew_id, to, benefit, minutes) }
     }
   }
 }
 
-spec fn would_be(db: State, crew_id: Str, to: Str, district: Label, change: Change) -> Bool {
+spec fn would_be(
+  db: State,
+  now: Moment,
+  crew_id: Str,
+  to: Str,
+  district: Label,
+  change: Change,
+) -> Bool {
   opaque
-  now = crews_now(db, district)
+  before = crews_now(db, district)
   during = crews_during(db, crew_id, district)
   after = crews_after(db, crew_id, to, district)
   match change {
-    :gained => now == 0 and after > 0
-    :lost => now > 0 and after == 0
-    :interrupted => now > 0 and during == 0 and after > 0
-    :backed_up => now == 1 and after > 1
-    :thinned => now > 1 and after == 1
-    :unchanged => min(now, 2) == min(after, 2) and (now == 0 or during > 0)
+    :gained => before == 0 and after > 0 and not is_awaited(db, now, district.id)
+    :awaited => before == 0 and after > 0 and is_awaited(db, now, district.id)
+    :lost => before > 0 and after == 0
+    :interrupted => before > 0 and during == 0 and after > 0
+    :backed_up => before == 1 and after > 1
+    :thinned => before > 1 and after == 1
+    :unchanged => min(before, 2) == min(after, 2) and (before == 0 or during > 0)
   }
 }
 
-spec fn lists(db: State, plan: Plan, names: [Text], change: Change) -> Bool {
-  districts = saved_districts(db).filter(it => would_be(db, plan.crew_id, plan.to.id, it, change))
+spec fn lists(db: State, now: Moment, plan: Plan, names: [Text], change: Change) -> Bool {
+  districts =
+    saved_districts(db).filter(it => would_be(db, now, plan.crew_id, plan.to.id, it, change))
   is_permutation(names, districts.map(district => district.name))
 }
 
-pub spec fn is_true_plan(db: State, plan: Plan) -> Bool {
+pub spec fn is_true_plan(db: State, now: Moment, plan: Plan) -> Bool {
   opaque
   report = saved_report(db, plan.crew_id)
   can_move(db, plan.crew_id, plan.to.id)
@@ -83,9 +98,10 @@ pub spec fn is_true_plan(db: State, plan: Plan) -> Bool {
     and is_saved_place(db, plan.from)
     and is_saved_place(db, plan.to)
     and plan.drive == saved_drive(db, plan.from.id, plan.to.id)
-    and plan.benefit == benefit_of(db, plan.crew_id, plan.to.id)
-    and lists(db, plan, plan.gained, :gained)
-    and lists(db, plan, plan.lost, :lost)
-    and lists(db, plan, plan.interrupted, :interrupted)
-    and lists(db, plan, plan.thinned, :thinned)
+    and plan.benefit == benefit_of(db, now, plan.crew_id, plan.to.id)
+    and lists(db, now, plan, plan.gained, :gained)
+    and lists(db, now, plan, plan.awaited, :awaited)
+    and lists(db, now, plan, plan.lost, :lost)
+    and lists(db, now, plan, plan.interrupted, :interrupted)
+    and lists(db, now, plan, plan.thinned, :thinned)
 }

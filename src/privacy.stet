@@ -44,10 +44,13 @@ pub fn queries_hide_it(
   own = (outcome(() => reports.own_crew(user, db)), outcome(() => reports.own_crew(user, other)))
   boards =
     (outcome(() => board.current(user, db, now)), outcome(() => board.current(user, other, now)))
-  best = (outcome(() => moves.suggestions(user, db)), outcome(() => moves.suggestions(user, other)))
+  best = (
+    outcome(() => moves.suggestions(user, db, now)),
+    outcome(() => moves.suggestions(user, other, now)),
+  )
   all = (
-    outcome(() => moves.options(user, db, crew_id)),
-    outcome(() => moves.options(user, other, crew_id)),
+    outcome(() => moves.options(user, db, now, crew_id)),
+    outcome(() => moves.options(user, other, now, crew_id)),
   )
   proof_only(
     identical(own.0, own.1)

@@ -65,6 +65,12 @@ pub spec fn is_expected(db: State, now: Moment, crew_id: Str) -> Bool {
     and now < sent + trip.drive.minutes * 1m + 5m
 }
 
+pub spec fn is_awaited(db: State, now: Moment, district_id: Str) -> Bool {
+  any crew in saved_crews(db) {
+    is_expected(db, now, crew.id) and is_coming_near(db, crew.id, district_id)
+  }
+}
+
 pub spec fn is_saved_place(db: State, place: Place) -> Bool {
   db.posts.row(place.id) is some(post) and post.name == place.name
 }

@@ -9,12 +9,12 @@ import ./saved_spec { Label, is_dispatcher, reaches, saved_crews, saved_district
 import ./state { State }
 
 // Each list is in order of name, which also settles the last tie between two moves.
-pub fn valley_of(db: State, user: User) -> Valley {
+pub fn valley_of(db: State, user: User, now: Moment) -> Valley {
   claim succeeds == is_dispatcher(user)
-  claim if succeeds { mirrors(result, db) }
+  claim if succeeds { mirrors(result, db) and result.now == now }
 
   access.check_may_dispatch(user)
-  Valley(districts_of(db), posts_of(db), crews_of(db, user), db.drives.all().to_map())
+  Valley(districts_of(db), posts_of(db), crews_of(db, user), db.drives.all().to_map(), now)
 }
 
 fn crews_of(db: State, user: User) -> List<Crew> {

@@ -49,7 +49,11 @@ view CrewRow(crew: ShownCrew, arrival: Arrival?, is_unstaffed: Bool, on.move) {
       <Since at={crew.since}/>
       <p class="standing">{capitalized(crew.standing.words())}</p>
       if arrival is some(it) {
-        <p class="due"><span class={if it.is_overdue { "badge warning" }}>{capitalized(due_words(it))}</span></p>
+        <p class="due">
+          <span class={if it.is_overdue { "badge warning" }}>
+            {capitalized(due_words(it))}
+          </span>
+        </p>
       }
       if is_unstaffed and crew.standing is not :off_duty {
         <span class="badge warning">"Nobody is on this crew"</span>

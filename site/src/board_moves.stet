@@ -41,9 +41,7 @@ view BestMove(plan: Plan, on.pick) {
       <h3>"{plan.crew} from {plan.from.name} to {plan.to.name}"</h3>
     </div>
     <Effects plan={plan}/>
-
-    // A move that would only double up isn't urged.
-    <button class.primary={plan.awaited != plan.gained} on.click={on.pick()}>
+    <button class="primary" on.click={on.pick()}>
       <Icon name={icons.send}/>
       "Request this move"
     </button>

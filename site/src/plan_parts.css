@@ -22,6 +22,7 @@
 .effects { display: grid; gap: .125rem; margin: 0 }
 .effects dt { display: inline; margin-inline-end: .5rem; font-size: inherit; font-weight: 600 }
 .effects dd { display: inline; margin: 0 }
+.awaited { margin: 0 }
 
 .plan {
   display: flex;

@@ -33,7 +33,8 @@ pub view Effects(plan: Plan) {
     <Effect label="Uncovered until it arrives" names={plan.interrupted} tone="warning"/>
     <Effect label="Leaves on one crew" names={plan.thinned} tone="muted"/>
   </dl>
-  if overlap_warning(plan) is some(warning) { <p class="alert warning">{warning}</p> }
+  if awaited_note(plan) is some(note) { <p class="awaited muted">{note}</p> }
+  if overdue_warning(plan) is some(warning) { <p class="alert warning">{warning}</p> }
 }
 
 view DriveTime(plan: Plan) {
@@ -53,7 +54,8 @@ pub view PlanRow(plan: Plan, on.pick) {
       <strong>"{plan.crew} to {plan.to.name}"</strong>
       <DriveTime plan={plan}/>
       <small class="muted">{summary(plan)}</small>
-      if overlap_warning(plan) is some(warning) { <small class="warning">{warning}</small> }
+      if awaited_note(plan) is some(note) { <small class="awaited muted">{note}</small> }
+      if overdue_warning(plan) is some(warning) { <small class="warning">{warning}</small> }
     </div>
     <button class="small" aria-label="Request {plan.crew} to {plan.to.name}" on.click={on.pick()}>
       "Request"
@@ -77,8 +79,15 @@ fn summary(plan: Plan) -> Text {
 }
 
 // Those crews may be going to other posts than this plan's, so it speaks only of districts.
-fn overlap_warning(plan: Plan) -> Text? {
-  if plan.already_coming.is_empty() { return none }
-  verb = if plan.already_coming.size == 1 { "is" } else { "are" }
-  "{locale.list(plan.already_coming)} {verb} already on the way to {locale.list(plan.awaited)}."
+fn awaited_note(plan: Plan) -> Text? {
+  "{try crews_are(plan.expected)} already on the way to {locale.list(plan.awaited)}."
+}
+
+fn overdue_warning(plan: Plan) -> Text? {
+  "{try crews_are(plan.overdue)} overdue, and may yet cover some of the same districts."
+}
+
+fn crews_are(names: [Text]) -> Text? {
+  if names.is_empty() { return none }
+  "{locale.list(names)} {if names.size == 1 { "is" } else { "are" }}"
 }
