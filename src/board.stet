@@ -83,7 +83,7 @@ fn arrival_of(crew: Crew, now: Moment) -> Arrival? {
     crew: crew.name,
     due: crew.report.due() else panic("a move is saved with its time"),
     is_guess: trip.drive.is_guess,
-    is_overdue: not crew.report.is_expected(now),
+    is_overdue: crew.report.is_overdue(now),
   }
 }
 

@@ -139,8 +139,17 @@ fn check_effect(user: User, db: State, now: Now, seen: Seen<Plan>) {
   plan = options(user, db, now, seen.value.crew_id)
       .first_where(plan => plan.to.id == seen.value.to.id)
     else fail calls.invalid("Nothing was sent, because that post has been removed.")
+
+  // One of two crews on the way may have become overdue. If that has changed nothing but the names,
+  // it's only time passing.
+  overdue = snapshot.valley_of(db, user, now).crews.filter(crew => crew.report.is_overdue(now))
+  still_expected = seen.value.expected.filter(name => not overdue.any(crew => crew.name == name))
   seen.check_unchanged(
-    plan,
+    if still_expected == plan.expected {
+      Plan { ..plan, expected: seen.value.expected }
+    } else {
+      plan
+    },
     "Nothing was sent, because that move's effect has changed. Look at the board again.",
   )
 }

@@ -261,3 +261,34 @@ test "a crew that's called back is expected at the post that it left" with scena
     expect dues(desk).is_empty()
   })
 }
+
+type News = one_is_overdue | one_is_busy | a_third_is_sent
+
+test "time alone doesn't refuse a request whose districts are the same" with scenarios, test_tabs {
+  news = each(News.one_is_overdue, News.one_is_busy, News.a_third_is_sent)
+  play(() => {
+    (valley, members) = free_at([:depot, :depot, :depot, :ford])
+    say(members[3], :free(valley.add_post("Yard", [])))
+    (desk, other_desk) = (valley.dee.open_tab("/board"), valley.admin.open_tab("/board"))
+    valley.send_to_summit()
+    wait_until(10)
+    open_request(desk, "Medic 2", "Summit")
+    desk.click("Request the move")
+    wait_until(16)
+    open_request(desk, "Medic 3", "Summit")
+    expect desk.texts(css("dialog .awaited"))
+      == ["Medic 1 and Medic 2 are already on the way to Dale, Edge, and Fell."]
+    match news {
+      :one_is_overdue => wait_until(18)
+      :one_is_busy => say(valley.ann, :busy)
+      :a_third_is_sent => {
+        open_request(other_desk, "Medic 4", "Summit")
+        other_desk.click("Request the move")
+      }
+    }
+
+    desk.click("Request the move")
+    expect desk.is_visible(refusal) == (news is not :one_is_overdue)
+    expect (status_of(members[2]) == "moving to Summit") == (news is :one_is_overdue)
+  })
+}

@@ -27,6 +27,10 @@ pub fn Report.is_expected(self, now: Moment) -> Bool {
   @due() is some(due) and now < due + overdue_after
 }
 
+pub fn Report.is_overdue(self, now: Moment) -> Bool {
+  @status is :moving(_) and not @is_expected(now)
+}
+
 // Whether the crew is at this post, or is moving to or from it.
 pub fn Status.involves(self, post_id: Str) -> Bool {
   match self {
