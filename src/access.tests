@@ -35,7 +35,7 @@ test "only a supervisor can tell what a member's email address is" with scenario
       () => admin.post_call(Server.people.invite("ava@example.com", invitee)),
       () => admin.post_call(Server.people.invite("amy@example.com", invitee)),
     )
-    dee.send(Server.moves.request(Seen.of(dee.send(Server.moves.suggestions())[0])))
+    dee.send(Server.moves.request(Seen.of(dee.send(Server.moves.suggestions()).plans[0])))
     dee.send(Server.moves.call_back(valley.medic_1, 2))
   })
 }
@@ -45,7 +45,7 @@ test "a crew can't tell what another crew is doing" with scenarios {
   two_worlds.run(play, worlds => {
     valley = both_at_depot()
     outsiders = [valley.bo, joined("eve"), anonymous()]
-    request = Server.moves.request(Seen.of(valley.dee.send(Server.moves.suggestions())[0]))
+    request = Server.moves.request(Seen.of(valley.dee.send(Server.moves.suggestions()).plans[0]))
     _ = worlds.secretly_either(
       owner: valley.ann,
       outsiders: outsiders,

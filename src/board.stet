@@ -31,11 +31,14 @@ pub data ShownDistrict {
 // When a crew in transit is due. `is_guess` says that its drive had no time.
 pub data Arrival { key crew_id: Text, crew: Text, due: Moment, is_guess: Bool, is_overdue: Bool }
 
+// `uncovered_later` is how many districts will still have no free crew once all the expected crews
+// arrive. It's none while no crew is expected.
 pub data Board {
   districts: List<ShownDistrict>,
   posts: List<Place>,
   crews: List<ShownCrew>,
   arrivals: List<Arrival>,
+  uncovered_later: Int?,
 }
 
 export query current(user: User, db: State, now: Now) -> Board {
@@ -43,6 +46,7 @@ export query current(user: User, db: State, now: Now) -> Board {
   claim if succeeds { are_true_districts(db, result.districts) }
   claim if succeeds { are_true_crews(db, result.crews) }
   claim if succeeds { are_true_arrivals(db, now, result.arrivals) }
+  claim if succeeds { result.uncovered_later == left_uncovered(db, now) }
 
   valley = snapshot.valley_of(db, user, now)
   proof tiles_are_true(valley, db)
@@ -51,6 +55,7 @@ export query current(user: User, db: State, now: Now) -> Board {
     posts: showing.places(db),
     crews: shown_crews(db, valley.crews),
     arrivals: valley.crews.filter_map(crew => arrival_of(crew, now)),
+    uncovered_later: uncovered_later(valley),
   }
 }
 
@@ -85,6 +90,11 @@ fn arrival_of(crew: Crew, now: Moment) -> Arrival? {
     is_guess: trip.drive.is_guess,
     is_overdue: crew.report.is_overdue(now),
   }
+}
+
+fn uncovered_later(valley: Valley) -> Int? {
+  if not valley.crews.any(crew => crew.report.is_expected(valley.now)) { return none }
+  valley.covers.count(cover => cover.free_crews == 0 and not cover.is_awaited)
 }
 
 fn shown_district(valley: Valley, cover: Cover) -> ShownDistrict {

@@ -2,8 +2,8 @@
 part of board
 
 import ./saved_spec {
-  is_coming_near, is_expected, is_free_near, is_saved_crew, saved_crews, saved_districts,
-  saved_report,
+  is_awaited, is_coming_near, is_expected, is_free_near, is_saved_crew, saved_crews,
+  saved_districts, saved_report,
 }
 
 // Each crew is there once, as it was last saved.
@@ -32,6 +32,18 @@ spec fn is_true_arrival(db: State, now: Moment, arrival: Arrival) -> Bool {
     and arrival.due == sent + trip.drive.minutes * 1m
     and arrival.is_guess == trip.drive.is_guess
     and arrival.is_overdue == (not is_expected(db, now, arrival.crew_id))
+}
+
+// While any crew is expected, how many districts have neither a free crew nor an expected one.
+spec fn left_uncovered(db: State, now: Moment) -> Int? {
+  opaque
+  if not any crew in saved_crews(db) { is_expected(db, now, crew.id) } { return none }
+  saved_districts(db).count(district => stays_uncovered(db, now, district.id))
+}
+
+spec fn stays_uncovered(db: State, now: Moment, district_id: Str) -> Bool {
+  not is_awaited(db, now, district_id)
+    and every crew in saved_crews(db) { not is_free_near(db, crew.id, district_id) }
 }
 
 // Each district is there once, and none looks better or worse covered than it is.

@@ -142,6 +142,21 @@ pub fn Valley.helpful_moves(self) -> List<Move> {
   @best_first(moves)
 }
 
+// Whether any move would help if no crew were expected.
+pub fn Valley.could_cover_more(self) -> Bool {
+  claim result == any move: Move { @allows(move) and @covered_after(move) > @covered_now() }
+
+  for crew in 0..@crews.size {
+    invariant every move: Move {
+      if move.crew < crew and @allows(move) { @covered_after(move) <= @covered_now() }
+    }
+
+    if @moves_of(crew).any(move => @benefit(move) + @count(move, :awaited) > 0) { return true }
+  }
+
+  false
+}
+
 pub fn Valley.best_first(self, moves: [Move]) -> List<Move> {
   claim is_permutation(result, moves)
   claim every move in result { @is_as_good(result[0], move) }

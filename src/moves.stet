@@ -13,18 +13,21 @@ import ./status { Report, Trip }
 
 const max_suggestions = 3
 
+// `is_waiting` says that there are no plans only because of the crews that are expected.
+pub data Advice { plans: List<Plan>, is_waiting: Bool }
+
 // The best move comes first. The others each go to a different post, so that they're real choices.
-export query suggestions(user: User, db: State, now: Now) -> List<Plan> {
+export query suggestions(user: User, db: State, now: Now) -> Advice {
   claim succeeds == is_dispatcher(user)
 
   // Each says truly what it would do, and would leave fewer districts uncovered.
   claim if succeeds {
-    every plan in result { is_true_plan(db, now, plan) and plan.benefit > 0 }
+    every plan in result.plans { is_true_plan(db, now, plan) and plan.benefit > 0 }
   }
 
   // No move of any free crew beats the first. If there's none, no move would help.
   claim if succeeds {
-    if result.first() is some(best) {
+    if result.plans.first() is some(best) {
       no_move_beats(db, now, best.benefit, best.drive.minutes)
     } else {
       no_move_beats(db, now, 0, 0)
@@ -42,7 +45,10 @@ export query suggestions(user: User, db: State, now: Now) -> List<Plan> {
     }
   }
 
-  moves.map(move => plan_for(valley, move))
+  Advice {
+    plans: moves.map(move => plan_for(valley, move)),
+    is_waiting: moves.is_empty() and valley.could_cover_more(),
+  }
 }
 
 fn first_to_each_post(moves: [Move]) -> List<Move> {

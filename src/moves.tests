@@ -16,7 +16,9 @@ pub fn both_at_depot() -> Fixture {
   valley
 }
 
-fn best(dispatcher: TestClient) -> Plan { copy dispatcher.send(Server.moves.suggestions())[0] }
+fn best(dispatcher: TestClient) -> Plan {
+  copy dispatcher.send(Server.moves.suggestions()).plans[0]
+}
 
 // Returns "sent", or else the refusal.
 fn try_request(dispatcher: TestClient, plan: Plan) -> Text {
@@ -43,7 +45,7 @@ test "a crew in transit covers nothing until it arrives, even after a restart" w
 
     say(valley.ann, :free(valley.summit))
     expect uncovered(valley.dee) == ["Abbey", "Bridge", "Cross", "Tarn"]
-    expect valley.dee.send(Server.moves.suggestions()).is_empty()
+    expect valley.dee.send(Server.moves.suggestions()).plans.is_empty()
   })
 }
 
@@ -181,7 +183,7 @@ test "a last tie goes by the crew's name and then the post's, as people sort the
     valley = both_at_depot()
     _ = valley.admin.send(Server.crews.rename(valley.medic_1, Edit.of("Medic 1", "Medic 10")))
     _ = valley.add_post("pass", ["Dale", "Edge", "Fell"])
-    plans = valley.dee.send(Server.moves.suggestions())
+    plans = valley.dee.send(Server.moves.suggestions()).plans
     expect plans.map(plan => "{plan.crew} to {plan.to.name}")
       == ["Medic 2 to pass", "Medic 2 to Summit", "Medic 2 to Ford"]
   })

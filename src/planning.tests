@@ -33,6 +33,12 @@ fn moves_in(desk: BrowserTab, part: Str) -> List<Text> {
 
 fn suggested(desk: BrowserTab) -> List<Text> { moves_in(desk, ".moves") }
 
+fn outlook(desk: BrowserTab) -> List<Text> { desk.texts(css(".outlook")) }
+
+fn still_uncovered(districts: Str) -> List<Text> {
+  ["Once all the expected crews arrive, {districts} will still have no free crew."]
+}
+
 fn dues(desk: BrowserTab) -> List<Text> { desk.texts(css(".crew .due")) }
 
 // A scene starts just after 9:00.
@@ -77,6 +83,15 @@ test "of equal moves the nearest is suggested, and a guess is marked" with scena
       == ["Medic 3 to Summit, +3, 15 minutes (a guess)", "Medic 3 to Depot, 0, 6 minutes"]
     desk.click("Request Medic 3 to Summit")
     expect desk.texts(css("dialog .drive span")) == ["15 minutes (a guess)"]
+    desk.click("Request the move")
+    expect suggested(desk).is_empty() and outlook(desk) == still_uncovered("1 district")
+    expect desk.is_visible(
+      "Nothing is suggested, because a crew is already on the way to where a move would help."
+    )
+    wait_until(20)
+    expect dues(desk) == ["Due at 9:15 AM (a guess)"]
+    wait(15s)
+    expect dues(desk) == ["Overdue"]
   })
 }
 
@@ -160,6 +175,7 @@ test "a move gets no credit for where a crew is expected, and can still be reque
   play(() => {
     (valley, _, desk) = one_on_the_way()
     expect desk.texts(css("h1")) == ["5 districts have no free crew"]
+    expect outlook(desk) == still_uncovered("2 districts")
     expect districts_at(desk, :uncovered) == ["Cross", "Dale", "Edge", "Fell", "Tarn"]
     expect desk.texts(css(".coming")) == List.filled(3, Text("Medic 1 due at 9:12 AM"))
     expect suggested(desk) == ["Medic 2 from Depot to Ford, +1, 6 minutes"]
@@ -185,10 +201,12 @@ test "an open board gives credit again once the crew is overdue" with scenarios,
     (valley, _, desk) = one_on_the_way()
     wait_until(17)
     expect suggested(desk) == ["Medic 2 from Depot to Ford, +1, 6 minutes"]
-    expect dues(desk) == ["Due at 9:12 AM"]
+    expect dues(desk) == ["Due at 9:12 AM"] and outlook(desk) == still_uncovered("2 districts")
     if each(false, true) { desk.hide() }
     wait(15s)
-    expect dues(desk) == ["Overdue"] and desk.is_visible("Moving to Summit")
+    expect dues(desk) == ["Overdue"]
+      and desk.is_visible("Moving to Summit")
+      and outlook(desk).is_empty()
     expect suggested(desk)
       == ["Medic 2 from Depot to Summit, +3, 12 minutes", "Medic 2 to Ford, +1, 6 minutes"]
     expect desk.texts(css(".moves .warning")) == [overdue_warning]
@@ -248,7 +266,7 @@ test "a crew that's called back is expected at the post that it left" with scena
     wait_until(4)
     valley.call_back()
     wait(1s)
-    expect dues(desk) == ["Due at 9:16 AM"]
+    expect dues(desk) == ["Due at 9:16 AM"] and outlook(desk) == still_uncovered("4 districts")
     expect desk.texts(css("h1")) == ["5 districts have no free crew"]
     expect suggested(desk) == ["Medic 2 from Ford to Summit, +3, 8 minutes"]
 
@@ -258,7 +276,7 @@ test "a crew that's called back is expected at the post that it left" with scena
     wait(600ms)
     expect suggested(desk)
       == ["Medic 2 from Ford to Summit, +3, 8 minutes", "Medic 2 to Depot, +1, 6 minutes"]
-    expect dues(desk).is_empty()
+    expect dues(desk).is_empty() and outlook(desk).is_empty()
   })
 }
 
@@ -290,5 +308,18 @@ test "time alone doesn't refuse a request whose districts are the same" with sce
     desk.click("Request the move")
     expect desk.is_visible(refusal) == (news is not :one_is_overdue)
     expect (status_of(members[2]) == "moving to Summit") == (news is :one_is_overdue)
+  })
+}
+
+test "a crew on the way isn't blamed if no move would help anyway" with scenarios, test_tabs {
+  play(() => {
+    (valley, members) = free_at([:depot, :ford])
+    say(members[1], :free(valley.add_post("Town", ["Abbey", "Bridge", "Cross", "Tarn"])))
+    valley.send_to_summit()
+    desk = valley.dee.open_tab("/board")
+    expect outlook(desk) == ["Once all the expected crews arrive, every district will be covered."]
+    expect desk.is_visible(
+      "No single move would cover more districts than it would leave uncovered."
+    )
   })
 }

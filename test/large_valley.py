@@ -74,7 +74,7 @@ def check_large_valley():
         return len(set().union(*(reach[post] for post in posts)))
 
     most = max(covered(places[:n] + [post] + places[n + 1:]) for n in range(CREWS) for post in reach)
-    board, plans = timed("board/current"), timed("moves/suggestions")
+    board, plans = timed("board/current"), timed("moves/suggestions")["plans"]
     assert sum(district["level"] != "uncovered" for district in board["districts"]) == covered(places)
     assert plans[0]["benefit"] == most - covered(places)
     assert len(timed("board/unstaffed")) == CREWS  # all but the last that Sue joined

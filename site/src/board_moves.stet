@@ -1,10 +1,13 @@
 // The moves that the board suggests.
 import icons { Icon }
 import ../../src/board { Board }
+import ../../src/moves { Advice }
 import ../../src/plans { Plan }
 import ./plan_parts { Benefit, Effects, PlanRow }
 
-pub view Suggestions(plans: [Plan], shown: Board, on.pick: Plan) {
+pub view Suggestions(advice: Advice, shown: Board, on.pick: Plan) {
+  plans = advice.plans
+
   <section class="group" aria-label="Best move">
     <h2>"Best move"</h2>
     if plans.first() is some(best) {
@@ -19,13 +22,15 @@ pub view Suggestions(plans: [Plan], shown: Board, on.pick: Plan) {
         }
       </div>
     } else {
-      <p class="moves no-move">{why_no_move(shown)}</p>
+      <p class="moves no-move">{why_no_move(advice, shown)}</p>
     }
   </section>
 }
 
-fn why_no_move(shown: Board) -> Str {
-  if shown.districts.all(district => district.level is not :uncovered) {
+fn why_no_move(advice: Advice, shown: Board) -> Str {
+  if advice.is_waiting {
+    "Nothing is suggested, because a crew is already on the way to where a move would help."
+  } else if shown.districts.all(district => district.level is not :uncovered) {
     "No move is needed."
   } else if shown.crews.any(crew => crew.standing is :free(_)) {
     "No single move would cover more districts than it would leave uncovered."

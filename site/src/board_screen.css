@@ -1,4 +1,5 @@
 .summary { display: grid; gap: .75rem }
+.summary .outlook { font-size: 1rem; font-weight: 600; color: var(--foreground) }
 
 /* There's one piece for each district. */
 .strip { display: flex; gap: 2px; height: .625rem }

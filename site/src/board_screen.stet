@@ -38,7 +38,7 @@ view BoardScreen() at "/board" in Shell {
           <DistrictGroups districts={@shown.districts} arrivals={@shown.arrivals}/>
         </div>
         <div class="advice">
-          <Suggestions plans={@suggested} shown={@shown} on.pick={@picked = value}/>
+          <Suggestions advice={@suggested} shown={@shown} on.pick={@picked = value}/>
         </div>
         <div class="roll">
           <CrewPanel shown={@shown} unstaffed={@unstaffed} on.move={@choosing_for = value}/>
@@ -66,6 +66,15 @@ fn headline(shown: Board) -> Text {
   }
 }
 
+fn outlook(uncovered: Int) -> Text {
+  if uncovered == 0 {
+    return "Once all the expected crews arrive, every district will be covered."
+  }
+
+  districts = uncovered.with_noun("district", "districts")
+  "Once all the expected crews arrive, {districts} will still have no free crew."
+}
+
 view Summary(shown: Board) {
   live covered = shown.districts.count(district => district.level is not :uncovered)
   live free = shown.crews.count(crew => crew.standing is :free(_))
@@ -74,6 +83,7 @@ view Summary(shown: Board) {
   <header class="summary">
     <hgroup>
       <h1 aria-live="polite">{headline(shown)}</h1>
+      if shown.uncovered_later is some(count) { <p class="outlook">{outlook(count)}</p> }
       <p>
         "Districts covered: {@covered} of {shown.districts.size}. Crews free: {@free} of {@on_duty} on duty."
       </p>
