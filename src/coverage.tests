@@ -113,26 +113,64 @@ fn count_covered(reach: [[Bool; 6]; 4], places: [Letter?]) -> Int {
   covered.size
 }
 
-test "the first move is as good as any" (reach: [[Bool; 6]; 4], places: [Letter?; 4]) {
-  var posts = List<Text>()
+// A crew's destination is all that matters, so each trip is from a post of its own.
+type Doing = free(Letter) | expected(Letter) | overdue(Letter) | busy
+
+table status_for(doing: Doing) -> Status {
+  :free(post)     => :free(post.name)
+  :expected(post) => :moving(Trip { from: "z", to: post.name, drive: Drive { minutes: 16 } })
+  :overdue(post)  => :moving(Trip { from: "z", to: post.name })
+  :busy           => :busy
+}
+
+type Short = Int where 14 <= it <= 16
+
+test "the first move is as good as any, and each helps whoever arrives" (
+  reach: [[Bool; 6]; 4],
+  crews: [Doing; 5],
+  times: [[Short?; 4]; 4],
+) {
+  var posts = List<Text>(), drives = Map<Pair, Minutes>()
   for post in Letter.all {
     posts.push(post.name)
     for district in 0..6 {
       if reach[Int(post)][district] { posts[Int(post)].add("{district + 1}") }
     }
-  }
 
-  var best = 0
-  for crew, place in places {
-    if place is none { continue }
-    for post in Letter.all {
-      var moved = places
-      moved[crew] = post
-      best = max(best, count_covered(reach, moved) - count_covered(reach, places))
+    for other in Letter.all[Int(post) + 1..] {
+      if times[Int(post)][Int(other)] is some(minutes) {
+        drives[(post.name, other.name)] = Minutes(minutes)
+      }
     }
   }
 
-  statuses = places.map(place => if place is some(post) { Status.free(post.name) } else { :busy })
-  valley = valley_of(posts.map(post => post[..]), statuses)
-  expect (valley.helpful_moves().first().map(move => valley.benefit(move)) else 0) == best
+  places = crews.map(doing => if doing is :free(post) { some(post) } else { none })
+  arriving = crews.map(doing => if doing is :expected(post) { some(post) } else { none })
+  valley = valley_of(posts.map(post => post[..]), crews.map(status_for), drives, late)
+  helpful = valley.helpful_moves()
+  var ranks = List<(Int, Int)>(), could_cover_more = false
+  for crew, place in places {
+    from = place else continue
+    for to in Letter.all {
+      var moved = places
+      moved[crew] = to
+      gained = count_covered(reach, places + arriving + [some(to)])
+        - count_covered(reach, places + arriving)
+      lost = count_covered(reach, places + moved) - count_covered(reach, moved)
+      if count_covered(reach, moved) > count_covered(reach, places) { could_cover_more = true }
+      expect helpful.has(Move { crew, from: from.name, to: to.name }) == (gained > lost)
+      if gained <= lost { continue }
+
+      ranks.push((lost - gained, times[min(Int(from), Int(to))][max(Int(from), Int(to))] else 15))
+      for who_arrives in 0..32 {
+        arrived =
+          List.filled_by(5, i => if (who_arrives >> i) & 1 == 1 { arriving[i] } else { none })
+        expect count_covered(reach, moved + arrived) > count_covered(reach, places + arrived)
+      }
+    }
+  }
+
+  expect helpful.map(move => (-valley.benefit(move), Int(valley.drive(move).minutes)))
+    == ranks.sorted()
+  expect valley.could_cover_more() == could_cover_more
 }

@@ -1,16 +1,27 @@
 // Plays generated shifts against the server, and against a plain model of the brief. The
 // dispatcher's screen is only as new as their last look.
 import calls { Seen }
-import server/scenarios
+import server/scenarios { move_clock }
+import ../share/drive { Minutes }
 import ./board
-import ./fixture { Fixture, say }
+import ./fixture { Fixture, crew_of, say }
 import ./main { play }
 import ./moves { both_at_depot }
 import ./plans { Plan }
 
 type Post = depot | ford | summit
 type Who = ann | bo
-type Step = report_free(Who, Post) | report_busy(Who) | look(Who, Post) | request
+type Few = Int where 1 <= it <= 20
+
+type Step =
+  | report_free(Who, Post)
+  | report_busy(Who)
+  | look(Who, Post)
+  | request
+  | look_and_request(Who, Post)
+  | call_back(Who)
+  | set_drive(Post, Post, Few?)
+  | pass(minutes: Few)
 
 // Each district is its first letter.
 table reach(post: Post) -> Str {
@@ -19,60 +30,175 @@ table reach(post: Post) -> Str {
   :summit => "DEF"
 }
 
-// `places` has the post at which each crew is free.
-fn uncovered(places: [Post?]) -> List<Text> {
+fn districts_where(is_wanted: fn(Text) -> Bool) -> List<Text> {
   letters: List<Text> = ["A", "B", "C", "D", "E", "F", "T"]
-  letters.filter(
-    letter => not places.any(place => place is some(post) and reach(post).contains(letter))
-  )
+  letters.filter(letter => is_wanted(letter))
+}
+
+fn initials(names: [Text]) -> List<Text> { names.map(name => Text(name[..1])) }
+
+// `places` has the post at which each crew is free.
+fn crews_near(places: [Post?], letter: Str) -> Int {
+  places.count(place => place is some(post) and reach(post).contains(letter))
+}
+
+fn uncovered(places: [Post?]) -> List<Text> { districts_where(it => crews_near(places, it) == 0) }
+
+data Journey { from: Post, to: Post, minutes: Int, due: Int, is_return: Bool = false }
+
+// Times are in minutes since the shift began.
+data Model {
+  now: Int = 0,
+  places: [Post?; 2] = [:depot, :depot],
+  journeys: [Journey?; 2] = [none, none],
+  times: Map<(Post, Post), Int> = Map(),
+}
+
+// The post to which each crew is on its way, if it's overdue or else if it isn't.
+fn Model.destinations(self, are_overdue: Bool) -> List<Post?> {
+  @journeys.map(it => if it is some(way) and (@now >= way.due + 5) == are_overdue {
+    way.to
+  } else {
+    none
+  })
+}
+
+// What a confirmation shows. With two crews, there's only one that it could name.
+data Effect {
+  time: Int?,
+  gained: List<Text>,
+  awaited: List<Text>,
+  lost: List<Text>,
+  interrupted: List<Text>,
+  thinned: List<Text>,
+  warns: Bool,
+}
+
+fn Model.effect(self, who: Who, to: Post) -> Effect? {
+  from = try @places[Int(who)]
+  if from == to { return none }
+  var during = copy @places, after = copy @places
+  (during[Int(who)], after[Int(who)]) = (none, to)
+  counts = [copy @places, during, after]
+  reached = uncovered(@places).filter(it => crews_near(after, it) > 0)
+  gained = reached.filter(it => crews_near(@destinations(false), it) == 0)
+  Effect {
+    time: @times.get((from, to)),
+    gained,
+    awaited: reached.filter(it => not gained.has(it)),
+    lost: uncovered(after).filter(it => crews_near(@places, it) > 0),
+    interrupted: districts_where(it => counts.map(places => crews_near(places, it)) == [1, 0, 1]),
+    thinned: districts_where(it => counts.map(places => crews_near(places, it)) == [2, 1, 1]),
+    warns: gained.any(it => crews_near(@destinations(true), it) > 0),
+  }
+}
+
+fn effect_of(plan: Plan) -> Effect {
+  Effect {
+    time: if plan.drive.is_guess { none } else { Int(plan.drive.minutes) },
+    gained: initials(plan.gained),
+    awaited: initials(plan.awaited),
+    lost: initials(plan.lost),
+    interrupted: initials(plan.interrupted),
+    thinned: initials(plan.thinned),
+    warns: not plan.overdue.is_empty(),
+  }
 }
 
 fn Fixture.post_id(self, post: Post) -> Text { [@depot, @ford, @summit][Int(post)] }
 
-data Look { who: Who, plan: Plan, is_fresh: Bool = true, has_crew_changed: Bool = false }
+data Look { who: Who, to: Post, plan: Plan, has_crew_changed: Bool = false }
 
-test "the board and its refusals match a plain model" (steps: [Step; 16]) with scenarios {
+test "the board and its refusals match a plain model" (steps: [Step; 24]) with scenarios {
   set_time_limit(5m)
   play(() => {
     valley = both_at_depot()
     (members, crew_ids) = ([valley.ann, valley.bo], [valley.medic_1, valley.medic_2])
-    var places: [Post?; 2] = [:depot, :depot]
+    began = Clock.now()
+    var model = Model {}
     var last_look: Look? = none
     for step in steps {
-      before = places
+      var changed: Who? = none
       match step {
         :report_free(who, post) => {
           say(members[Int(who)], :free(valley.post_id(post)))
-          places[Int(who)] = post
+          (model.places[Int(who)], model.journeys[Int(who)], changed) = (post, none, who)
         }
         :report_busy(who) => {
           say(members[Int(who)], :busy)
-          places[Int(who)] = none
+          (model.places[Int(who)], model.journeys[Int(who)], changed) = (none, none, who)
         }
-        :look(who, post) => {
+        :look(who, to) | :look_and_request(who, to) => {
           offered = valley.dee.send(Server.moves.options(crew_ids[Int(who)]))
-          plan = offered.first_where(it => it.to.id == valley.post_id(post)) else continue
-          var arrived = copy places
-          arrived[Int(who)] = post
-          expect plan.benefit == uncovered(places).size - uncovered(arrived).size
-          last_look = Look { who, plan }
+          found = offered.first_where(it => it.to.id == valley.post_id(to))
+          expect found.map(it => effect_of(it)) == model.effect(who, to)
+          plan = found else continue
+          expect plan.benefit == plan.gained.size - plan.lost.size
+          expect plan.expected.is_empty() == plan.awaited.is_empty()
+          last_look = Look { who, to, plan }
         }
-        :request => {
-          look = last_look else continue
-          is_refused = valley.dee.send(Server.moves.request(Seen.of(look.plan))) fails _
-          if look.has_crew_changed { expect is_refused }
-          if look.is_fresh { expect not is_refused }
-          if not is_refused { places[Int(look.who)] = none }
+        :request => {}
+        :call_back(who) => {
+          out = model.journeys[Int(who)] else continue
+          if out.is_return { continue }
+          valley.dee.send(
+            Server.moves.call_back(crew_ids[Int(who)], crew_of(members[Int(who)]).revision)
+          )
+          due = model.now + out.minutes
+          model.journeys[Int(who)] = Journey {
+            ..out,
+            from: out.to,
+            to: out.from,
+            due,
+            is_return: true,
+          }
+        }
+        :set_drive(from, to, time) => {
+          if from == to { continue }
+          valley.set_drive(valley.post_id(from), valley.post_id(to), time.map(it => Minutes(it)))
+          for pair in [(from, to), (to, from)] {
+            if time is some(minutes) {
+              model.times[pair] = minutes
+            } else {
+              _ = model.times.swap_remove(pair)
+            }
+          }
+        }
+        :pass(minutes) => {
+          move_clock(minutes * 1m)
+          model.now += minutes
         }
       }
 
-      if edit last_look is some(look) and step is not :look(_, _) {
-        look.is_fresh = false
-        if before[Int(look.who)] != places[Int(look.who)] { look.has_crew_changed = true }
+      if step is (:request | :look_and_request(_, _)) and last_look is some(look) {
+        seen = effect_of(look.plan)
+        is_refused = valley.dee.send(Server.moves.request(Seen.of(look.plan))) fails _
+        expect is_refused == (look.has_crew_changed or model.effect(look.who, look.to) != seen)
+        if not is_refused and model.places[Int(look.who)].take() is some(from) {
+          minutes = seen.time else 15
+          model.journeys[Int(look.who)] = Journey {
+            from,
+            to: look.to,
+            minutes,
+            due: model.now + minutes,
+          }
+
+          changed = look.who
+        }
       }
 
-      shown = valley.dee.send(Server.board.current()).districts.filter(it => it.level is :uncovered)
-      expect shown.map(district => Text(district.name[..1])) == uncovered(places)
+      if edit last_look is some(look) and changed == look.who { look.has_crew_changed = true }
+
+      shown = valley.dee.send(Server.board.current())
+      bare = shown.districts.filter(it => it.level is :uncovered)
+      expect initials(bare.map(district => district.name)) == uncovered(model.places)
+      expect shown.arrivals.map(it => ((it.due - began) / 1m, it.is_overdue))
+        == model.journeys.filter_map(it => it.map(way => (way.due, model.now >= way.due + 5)))
+
+      expected = model.destinations(false)
+      later = uncovered(model.places.list() + expected).size
+      expect shown.uncovered_later
+        == if expected.all(it => it is none) { none } else { some(Int(later)) }
     }
   })
 }
