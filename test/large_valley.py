@@ -1,9 +1,11 @@
 #!/usr/bin/env python3
 """Runs the built server with a valley far larger than a real one, and times the board's queries.
 
-It also works out the best move by making every move and counting again, and compares the two.
+It also works out the best move by making every move and counting again, and compares the two. It
+does so for one request after another, with no crew arriving, until nothing more is suggested.
 """
 import http.cookiejar
+import itertools
 import json
 import os
 import random
@@ -18,6 +20,7 @@ EMAIL, PASSWORD = "sue@example.com", "a-long-password"
 URL = os.environ["URL"].rstrip("/")
 
 browser = urllib.request.build_opener(urllib.request.HTTPCookieProcessor(http.cookiejar.CookieJar()))
+slowest = {}
 
 
 def call(path, **arguments):
@@ -32,7 +35,7 @@ def call(path, **arguments):
 def timed(path, **arguments):
     began = time.monotonic()
     result = call(path, **arguments)
-    print(f"{path}: {(time.monotonic() - began) * 1000:.0f} ms")
+    slowest[path] = max(slowest.get(path, 0), (time.monotonic() - began) * 1000)
     return result
 
 
@@ -51,6 +54,35 @@ def join_crew(crew_id):
     call("people/update", id=me["id"], change=change)
 
 
+def take_all_advice(reach, drives, places):
+    """Takes each crew that's sent out of `places`, and returns how many there were."""
+    def covered(posts):
+        return set().union(*(reach[post] for post in posts))
+
+    destinations = []
+    while True:
+        now, later = covered(places), covered(places + destinations)
+        ranks = []
+        for n, place in enumerate(places):
+            others = covered(places[:n] + places[n + 1:])
+            for post in reach.keys() - {place}:
+                ranks.append((len(now - others - reach[post]) - len(reach[post] - later), drives[place, post]))
+
+        board, advice = timed("board/current"), timed("moves/suggestions")
+        assert sum(district["level"] != "uncovered" for district in board["districts"]) == len(now)
+        assert board.get("uncovered_later") == (DISTRICTS - len(later) if destinations else None)
+        if min(ranks)[0] >= 0:
+            assert not advice["plans"] and advice["is_waiting"]
+            return len(destinations)
+
+        best = advice["plans"][0]
+        assert (-best["benefit"], best["drive"]["minutes"]) == min(ranks)
+        assert best in timed("moves/options", crew_id=best["crew_id"])
+        timed("moves/request", seen=best)
+        places.remove(best["from"]["id"])
+        destinations.append(best["to"]["id"])
+
+
 def check_large_valley():
     chance = random.Random(1)
     districts = [call("districts/add", name=f"District {n}") for n in range(DISTRICTS)]
@@ -58,6 +90,11 @@ def check_large_valley():
     for n in range(POSTS):
         reached = chance.sample(districts, chance.randint(5, 25))
         reach[call("posts/add", details={"name": f"Post {n}", "districts": reached})] = set(reached)
+
+    drives = {}
+    for one, other in itertools.combinations(reach, 2):
+        minutes = drives[one, other] = drives[other, one] = chance.randint(1, 180)
+        call("drives/set", **{"from": one, "to": other, "change": {"was": None, "now": minutes}})
 
     # The crews crowd into a few posts, so that most moves help and have to be ranked.
     places = [chance.choice(list(reach)[:12]) for _ in range(CREWS)]
@@ -70,17 +107,20 @@ def check_large_valley():
     for n in range(LOG_LINES):
         call("reports/set_status", crew_id=restless, revision=n, choice="off_duty" if n % 2 else "busy")
 
-    def covered(posts):
-        return len(set().union(*(reach[post] for post in posts)))
-
-    most = max(covered(places[:n] + [post] + places[n + 1:]) for n in range(CREWS) for post in reach)
-    board, plans = timed("board/current"), timed("moves/suggestions")["plans"]
-    assert sum(district["level"] != "uncovered" for district in board["districts"]) == covered(places)
-    assert plans[0]["benefit"] == most - covered(places)
+    requests = take_all_advice(reach, drives, places)
     assert len(timed("board/unstaffed")) == CREWS  # all but the last that Sue joined
-    timed("moves/request", seen=plans[0])
     everything = {"search": "", "filter": "", "sort": "", "page": 1, "page_size": 25}
-    assert timed("history/search", query=everything)["total"] == CREWS + LOG_LINES + 1
+    assert timed("history/search", query=everything)["total"] == CREWS + LOG_LINES + requests
+
+    spare = call("posts/add", details={"name": "Spare", "districts": []})
+    for post in reach:
+        call("drives/set", **{"from": spare, "to": post, "change": {"was": None, "now": 5}})
+    [listed] = [post for post in call("posts/list") if post["id"] == spare]
+    timed("posts/remove", seen=listed)
+    left = timed("drives/list", **{"from": places[0]})
+    assert (len(left["drives"]), left["untimed_pairs"]) == (POSTS - 1, 0)
+    for path, milliseconds in slowest.items():
+        print(f"{path}: {milliseconds:.0f} ms at most")
 
 
 settings = {**os.environ, "ADMIN_EMAIL": EMAIL, "ADMIN_PASSWORD": PASSWORD}
