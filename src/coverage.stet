@@ -96,8 +96,21 @@ pub fn Valley.drive(self, move: Move) -> Drive {
   Drive.of(@drives.get(pair_of(move.from, move.to)))
 }
 
+fn can_happen(change: Change, cover: Cover) -> Bool {
+  match change {
+    :gained | :awaited => cover.free_crews == 0
+    :lost | :interrupted | :backed_up => cover.free_crews == 1
+    :thinned => cover.free_crews == 2
+    :unchanged => true
+  }
+}
+
+// An open board asks for every move every two seconds, so this looks up posts only for the
+// districts that have the right number of crews.
 fn Valley.count(self, move: Move, change: Change) -> Int {
-  @covers.count(cover => move.change_to(cover) == change)
+  claim result == @covers.count(cover => move.change_to(cover) == change)
+
+  @covers.count(cover => can_happen(change, cover) and move.change_to(cover) == change)
 }
 
 pub fn Valley.benefit(self, move: Move) -> Int {
