@@ -50,6 +50,7 @@ export query current(user: User, db: State, now: Now) -> Board {
 
   valley = snapshot.valley_of(db, user, now)
   proof tiles_are_true(valley, db)
+  proof outlook_is_true(valley, db)
   Board {
     districts: valley.covers.map(cover => shown_district(valley, cover)),
     posts: showing.places(db),

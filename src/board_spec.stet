@@ -94,3 +94,28 @@ proof fn tiles_are_true(valley: Valley, db: State) {
     tile_is_true(valley, db, cover)
   }
 }
+
+proof fn outlook_is_true(valley: Valley, db: State) {
+  require snapshot.mirrors(valley, db)
+  claim uncovered_later(valley) == left_uncovered(db, valley.now)
+
+  prove every cover in valley.covers {
+    (cover.free_crews == 0 and not cover.is_awaited)
+      == stays_uncovered(db, valley.now, cover.district.id)
+  }
+
+  snapshot.picks_agree(
+    valley.covers,
+    cover => snapshot.district_label(cover.district),
+    saved_districts(db),
+    cover => cover.free_crews == 0 and not cover.is_awaited,
+    district => stays_uncovered(db, valley.now, district.id),
+  )
+  snapshot.picks_agree(
+    valley.crews,
+    snapshot.crew_label,
+    saved_crews(db),
+    crew => crew.report.is_expected(valley.now),
+    crew => is_expected(db, valley.now, crew.id),
+  )
+}

@@ -123,6 +123,17 @@ pub fn Valley.benefit(self, move: Move) -> Int {
   @count(move, :gained) - @count(move, :lost)
 }
 
+// What the benefit would be if no crew were expected.
+fn Valley.growth(self, move: Move) -> Int {
+  claim if @allows(move) { result == @covered_after(move) - @covered_now() }
+
+  proof {
+    if @allows(move) { changes_add_up(self, move, @covers.size) }
+  }
+
+  @benefit(move) + @count(move, :awaited)
+}
+
 // Every move that this crew could make, which is none unless it's free.
 pub fn Valley.moves_of(self, crew: Size) -> List<Move> {
   require crew < @crews.size
@@ -164,7 +175,7 @@ pub fn Valley.could_cover_more(self) -> Bool {
       if move.crew < crew and @allows(move) { @covered_after(move) <= @covered_now() }
     }
 
-    if @moves_of(crew).any(move => @benefit(move) + @count(move, :awaited) > 0) { return true }
+    if @moves_of(crew).any(move => @growth(move) > 0) { return true }
   }
 
   false

@@ -95,6 +95,8 @@ proof fn changes_add_up(valley: Valley, move: Move, size: Int) {
     == covers.count(cover => valley.is_covered_after(move, cover.district))
       - covers.count(cover => valley.is_covered(cover.district))
       - covers.count(cover => valley.doubles_up(move, cover.district))
+  claim covers.count(cover => move.change_to(cover) == :awaited)
+    == covers.count(cover => valley.doubles_up(move, cover.district))
 
   if size > 0 {
     changes_add_up(valley, move, size - 1)

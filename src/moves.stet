@@ -3,7 +3,7 @@ import calls { Seen }
 import server/backend { Now, Tx, User }
 import ./access
 import ./coverage { Move }
-import ./plans { Plan, can_move, is_true_plan, no_move_beats, plan_for }
+import ./plans { Plan, can_move, helps_whoever_arrives, is_true_plan, no_move_beats, plan_for }
 import ./recording
 import ./saved_spec { is_crew, is_dispatcher, saved_drive, saved_report }
 import ./showing
@@ -20,12 +20,17 @@ pub data Advice { plans: List<Plan>, is_waiting: Bool }
 export query suggestions(user: User, db: State, now: Now) -> Advice {
   claim succeeds == is_dispatcher(user)
 
-  // Each says truly what it would do, and would leave fewer districts uncovered.
+  // Each says truly what it would do, and has a benefit.
   claim if succeeds {
     every plan in result.plans { is_true_plan(db, now, plan) and plan.benefit > 0 }
   }
 
-  // No move of any free crew beats the first. If there's none, no move would help.
+  // Each leaves fewer districts uncovered, whichever of the expected crews arrive.
+  claim if succeeds {
+    every plan in result.plans { helps_whoever_arrives(db, now, plan.crew_id, plan.to.id) }
+  }
+
+  // No move of any free crew beats the first. If there's none, no move has a benefit.
   claim if succeeds {
     if result.plans.first() is some(best) {
       no_move_beats(db, now, best.benefit, best.drive.minutes)
@@ -37,6 +42,7 @@ export query suggestions(user: User, db: State, now: Now) -> Advice {
   valley = snapshot.valley_of(db, user, now)
   moves = first_to_each_post(valley.helpful_moves())
   proof plans.plans_are_true(valley, db, moves)
+  proof plans.moves_are_safe(valley, db, moves)
   proof {
     if moves.first() is some(best) {
       plans.none_beats(valley, db, valley.benefit(best), valley.drive(best).minutes)

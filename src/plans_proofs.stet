@@ -98,6 +98,53 @@ pub proof fn benefit_is_true(valley: Valley, db: State, move: Move) {
   gains_less_losses(db, valley.now, crew_id, move.to, saved_districts(db))
 }
 
+// Whoever arrives, each gain is still a gain, and a loss can only be made good.
+proof fn benefit_is_the_least(
+  db: State,
+  now: Moment,
+  crew_id: Text,
+  to: Text,
+  arrived: Set<Text>,
+  districts: [Label],
+) {
+  claim districts.count(it => crews_now(db, it) == 0 and not is_relieved(db, now, arrived, it))
+      - districts.count(
+        it => crews_after(db, crew_id, to, it) == 0 and not is_relieved(db, now, arrived, it)
+      )
+    >= districts.count(it => would_be(db, now, crew_id, to, it, :gained))
+      - districts.count(it => would_be(db, now, crew_id, to, it, :lost))
+
+  if districts.size > 0 {
+    benefit_is_the_least(db, now, crew_id, to, arrived, districts[..districts.size - 1])
+  }
+}
+
+proof fn benefit_is_safe(db: State, now: Moment, crew_id: Text, to: Text) {
+  require benefit_of(db, now, crew_id, to) > 0
+  claim helps_whoever_arrives(db, now, crew_id, to)
+
+  districts = saved_districts(db)
+  gains_less_losses(db, now, crew_id, to, districts)
+  prove every arrived: Set<Text> {
+    districts.count(
+      it => crews_after(db, crew_id, to, it) == 0 and not is_relieved(db, now, arrived, it)
+    ) < districts.count(it => crews_now(db, it) == 0 and not is_relieved(db, now, arrived, it))
+  } by {
+    benefit_is_the_least(db, now, crew_id, to, arrived, districts)
+  }
+}
+
+pub proof fn moves_are_safe(valley: Valley, db: State, moves: [Move]) {
+  require snapshot.mirrors(valley, db),
+    every move in moves { valley.allows(move) and valley.benefit(move) > 0 }
+  claim every move in moves {
+    helps_whoever_arrives(db, valley.now, valley.crews[move.crew].id, move.to)
+  } by {
+    benefit_is_true(valley, db, move)
+    benefit_is_safe(db, valley.now, valley.crews[move.crew].id, move.to)
+  }
+}
+
 proof fn place_is_saved(valley: Valley, db: State, id: Text) {
   require is_permutation(valley.posts, snapshot.saved_posts(db))
   claim if place(valley, id) returns found { found.id == id and is_saved_place(db, found) }

@@ -3,8 +3,8 @@
 part of plans
 
 import ./saved_spec {
-  Label, is_awaited, is_crew, is_free_near, is_post, is_saved_place, reaches, saved_crews,
-  saved_districts, saved_drive, saved_report,
+  Label, is_awaited, is_coming_near, is_crew, is_expected, is_free_near, is_post, is_saved_place,
+  reaches, saved_crews, saved_districts, saved_drive, saved_report,
 }
 import ./snapshot
 import ./state { State }
@@ -40,6 +40,28 @@ pub spec fn benefit_of(db: State, now: Moment, crew_id: Str, to: Str) -> Int {
   saved_districts(db).count(district => crews_after(db, crew_id, to, district) > 0)
     - saved_districts(db).count(district => crews_now(db, district) > 0)
     - saved_districts(db).count(district => doubles_up(db, now, to, district))
+}
+
+// One of the expected crews whose ids are in `arrived` is now near the district.
+spec fn is_relieved(db: State, now: Moment, arrived: Set<Text>, district: Label) -> Bool {
+  any crew in saved_crews(db) {
+    arrived.has(crew.id)
+      and is_expected(db, now, crew.id)
+      and is_coming_near(db, crew.id, district.id)
+  }
+}
+
+// The move leaves fewer districts uncovered than not making it, whether all, some or none of the
+// expected crews arrive. This says nothing of how a benefit is worked out.
+pub spec fn helps_whoever_arrives(db: State, now: Moment, crew_id: Text, to: Text) -> Bool {
+  opaque
+  every arrived: Set<Text> {
+    saved_districts(db).count(
+      it => crews_after(db, crew_id, to, it) == 0 and not is_relieved(db, now, arrived, it)
+    )
+      < saved_districts(db)
+        .count(it => crews_now(db, it) == 0 and not is_relieved(db, now, arrived, it))
+  }
 }
 
 // The move has a greater benefit than this, or the same benefit and a shorter drive.
