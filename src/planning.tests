@@ -22,7 +22,7 @@ fn free_at(posts: [Post]) -> (Fixture, List<TestClient>) {
 
 // The moves that are in `part` of the page, in order.
 fn moves_in(desk: BrowserTab, part: Str) -> List<Text> {
-  (benefits, drives) = (desk.texts(css("{part} .benefit b")), desk.texts(css("{part} .drive span")))
+  (benefits, drives) = (desk.texts(css("{part} .benefit b")), desk.texts(css("{part} .drive b")))
   var moves = List<Text>()
   for i, title in desk.texts(css("{part} .title h3, {part} .plan strong")) {
     moves.push("{title}, {benefits[i]}, {drives[i]}")
@@ -82,7 +82,7 @@ test "of equal moves the nearest is suggested, and a guess is marked" with scena
     expect moves_in(desk, "dialog")
       == ["Medic 3 to Summit, +3, 15 minutes (a guess)", "Medic 3 to Depot, 0, 6 minutes"]
     desk.click("Request Medic 3 to Summit")
-    expect desk.texts(css("dialog .drive span")) == ["15 minutes (a guess)"]
+    expect desk.texts(css("dialog .drive b")) == ["15 minutes (a guess)"]
     desk.click("Request the move")
     expect suggested(desk).is_empty() and outlook(desk) == still_uncovered("1 district")
     expect desk.is_visible(
@@ -102,14 +102,14 @@ test "a request is refused if its drive has changed" with scenarios, test_tabs {
     desk.click("Request this move")
     valley.set_drive(valley.depot, valley.summit, 30)
     wait(1s)
-    expect desk.texts(css("dialog .drive span")) == ["12 minutes"]
+    expect desk.texts(css("dialog .drive b")) == ["12 minutes"]
     desk.click("Request the move")
     expect desk.is_visible(refusal) and status_of(valley.ann) == "free at Depot"
 
     desk.click("Cancel")
     wait(1s)
     desk.click("Request this move")
-    expect desk.texts(css("dialog .drive span")) == ["30 minutes"]
+    expect desk.texts(css("dialog .drive b")) == ["30 minutes"]
     valley.set_drive(valley.depot, valley.ford, 7)
     desk.click("Request the move")
     expect status_of(valley.ann) == "moving to Summit"
@@ -229,11 +229,13 @@ test "a crew that becomes overdue voids just the requests that it changes"
     open_request(desk, "Medic 2", "Summit")
     open_request(other_desk, "Medic 3", "Ford")
     wait_until(18)
+    expect desk.texts(css("dialog .benefit b")) == ["0"]
     desk.click("Request the move")
     expect desk.is_visible(refusal) and status_of(valley.bo) == "free at Depot"
     desk.click("Cancel")
     wait(1s)
     open_request(desk, "Medic 2", "Summit")
+    expect desk.texts(css("dialog .benefit b")) == ["+3"]
     expect desk.texts(css("dialog .warning")) == [overdue_warning]
 
     other_desk.click("Request the move")

@@ -10,8 +10,9 @@
 .crew { display: flex; align-items: center; gap: .5rem; padding: .5rem .375rem .5rem .75rem }
 .crew + .crew { border-top: 1px solid var(--border) }
 .crew > div { flex: 1; min-width: 0; margin-inline-start: .25rem; overflow-wrap: anywhere }
+.crew strong { margin-inline-end: .5rem }
 .crew :global(time) {
-  margin-inline-start: .5rem;
+  display: inline-block;
   font-size: .8125rem;
   color: var(--muted-foreground);
   white-space: nowrap;
@@ -27,6 +28,6 @@
   background: var(--tone-soft);
   color: var(--tone);
 }
-.standing { color: var(--tone) }
+.standing { margin: 0; color: var(--tone) }
 .due { margin: 0; font-size: .8125rem }
 .empty-posts { font-size: .875rem }

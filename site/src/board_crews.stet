@@ -6,7 +6,7 @@ import ../../share/standing { Place, ShownCrew, Standing }
 import ../../src/board { Arrival, Board }
 import ../../src/moves
 import ../../src/reports { Choice }
-import ./board_districts { due_words }
+import ./board_districts { due_time }
 import ./status_parts { Since, StatusIcon, tone_of }
 
 pub view CrewPanel(shown: Board, unstaffed: [Text], on.move: Text) {
@@ -50,9 +50,11 @@ view CrewRow(crew: ShownCrew, arrival: Arrival?, is_unstaffed: Bool, on.move) {
       <p class="standing">{capitalized(crew.standing.words())}</p>
       if arrival is some(it) {
         <p class="due">
-          <span class={if it.is_overdue { "badge warning" }}>
-            {capitalized(due_words(it))}
-          </span>
+          if it.is_overdue {
+            <span class="badge warning">"Overdue"</span>
+          } else {
+            "Due at {due_time(it)}"
+          }
         </p>
       }
       if is_unstaffed and crew.standing is not :off_duty {

@@ -22,7 +22,7 @@
 .tile small { color: inherit; opacity: .9 }
 .call-signs { display: flex; flex-wrap: wrap; column-gap: .25em }
 .call-signs > :not(:last-child)::after { content: "," }
-.coming { display: flex; align-items: center; gap: .25rem }
-.coming :global(svg) { flex: none; width: 1em; height: 1em }
+.coming { display: flex; gap: .25rem }
+.coming :global(svg) { flex: none; width: 1em; height: 1lh }
 .overdue { font-weight: 600 }
 .when { display: inline-block }

@@ -32,16 +32,20 @@ view DistrictTile(district: ShownDistrict, arrivals: [Arrival]) {
     }
     if not district.has_post { <small>"No post reaches it"</small> }
     for arrival in arrivals if district.coming.has(arrival.crew) {
-      <small class="coming" class.overdue={arrival.is_overdue}>
-        <Icon name={if arrival.is_overdue { icons.triangle_alert } else { icons.navigation }}/>
-        <span>"{arrival.crew} " <span class="when">{due_words(arrival)}</span></span>
-      </small>
+      if arrival.is_overdue {
+        <small class="coming overdue">
+          <Icon name={icons.triangle_alert}/>"{arrival.crew} overdue"
+        </small>
+      } else {
+        <small class="coming">
+          <Icon name={icons.navigation}/>
+          <span>"{arrival.crew} due at " <span class="when">{due_time(arrival)}</span></span>
+        </small>
+      }
     }
   </li>
 }
 
-// These words can follow a crew's name.
-pub fn due_words(arrival: Arrival) -> Text {
-  if arrival.is_overdue { return "overdue" }
-  "due at {locale.moment_time(arrival.due)}{if arrival.is_guess { " (a guess)" } else { "" }}"
+pub fn due_time(arrival: Arrival) -> Text {
+  "{locale.moment_time(arrival.due)}{if arrival.is_guess { " (a guess)" } else { "" }}"
 }

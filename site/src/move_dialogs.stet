@@ -6,7 +6,7 @@ import ../../share/standing { ShownCrew }
 import ../../src/moves
 import ../../src/plans { Plan }
 import ./parts { FormButtons }
-import ./plan_parts { Effects, PlanRow }
+import ./plan_parts { Benefit, Effects, PlanRow }
 
 pub view OptionsDialog(crew: ShownCrew, on.pick: Plan, on.close) {
   live found = Server.moves.options(crew.id)
@@ -41,7 +41,10 @@ pub view RequestDialog(plan: Plan, on.close) {
         on.close()
       }
     >
-      <h2>"Move {plan.crew} from {plan.from.name} to {plan.to.name}?"</h2>
+      <div class="question">
+        <Benefit plan={plan}/>
+        <h2>"Move {plan.crew} from {plan.from.name} to {plan.to.name}?"</h2>
+      </div>
       <Effects plan={plan}/>
       <p class="muted">"{plan.crew} will cover nothing until it confirms its arrival."</p>
       <FormButtons save="Request the move" on.cancel={on.close()}/>

@@ -17,6 +17,7 @@
 
 .drive { display: flex; align-items: center; gap: .375rem; margin: 0 }
 .drive :global(svg) { flex: none; width: 1em; height: 1em }
+.drive b { font-weight: 500 }
 .plan .drive { font-size: .8125rem }
 
 .effects { display: grid; gap: .125rem; margin: 0 }

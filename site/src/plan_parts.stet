@@ -37,8 +37,12 @@ pub view Effects(plan: Plan) {
   if overdue_warning(plan) is some(warning) { <p class="alert warning">{warning}</p> }
 }
 
-view DriveTime(plan: Plan) {
-  <p class="drive"><Icon name={icons.clock}/>"Drive: " <span>{plan.drive.words()}</span></p>
+view DriveTime(plan: Plan, is_brief: Bool = false) {
+  <p class="drive">
+    <Icon name={icons.clock}/>
+    <span class.sr-only={is_brief}>"Drive: "</span>
+    <b>{plan.drive.words()}</b>
+  </p>
 }
 
 view Effect(label: Str, names: [Text], tone: Literal) {
@@ -52,7 +56,7 @@ pub view PlanRow(plan: Plan, on.pick) {
     <Benefit plan={plan}/>
     <div>
       <strong>"{plan.crew} to {plan.to.name}"</strong>
-      <DriveTime plan={plan}/>
+      <DriveTime plan={plan} is_brief={true}/>
       <small class="muted">{summary(plan)}</small>
       if awaited_note(plan) is some(note) { <small class="awaited muted">{note}</small> }
       if overdue_warning(plan) is some(warning) { <small class="warning">{warning}</small> }
