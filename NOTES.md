@@ -53,7 +53,7 @@
 - Transit begins at the request, so the board doesn't count a crew that has been sent and hasn't left its post yet.
 - A move's benefit compares now with the moment of arrival. Districts that are uncovered only during the drive are shown beside the move, and not subtracted.
 - A move lists the uncovered districts that an expected crew will reach apart from those it gains, and names the crews. If it gains a district that an overdue crew's destination reaches, it warns that the crew is overdue.
-- Suggestions, a crew's own list of moves and the confirmation show the drive's minutes.
+- Suggestions, a crew's own list of moves and the confirmation show the benefit and the drive's minutes.
 - A moving crew's row, and each tile that names it, show when it's due, in the reader's time zone, or that it's overdue. A due time that rests on a guess is marked as one. A move from before drive times counts as a guess of 15 minutes.
 - While any crew is expected, a line under the headline says how many districts will still have no free crew once all the expected crews arrive. The headline and the tiles' groups show cover now.
 - The server's clock decides who is overdue, and an open board shows it within 15 seconds.
