@@ -1,7 +1,7 @@
 # Notes
 
 ## Open questions about the spec
-- Two crews are expected in the same districts, and one becomes overdue while a confirmation that names both is open. The move's benefit, districts and drive are the same, so the request is accepted. Should the names count as one of "its lists", and refuse it?
+- Should sparing a crew that has just moved ever cost the board its best move? The ticket puts any helpful move by another crew first, but it doesn't name the rule under "Moves" that no move beats the first suggestion, which is also the brief's promise. So that rule is kept. If a crew that has just moved would gain 3 districts and any other crew only 1, or as many by a longer drive, its move still comes first, marked "Just moved". The second and third suggestions follow the ticket. If the other crew should come first even then, that rule has to go, and the heading "Best move" with it.
 
 ## Rules that always hold
 
@@ -23,8 +23,11 @@
 
 ### Moves
 - A crew is *expected* while it's in transit, out or back, and isn't overdue.
+- A crew has *just moved* for 30 minutes after it confirms its arrival at the post that it was sent to, or called back to. Repeating "free" there neither ends nor restarts that time, and any change of its status ends it.
 - A move's benefit is the uncovered districts it would cover that no expected crew's destination reaches, less the districts it would leave uncovered, even if a crew is on the way to those.
 - No move of a free crew has a greater benefit than the one that the board suggests first, or the same benefit and a shorter drive.
+- The board never suggests a crew that has just moved while another crew that hasn't is free at the same post.
+- A crew that has just moved covers its districts like any other free crew, and a dispatcher can still send it anywhere.
 - A suggested move leaves fewer districts uncovered than not making it, whether all, some or none of the expected crews arrive.
 - Only a dispatcher moves a crew, and only a crew that is free.
 - A request is refused if the crew has since become busy, or another dispatcher has already moved it.
@@ -56,14 +59,17 @@
 - Suggestions, a crew's own list of moves and the confirmation show the benefit and the drive's minutes.
 - A moving crew's row, and each tile that names it, show when it's due, in the reader's time zone, or that it's overdue. A due time that rests on a guess is marked as one. A move from before drive times counts as a guess of 15 minutes.
 - While any crew is expected, a line under the headline says how many districts will still have no free crew once all the expected crews arrive. The headline and the tiles' groups show cover now.
-- The server's clock decides who is overdue, and an open board shows it within 15 seconds.
+- A crew that ends a move at some other post hasn't just moved, and nor has one that arrived before the board kept track of that.
+- A crew that has just moved is marked "Just moved" on its row of the board, on any suggestion that names it, and in the confirmation of a request for it. An open confirmation drops the mark when the crew's row does.
+- The server's clock decides who is overdue and who has just moved, and an open board shows it within 15 seconds, in its suggestions too.
 - The board says that nothing is suggested because of crews on the way when some move would be suggested if no crew were expected.
 - Setup shows one post's drives at a time, and says how many pairs have no time. A change to a time is refused if someone else has changed it since it was shown.
 - A move can be called back once. The crew then stays in transit until it confirms that it's back.
 - The board flags a crew that's on duty with nobody on it. Someone who is invited doesn't count for that flag until they accept. No status ever expires by itself.
 - Of moves with the same benefit, the best has the shortest drive, and then doubles up least with crews in transit, overdue or not. After that, it's the one that leaves the fewest districts uncovered, then the fewest uncovered during the drive, and then the most with a second crew. A last tie goes by the crew's name, and then the post's.
-- The board suggests up to three moves, each to a different post. A dispatcher may request any other move, even one that does harm.
-- A request is also refused if anything else that its confirmation showed has changed, such as which crews are on the way, or whether the drive is a guess. A crew that has only become overdue doesn't count as such a change.
+- Among the suggestions, a helpful move by a crew that hasn't just moved goes ahead of one by a crew that has, and otherwise the better move does. The one exception is that the best move stays first if no other crew's move matches its benefit and its drive. A crew's own list goes by the better move alone.
+- The board suggests up to three moves, each to a different post. A crew that has just moved is still suggested for a post where no other crew would help, if there's room among the three. A dispatcher may request any other move, even one that does harm.
+- A request is also refused if anything else that its confirmation showed has changed, such as which crews are on the way, or whether the drive is a guess. It's accepted if all that has changed is that one of the crews that it names has become overdue, or that its own crew's 30 minutes are up.
 - A district that no post reaches counts as uncovered.
 - Two districts, two posts or two crews can't share a name, even with other capitals, extra spaces or invisible characters. A name has up to 40 characters.
 - A crew can only be removed while it's off duty. Someone who is disabled is taken off their crew, and can't be put on one until they're enabled.
