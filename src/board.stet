@@ -32,12 +32,13 @@ pub data ShownDistrict {
 pub data Arrival { key crew_id: Text, crew: Text, due: Moment, is_guess: Bool, is_overdue: Bool }
 
 // `uncovered_later` is how many districts will still have no free crew once all the expected crews
-// arrive. It's none while no crew is expected.
+// arrive. It's none while no crew is expected. `just_moved` has crews' ids.
 pub data Board {
   districts: List<ShownDistrict>,
   posts: List<Place>,
   crews: List<ShownCrew>,
   arrivals: List<Arrival>,
+  just_moved: List<Text>,
   uncovered_later: Int?,
 }
 
@@ -56,6 +57,7 @@ export query current(user: User, db: State, now: Now) -> Board {
     posts: showing.places(db),
     crews: shown_crews(db, valley.crews),
     arrivals: valley.crews.filter_map(crew => arrival_of(crew, now)),
+    just_moved: valley.crews.filter(crew => crew.report.has_just_moved(now)).map(crew => crew.id),
     uncovered_later: uncovered_later(valley),
   }
 }

@@ -80,11 +80,13 @@ pub fn Fixture.add_post(self, name: districts.Name, reaches: [Str]) -> Text {
   @admin.send(Server.posts.add(Details { name, districts: reached.map(district => district.id) }))
 }
 
-pub fn Fixture.send_to_summit(self) {
-  plans = @dee.send(Server.moves.options(@medic_1))
-  plan = plans.first_where(plan => plan.to.id == @summit) else panic("it isn't free elsewhere")
+pub fn Fixture.send(self, crew_id: Text, to: Str) {
+  plans = @dee.send(Server.moves.options(crew_id))
+  plan = plans.first_where(plan => plan.to.id == to) else panic("it isn't free elsewhere")
   @dee.send(Server.moves.request(Seen.of(plan)))
 }
+
+pub fn Fixture.send_to_summit(self) { @send(@medic_1, @summit) }
 
 pub fn Fixture.call_back(self) {
   @dee.send(Server.moves.call_back(@medic_1, crew_of(@ann).revision))

@@ -42,7 +42,7 @@ fn still_uncovered(districts: Str) -> List<Text> {
 fn dues(desk: BrowserTab) -> List<Text> { desk.texts(css(".crew .due")) }
 
 // A scene starts just after 9:00.
-fn wait_until(minute: Int) { wait(Clock.now().round_down(1h) + minute * 1m - Clock.now()) }
+pub fn wait_until(minute: Int) { wait(Clock.now().round_down(1h) + minute * 1m - Clock.now()) }
 
 fn request_best(desk: BrowserTab) {
   desk.click("Request this move")

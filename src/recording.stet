@@ -30,9 +30,10 @@ pub fn record(
   }
 
   revision = previous.revision + 1
+  report = Report { status, since: tx.now, revision, is_arrival: entry.event is :arrived(_) }
   drop_lines_before(edit db, tx.now - log_lifetime)
   db.log.insert((tx.now, crew_id, revision), Private(crew_id, entry))
-  db.reports.put(crew_id, Private(crew_id, Report { status, since: tx.now, revision }))
+  db.reports.put(crew_id, Private(crew_id, report))
 }
 
 // The crew has said what it said before, which isn't news for the log. But it's still the crew's

@@ -10,11 +10,18 @@ pub data Trip { from: Text, to: Text, is_return: Bool = false, drive: Drive = gu
 pub type Status = off_duty | free(post_id: Text) | busy | on_break | moving(Trip)
 
 // `revision` goes up with each report, even one that repeats the status, so a crew that has left a
-// post and come back is still known to have changed. `since` is when the status began. The defaults
-// are those of a crew that has never reported.
-pub data Report { status: Status = :off_duty, since: Moment? = none, revision: Int = 0 }
+// post and come back is still known to have changed. `since` is when the status began, and
+// `is_arrival` says that it began by completing a move. The defaults are those of a crew that has
+// never reported.
+pub data Report {
+  status: Status = :off_duty,
+  since: Moment? = none,
+  revision: Int = 0,
+  is_arrival: Bool = false,
+}
 
 const overdue_after = 5m
+const just_moved_for = 30m
 
 // This is none unless the crew is in transit.
 pub fn Report.due(self) -> Moment? {
@@ -29,6 +36,10 @@ pub fn Report.is_expected(self, now: Moment) -> Bool {
 
 pub fn Report.is_overdue(self, now: Moment) -> Bool {
   @status is :moving(_) and not @is_expected(now)
+}
+
+pub fn Report.has_just_moved(self, now: Moment) -> Bool {
+  @is_arrival and @since is some(arrived) and now < arrived + just_moved_for
 }
 
 // Whether the crew is at this post, or is moving to or from it.

@@ -17,3 +17,13 @@ test "only a crew in transit is expected" {
   status = each(Status.off_duty, Status.free("A"), Status.busy, Status.on_break)
   expect not Report { status, since: sent }.is_expected(sent)
 }
+
+test "a crew has just moved until exactly 30 minutes after it arrives" {
+  report = Report { status: :free("A"), since: sent, is_arrival: true }
+  expect report.has_just_moved(sent) and report.has_just_moved(sent + 30m - 1us)
+  expect not report.has_just_moved(sent + 30m)
+}
+
+test "a crew whose report was saved before arrivals were hasn't just moved" {
+  expect not Report { status: :free("A"), since: sent }.has_just_moved(sent)
+}

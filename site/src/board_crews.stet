@@ -7,6 +7,7 @@ import ../../src/board { Arrival, Board }
 import ../../src/moves
 import ../../src/reports { Choice }
 import ./board_districts { due_time }
+import ./plan_parts { JustMoved }
 import ./status_parts { Since, StatusIcon, tone_of }
 
 pub view CrewPanel(shown: Board, unstaffed: [Text], on.move: Text) {
@@ -20,6 +21,7 @@ pub view CrewPanel(shown: Board, unstaffed: [Text], on.move: Text) {
         <CrewRow
           crew={crew}
           arrival={shown.arrivals.first_where(it => it.crew_id == crew.id)}
+          has_just_moved={shown.just_moved.has(crew.id)}
           is_unstaffed={unstaffed.has(crew.id)}
           on.move={on.move(crew.id)}
         />
@@ -41,7 +43,7 @@ table position(standing: Standing) -> Int {
   :off_duty                      => 4
 }
 
-view CrewRow(crew: ShownCrew, arrival: Arrival?, is_unstaffed: Bool, on.move) {
+view CrewRow(crew: ShownCrew, arrival: Arrival?, has_just_moved: Bool, is_unstaffed: Bool, on.move) {
   <li class="crew {tone_of(crew.standing)}">
     <span class="symbol"><StatusIcon standing={crew.standing}/></span>
     <div>
@@ -57,6 +59,7 @@ view CrewRow(crew: ShownCrew, arrival: Arrival?, is_unstaffed: Bool, on.move) {
           }
         </p>
       }
+      if has_just_moved { <JustMoved/> }
       if is_unstaffed and crew.standing is not :off_duty {
         <span class="badge warning">"Nobody is on this crew"</span>
       }

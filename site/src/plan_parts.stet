@@ -25,6 +25,8 @@ pub view Benefit(plan: Plan, is_large: Bool = false) {
   </span>
 }
 
+pub view JustMoved() { <span class="badge just-moved">"Just moved"</span> }
+
 pub view Effects(plan: Plan) {
   <DriveTime plan={plan}/>
   <dl class="effects">
