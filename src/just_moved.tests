@@ -2,9 +2,9 @@
 import test_tabs { BrowserTab, css }
 import server/scenarios { TestClient, kill, start, wait }
 import ./board { districts_at }
-import ./fixture { Fixture, Word, crew_of, say, timed_valley }
+import ./fixture { Fixture, Word, crew_of, say, status_of, timed_valley }
 import ./main { play }
-import ./planning { wait_until }
+import ./planning { open_request, suggested, wait_until }
 
 fn move_to_depot(valley: Fixture, member: TestClient) {
   say(member, :free(valley.ford))
@@ -22,6 +22,14 @@ fn one_has_moved() -> Fixture {
 
 // The names of the crews whose rows have the mark.
 fn marked(desk: BrowserTab) -> List<Text> { desk.texts(css(".crew:has(.just-moved) strong")) }
+
+fn marked_moves(desk: BrowserTab) -> List<Text> {
+  desk.texts(css(".best:has(.just-moved) h3, .moves .plan:has(.just-moved) strong"))
+}
+
+fn is_confirmation_marked(desk: BrowserTab) -> Bool {
+  desk.is_visible(css("dialog .badge", text: "Just moved"))
+}
 
 test "a crew that has just moved is marked, and covers like any other" with scenarios, test_tabs {
   play(() => {
@@ -80,5 +88,48 @@ test "only the post that a crew was last sent to counts, however late it gets th
     say(valley.ann, :free(places.filter(place => place.name == post)[0].id))
     destination = if is_called_back { "Depot" } else { "Summit" }
     expect marked(valley.dee.open_tab("/board")).has("Medic 1") == (post == destination)
+  })
+}
+
+test "a crew that has just moved is suggested if no other would help" with scenarios, test_tabs {
+  play(() => {
+    valley = timed_valley()
+    move_to_depot(valley, valley.ann)
+    desk = valley.dee.open_tab("/board")
+    expect suggested(desk) == ["Medic 1 from Depot to Summit, +1, 12 minutes"]
+    expect marked_moves(desk) == ["Medic 1 from Depot to Summit"]
+    desk.click("Request this move")
+    expect is_confirmation_marked(desk)
+    desk.click("Request the move")
+    expect status_of(valley.ann) == "moving to Summit"
+    say(valley.ann, :free(valley.ford))
+    wait(1s)
+    expect suggested(desk) == ["Medic 1 from Ford to Summit, +1, 8 minutes"]
+    expect not desk.screen().contains("Just moved")
+  })
+}
+
+test "every suggestion is marked if all the free crews have just moved" with scenarios, test_tabs {
+  play(() => {
+    valley = timed_valley()
+    for member in [valley.ann, valley.bo] { move_to_depot(valley, member) }
+    desk = valley.dee.open_tab("/board")
+    expect marked_moves(desk) == ["Medic 1 from Depot to Summit", "Medic 1 to Ford"]
+  })
+}
+
+test "a request isn't refused because the 30 minutes ran out as it was confirmed"
+    with scenarios, test_tabs {
+  play(() => {
+    valley = one_has_moved()
+    (desk, other_desk) = (valley.dee.open_tab("/board"), valley.admin.open_tab("/board"))
+    wait_until(29)
+    open_request(desk, "Medic 1", "Summit")
+    open_request(other_desk, "Medic 2", "Summit")
+    expect is_confirmation_marked(desk) and not is_confirmation_marked(other_desk)
+    wait_until(31)
+    expect not is_confirmation_marked(desk)
+    desk.click("Request the move")
+    expect status_of(valley.ann) == "moving to Summit"
   })
 }

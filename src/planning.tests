@@ -21,7 +21,7 @@ fn free_at(posts: [Post]) -> (Fixture, List<TestClient>) {
 }
 
 // The moves that are in `part` of the page, in order.
-fn moves_in(desk: BrowserTab, part: Str) -> List<Text> {
+pub fn moves_in(desk: BrowserTab, part: Str) -> List<Text> {
   (benefits, drives) = (desk.texts(css("{part} .benefit b")), desk.texts(css("{part} .drive b")))
   var moves = List<Text>()
   for i, title in desk.texts(css("{part} .title h3, {part} .plan strong")) {
@@ -31,7 +31,7 @@ fn moves_in(desk: BrowserTab, part: Str) -> List<Text> {
   moves
 }
 
-fn suggested(desk: BrowserTab) -> List<Text> { moves_in(desk, ".moves") }
+pub fn suggested(desk: BrowserTab) -> List<Text> { moves_in(desk, ".moves") }
 
 fn outlook(desk: BrowserTab) -> List<Text> { desk.texts(css(".outlook")) }
 
@@ -49,7 +49,7 @@ fn request_best(desk: BrowserTab) {
   desk.click("Request the move")
 }
 
-fn open_request(desk: BrowserTab, crew: Str, post: Str) {
+pub fn open_request(desk: BrowserTab, crew: Str, post: Str) {
   desk.click("Move {crew}")
   desk.click("Request {crew} to {post}")
 }

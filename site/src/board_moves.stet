@@ -12,11 +12,11 @@ pub view Suggestions(advice: Advice, shown: Board, on.pick: Plan) {
     <h2>"Best move"</h2>
     if plans.first() is some(best) {
       <div class="moves">
-        <BestMove plan={best} on.pick={on.pick(best)}/>
+        <BestMove plan={best} has_just_moved={shown.just_moved.has(best.crew_id)} on.pick={on.pick(best)}/>
         if plans.size > 1 {
           <ul class="plans" aria-label="Other moves">
             for plan in plans[1..] key (plan.crew_id, plan.to.id) {
-              <PlanRow plan={plan} on.pick={on.pick(plan)}/>
+              <PlanRow plan={plan} has_just_moved={shown.just_moved.has(plan.crew_id)} on.pick={on.pick(plan)}/>
             }
           </ul>
         }
@@ -39,13 +39,13 @@ fn why_no_move(advice: Advice, shown: Board) -> Str {
   }
 }
 
-view BestMove(plan: Plan, on.pick) {
+view BestMove(plan: Plan, has_just_moved: Bool, on.pick) {
   <div class="best">
     <div class="title">
       <Benefit plan={plan} is_large={true}/>
       <h3>"{plan.crew} from {plan.from.name} to {plan.to.name}"</h3>
     </div>
-    <Effects plan={plan}/>
+    <Effects plan={plan} has_just_moved={has_just_moved}/>
     <button class="primary" on.click={on.pick()}>
       <Icon name={icons.send}/>
       "Request this move"

@@ -54,7 +54,9 @@ view BoardScreen() at "/board" in Shell {
       on.close={@choosing_for = none}
     />
   }
-  if @picked is some(plan) { <RequestDialog plan={plan} on.close={@picked = none}/> }
+  if @picked is some(plan) {
+    <RequestDialog plan={plan} has_just_moved={@shown.just_moved.has(plan.crew_id)} on.close={@picked = none}/>
+  }
 }
 
 fn headline(shown: Board) -> Text {

@@ -30,7 +30,8 @@ pub view OptionsDialog(crew: ShownCrew, on.pick: Plan, on.close) {
   </dialog.Dialog>
 }
 
-pub view RequestDialog(plan: Plan, on.close) {
+// The mark isn't part of the plan, so it can run out without refusing the request.
+pub view RequestDialog(plan: Plan, has_just_moved: Bool, on.close) {
   live decision = calls.deciding_on(plan)
 
   <dialog.Dialog aria-label="Confirm the move" on.close={on.close()}>
@@ -45,7 +46,7 @@ pub view RequestDialog(plan: Plan, on.close) {
         <Benefit plan={plan}/>
         <h2>"Move {plan.crew} from {plan.from.name} to {plan.to.name}?"</h2>
       </div>
-      <Effects plan={plan}/>
+      <Effects plan={plan} has_just_moved={has_just_moved}/>
       <p class="muted">"{plan.crew} will cover nothing until it confirms its arrival."</p>
       <FormButtons save="Request the move" on.cancel={on.close()}/>
     </form>

@@ -15,6 +15,7 @@
 .large { width: 4.5rem; height: 4.5rem }
 .large b { font-size: 1.875rem; line-height: 1 }
 
+.facts { display: flex; flex-wrap: wrap; align-items: center; gap: 0 .5rem }
 .drive { display: flex; align-items: center; gap: .375rem; margin: 0 }
 .drive :global(svg) { flex: none; width: 1em; height: 1em }
 .drive b { font-weight: 500 }

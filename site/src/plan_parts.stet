@@ -27,8 +27,11 @@ pub view Benefit(plan: Plan, is_large: Bool = false) {
 
 pub view JustMoved() { <span class="badge just-moved">"Just moved"</span> }
 
-pub view Effects(plan: Plan) {
-  <DriveTime plan={plan}/>
+pub view Effects(plan: Plan, has_just_moved: Bool) {
+  <div class="facts">
+    <DriveTime plan={plan}/>
+    if has_just_moved { <JustMoved/> }
+  </div>
   <dl class="effects">
     <Effect label="Covers" names={plan.gained} tone="success"/>
     <Effect label="Leaves uncovered" names={plan.lost} tone="danger"/>
@@ -53,12 +56,15 @@ view Effect(label: Str, names: [Text], tone: Literal) {
   }
 }
 
-pub view PlanRow(plan: Plan, on.pick) {
+pub view PlanRow(plan: Plan, has_just_moved: Bool = false, on.pick) {
   <li class="plan">
     <Benefit plan={plan}/>
     <div>
       <strong>"{plan.crew} to {plan.to.name}"</strong>
-      <DriveTime plan={plan} is_brief={true}/>
+      <div class="facts">
+        <DriveTime plan={plan} is_brief={true}/>
+        if has_just_moved { <JustMoved/> }
+      </div>
       <small class="muted">{summary(plan)}</small>
       if awaited_note(plan) is some(note) { <small class="awaited muted">{note}</small> }
       if overdue_warning(plan) is some(warning) { <small class="warning">{warning}</small> }
