@@ -96,6 +96,10 @@ pub fn Valley.drive(self, move: Move) -> Drive {
   Drive.of(@drives.get(pair_of(move.from, move.to)))
 }
 
+pub fn Valley.has_just_moved(self, move: Move) -> Bool {
+  @crews[move.crew].report.has_just_moved(@now)
+}
+
 fn can_happen(change: Change, cover: Cover) -> Bool {
   match change {
     :gained | :awaited => cover.free_crews == 0

@@ -4,7 +4,7 @@ const sent = Moment.epoch() + 1000h
 const late = sent + 20m
 
 // Each post is written as its letter and the districts that it reaches, as in "A123".
-fn valley_of(
+pub fn valley_of(
   posts: [Str],
   statuses: [Status],
   drives: Map<Pair, Minutes> = Map(),

@@ -4,7 +4,7 @@ import server/scenarios { TestClient, kill, start, wait }
 import ./board { districts_at }
 import ./fixture { Fixture, Word, crew_of, say, status_of, timed_valley }
 import ./main { play }
-import ./planning { open_request, suggested, wait_until }
+import ./planning { moves_in, open_request, suggested, wait_until }
 
 fn move_to_depot(valley: Fixture, member: TestClient) {
   say(member, :free(valley.ford))
@@ -31,12 +31,19 @@ fn is_confirmation_marked(desk: BrowserTab) -> Bool {
   desk.is_visible(css("dialog .badge", text: "Just moved"))
 }
 
-test "a crew that has just moved is marked, and covers like any other" with scenarios, test_tabs {
+// What the board suggests while both crews are free at Depot.
+fn moves_of(crew: Str) -> List<Text> {
+  ["{crew} from Depot to Summit, +3, 12 minutes", "{crew} to Ford, +1, 6 minutes"]
+}
+
+test "a crew that has just moved is marked and spared, and covers like any other"
+    with scenarios, test_tabs {
   play(() => {
     valley = one_has_moved()
     desk = valley.dee.open_tab("/board")
     expect marked(desk) == ["Medic 1"] and desk.texts(css(".crew .badge")) == ["Just moved"]
     expect districts_at(desk, :covered) == ["Abbey", "Bridge"]
+    expect suggested(desk) == moves_of("Medic 2") and marked_moves(desk).is_empty()
     expect not valley.ann.open_tab("/crew").screen().contains("Just moved")
   })
 }
@@ -53,10 +60,10 @@ test "the 30 minutes last through a repeat and a restart, and then an open board
     wait_until(29)
     desk = valley.dee.open_tab("/board")
     wait_until(30)
-    expect marked(desk) == ["Medic 1"]
+    expect marked(desk) == ["Medic 1"] and suggested(desk) == moves_of("Medic 2")
     if each(false, true) { desk.hide() }
     wait(15s)
-    expect not desk.screen().contains("Just moved")
+    expect not desk.screen().contains("Just moved") and suggested(desk) == moves_of("Medic 1")
   })
 }
 
@@ -71,7 +78,7 @@ test "any change of status ends the 30 minutes" with scenarios, test_tabs {
     wait_until(10)
     say(valley.ann, :free(valley.depot))
     wait(1s)
-    expect marked(desk).is_empty()
+    expect marked(desk).is_empty() and suggested(desk) == moves_of("Medic 1")
   })
 }
 
@@ -131,5 +138,63 @@ test "a request isn't refused because the 30 minutes ran out as it was confirmed
     expect not is_confirmation_marked(desk)
     desk.click("Request the move")
     expect status_of(valley.ann) == "moving to Summit"
+  })
+}
+
+test "a dispatcher can still send it, and coming back starts another 30 minutes"
+    with scenarios, test_tabs {
+  play(() => {
+    valley = one_has_moved()
+    desk = valley.dee.open_tab("/board")
+    wait_until(2)
+    desk.click("Move Medic 1")
+    expect moves_in(desk, "dialog")
+      == ["Medic 1 to Summit, +3, 12 minutes", "Medic 1 to Ford, +1, 6 minutes"]
+    desk.click("Request Medic 1 to Summit")
+    expect is_confirmation_marked(desk)
+    desk.click("Request the move")
+    expect status_of(valley.ann) == "moving to Summit" and marked(desk).is_empty()
+
+    wait_until(4)
+    valley.call_back()
+    wait_until(10)
+    say(valley.ann, :free(valley.depot))
+    wait_until(39)
+    expect suggested(desk) == moves_of("Medic 2")
+    wait_until(41)
+    expect suggested(desk) == moves_of("Medic 1")
+  })
+}
+
+test "another crew is suggested for a post even though it's farther" with scenarios, test_tabs {
+  play(() => {
+    valley = timed_valley()
+    church = valley.add_post("Church", ["Tarn"])
+    valley.set_drive(church, valley.depot, 7)
+    valley.set_drive(church, valley.ford, 9)
+    for number in [3, 4] { say(valley.add_crew(number), :free(valley.ford)) }
+    for member in [valley.ann, valley.bo] { move_to_depot(valley, member) }
+    desk = valley.dee.open_tab("/board")
+    best = "Medic 3 from Ford to Summit, +3, 8 minutes"
+    expect suggested(desk) == [best, "Medic 3 to Church, +1, 9 minutes"]
+    wait_until(31)
+    expect suggested(desk) == [best, "Medic 1 to Church, +1, 7 minutes"]
+  })
+}
+
+// Medic 3 would leave Cross uncovered, so it would gain only two districts at Summit.
+test "the best move stays first if only a crew that has just moved can make it"
+    with scenarios, test_tabs {
+  play(() => {
+    valley = timed_valley()
+    _ = valley.add_post("Pass", ["Dale", "Tarn"])
+    say(valley.add_crew(3), :free(valley.ford))
+    for member in [valley.ann, valley.bo] { move_to_depot(valley, member) }
+    desk = valley.dee.open_tab("/board")
+    expect suggested(desk) == [
+      "Medic 1 from Depot to Summit, +3, 12 minutes",
+      "Medic 3 to Pass, +1, 15 minutes (a guess)",
+    ]
+    expect marked_moves(desk) == ["Medic 1 from Depot to Summit"]
   })
 }

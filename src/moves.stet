@@ -2,7 +2,6 @@
 import calls { Seen }
 import server/backend { Now, Tx, User }
 import ./access
-import ./coverage { Move }
 import ./plans { Plan, can_move, helps_whoever_arrives, is_true_plan, no_move_beats, plan_for }
 import ./recording
 import ./saved_spec { is_crew, is_dispatcher, saved_drive, saved_report }
@@ -10,13 +9,12 @@ import ./showing
 import ./snapshot
 import ./state { State }
 import ./status { Report, Trip }
-
-const max_suggestions = 3
+import ./suggesting
 
 // `is_waiting` says that there are no plans only because of the crews that are expected.
 pub data Advice { plans: List<Plan>, is_waiting: Bool }
 
-// The best move comes first. The others each go to a different post, so that they're real choices.
+// The best move comes first. Beyond that, crews that have just moved are spared.
 export query suggestions(user: User, db: State, now: Now) -> Advice {
   claim succeeds == is_dispatcher(user)
 
@@ -40,7 +38,7 @@ export query suggestions(user: User, db: State, now: Now) -> Advice {
   }
 
   valley = snapshot.valley_of(db, user, now)
-  moves = first_to_each_post(valley.helpful_moves())
+  moves = suggesting.suggested_moves(valley)
   proof plans.plans_are_true(valley, db, moves)
   proof plans.moves_are_safe(valley, db, moves)
   proof {
@@ -55,19 +53,6 @@ export query suggestions(user: User, db: State, now: Now) -> Advice {
     plans: moves.map(move => plan_for(valley, move)),
     is_waiting: moves.is_empty() and valley.could_cover_more(),
   }
-}
-
-fn first_to_each_post(moves: [Move]) -> List<Move> {
-  claim result.first() == moves.first() and every move in result { moves.has(move) }
-  claim result.size <= max_suggestions and result.all_distinct(move => move.to)
-
-  var chosen = List<Move>()
-  for move in moves {
-    if chosen.size == max_suggestions { break }
-    if not chosen.any(it => it.to == move.to) { chosen.push(move) }
-  }
-
-  chosen
 }
 
 // Every move that one crew could make, however bad, with the best first.

@@ -1,0 +1,43 @@
+import ../share/drive { Minutes, Pair }
+import ./coverage { valley_of }
+
+// Posts are written as for `valley_of`, and `crews` has the post where each crew is free.
+// The crews whose positions are in `moved` have just moved.
+fn valley_with(
+  posts: [Str],
+  crews: [Str],
+  moved: [Int],
+  drives: Map<Pair, Minutes> = Map(),
+) -> Valley {
+  plain = valley_of(posts, crews.map(post => :free(post)), drives)
+  var marked = copy plain.crews
+  for crew in moved { marked[crew].report.is_arrival = true }
+  Valley(plain.covers.map(cover => cover.district), plain.posts, marked, drives, plain.now)
+}
+
+fn advice(valley: Valley) -> List<Text> {
+  suggested_moves(valley).map(move => "{move.crew} to {move.to}: {valley.benefit(move)}")
+}
+
+test "a crew is spared even if the other's move would leave a district uncovered for the drive" {
+  (posts, crews): ([Str], [Str]) = (["A", "B1", "C12"], ["A", "B"])
+  expect advice(valley_with(posts, crews, [])) == ["0 to C: 1"]
+  expect advice(valley_with(posts, crews, [0])) == ["1 to C: 1"]
+}
+
+test "the first move is a spared crew's just when no other has as short a drive" {
+  var drives = Map<Pair, Minutes>()
+  minutes: Minutes = each(14, 15, 16)
+  drives[("B", "C")] = minutes
+  expect advice(valley_with(["A", "B", "C1"], ["A", "B"], [0], drives))
+    == if minutes <= 15 { ["1 to C: 1"] } else { ["0 to C: 1"] }
+}
+
+test "after the best move come other crews' moves, and then those that only a spared crew helps" {
+  expect advice(valley_with(["A", "B1", "C2345", "D234", "E6"], ["A", "B"], [0]))
+    == ["0 to C: 4", "1 to D: 2", "0 to E: 1"]
+  expect advice(valley_with(["A", "B1", "C2345", "D234", "E16"], ["A", "B"], []))
+    == ["0 to C: 4", "0 to D: 3", "0 to E: 1"]
+  expect advice(valley_with(["A", "B12", "C3456", "D34", "E126"], ["A", "B"], [0]))
+    == ["0 to C: 4", "1 to E: 1", "0 to D: 2"]
+}
