@@ -15,6 +15,7 @@ type Few = Int where 1 <= it <= 20
 
 type Step =
   | report_free(Who, Post)
+  | arrive(Who)
   | report_busy(Who)
   | look(Who, Post)
   | request
@@ -51,7 +52,18 @@ data Model {
   now: Int = 0,
   places: [Post?; 2] = [:depot, :depot],
   journeys: [Journey?; 2] = [none, none],
+  arrived_at: [Int?; 2] = [none, none],
   times: Map<(Post, Post), Int> = Map(),
+}
+
+fn Model.report_free(edit self, who: Who, post: Post) {
+  if @places[Int(who)] == post { return }
+  @arrived_at[Int(who)] = if @journeys[Int(who)]?.to == post { @now } else { none }
+  (@places[Int(who)], @journeys[Int(who)]) = (post, none)
+}
+
+fn Model.has_just_moved(self, who: Who) -> Bool {
+  @places[Int(who)] is not none and @arrived_at[Int(who)] is some(minute) and @now - minute < 30
 }
 
 // The post to which each crew is on its way, if it's overdue or else if it isn't.
@@ -122,7 +134,14 @@ test "the board and its refusals match a plain model" (steps: [Step; 24]) with s
       match step {
         :report_free(who, post) => {
           say(members[Int(who)], :free(valley.post_id(post)))
-          (model.places[Int(who)], model.journeys[Int(who)], changed) = (post, none, who)
+          model.report_free(who, post)
+          changed = who
+        }
+        :arrive(who) => {
+          post = model.journeys[Int(who)]?.to else continue
+          say(members[Int(who)], :free(valley.post_id(post)))
+          model.report_free(who, post)
+          changed = who
         }
         :report_busy(who) => {
           say(members[Int(who)], :busy)
@@ -194,6 +213,8 @@ test "the board and its refusals match a plain model" (steps: [Step; 24]) with s
       expect initials(bare.map(district => district.name)) == uncovered(model.places)
       expect shown.arrivals.map(it => ((it.due - began) / 1m, it.is_overdue))
         == model.journeys.filter_map(it => it.map(way => (way.due, model.now >= way.due + 5)))
+      expect shown.just_moved
+        == Who.all.filter(who => model.has_just_moved(who)).map(who => crew_ids[Int(who)])
 
       expected = model.destinations(false)
       later = uncovered(model.places.list() + expected).size

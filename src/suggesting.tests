@@ -41,3 +41,48 @@ test "after the best move come other crews' moves, and then those that only a sp
   expect advice(valley_with(["A", "B12", "C3456", "D34", "E126"], ["A", "B"], [0]))
     == ["0 to C: 4", "1 to E: 1", "0 to D: 2"]
 }
+
+// ## Against a slow model, which picks one suggestion at a time
+
+type Letter = a | b | c | d | e
+type Short = Int where 14 <= it <= 16
+
+data Parked { post: Letter, has_just_moved: Bool }
+
+test "the suggestions match a plain model" (
+  reach: [[Bool; 6]; 5],
+  crews: [Parked; 4],
+  times: [[Short; 5]; 5],
+) {
+  var posts = List<Text>(), drives = Map<Pair, Minutes>()
+  for post in Letter.all {
+    reached = [0, 1, 2, 3, 4, 5].filter(district => reach[Int(post)][district])
+    posts.push("{post.name}{reached.map(district => "{district + 1}").join("")}")
+    for other in Letter.all[Int(post) + 1..] {
+      drives[(post.name, other.name)] = Minutes(times[Int(post)][Int(other)])
+    }
+  }
+
+  (names, places) = (posts.map(post => post[..]), crews.map(crew => crew.post.name))
+  moved = [0, 1, 2, 3].filter(crew => crews[crew].has_just_moved)
+  unmarked = valley_with(names, places, [], drives)
+  var left = unmarked.helpful_moves(), expected = List<Move>()
+  while expected.size < 3 and left.first() is some(best) {
+    // Only a move that's as good as the best can come first.
+    choices = left.filter(
+      move => not expected.is_empty()
+        or (unmarked.benefit(move), unmarked.drive(move))
+          == (unmarked.benefit(best), unmarked.drive(best))
+    )
+    pick = copy (choices.first_where(move => not moved.has(move.crew)) else choices[0])
+    left.retain(move => move.to != pick.to)
+    expected.push(pick)
+  }
+
+  expect suggested_moves(valley_with(names, places, moved, drives)) == expected
+  for move in expected {
+    if moved.has(move.crew) {
+      expect crews.all(crew => crew.post.name != move.from or crew.has_just_moved)
+    }
+  }
+}
