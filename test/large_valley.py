@@ -3,6 +3,7 @@
 
 It also works out the best move by making every move and counting again, and compares the two. It
 does so for one request after another, with no crew arriving, until nothing more is suggested.
+Then they all arrive, and it checks that they're spared.
 """
 import http.cookiejar
 import itertools
@@ -55,11 +56,11 @@ def join_crew(crew_id):
 
 
 def take_all_advice(reach, drives, places):
-    """Takes each crew that's sent out of `places`, and returns how many there were."""
+    """Takes each crew that's sent out of `places`, and returns its id and destination."""
     def covered(posts):
         return set().union(*(reach[post] for post in posts))
 
-    destinations = []
+    sent, destinations = [], []
     while True:
         now, later = covered(places), covered(places + destinations)
         ranks = []
@@ -73,14 +74,33 @@ def take_all_advice(reach, drives, places):
         assert board.get("uncovered_later") == (DISTRICTS - len(later) if destinations else None)
         if min(ranks)[0] >= 0:
             assert not advice["plans"] and advice["is_waiting"]
-            return len(destinations)
+            return list(zip(sent, destinations))
 
         best = advice["plans"][0]
         assert (-best["benefit"], best["drive"]["minutes"]) == min(ranks)
         assert best in timed("moves/options", crew_id=best["crew_id"])
         timed("moves/request", seen=best)
         places.remove(best["from"]["id"])
+        sent.append(best["crew_id"])
         destinations.append(best["to"]["id"])
+
+
+def check_arrivals_are_spared(arrivals):
+    for crew, post in arrivals:
+        join_crew(crew)
+        timed("reports/set_status", crew_id=crew, revision=2, choice={"free": post})
+
+    # These posts reach districts that nobody covers, so nearly every crew has a move that helps.
+    for n in range(4):
+        reached = [call("districts/add", name=f"Hill {n} {m}") for m in range(10 + n)]
+        call("posts/add", details={"name": f"Hill {n}", "districts": reached})
+
+    board, plans = timed("board/current"), timed("moves/suggestions")["plans"]
+    moved = {crew for crew, _ in arrivals}
+    assert set(board["just_moved"]) == moved
+    everything = [plan for crew in board["crews"] for plan in timed("moves/options", crew_id=crew["id"])]
+    assert plans[0]["benefit"] == max(plan["benefit"] for plan in everything)
+    assert len(plans) == 3 and not any(plan["crew_id"] in moved for plan in plans[1:])
 
 
 def check_large_valley():
@@ -107,10 +127,10 @@ def check_large_valley():
     for n in range(LOG_LINES):
         call("reports/set_status", crew_id=restless, revision=n, choice="off_duty" if n % 2 else "busy")
 
-    requests = take_all_advice(reach, drives, places)
+    arrivals = take_all_advice(reach, drives, places)
     assert len(timed("board/unstaffed")) == CREWS  # all but the last that Sue joined
     everything = {"search": "", "filter": "", "sort": "", "page": 1, "page_size": 25}
-    assert timed("history/search", query=everything)["total"] == CREWS + LOG_LINES + requests
+    assert timed("history/search", query=everything)["total"] == CREWS + LOG_LINES + len(arrivals)
 
     spare = call("posts/add", details={"name": "Spare", "districts": []})
     for post in reach:
@@ -119,6 +139,8 @@ def check_large_valley():
     timed("posts/remove", seen=listed)
     left = timed("drives/list", **{"from": places[0]})
     assert (len(left["drives"]), left["untimed_pairs"]) == (POSTS - 1, 0)
+
+    check_arrivals_are_spared(arrivals)
     for path, milliseconds in slowest.items():
         print(f"{path}: {milliseconds:.0f} ms at most")
 
