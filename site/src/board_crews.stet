@@ -43,7 +43,13 @@ table position(standing: Standing) -> Int {
   :off_duty                      => 4
 }
 
-view CrewRow(crew: ShownCrew, arrival: Arrival?, has_just_moved: Bool, is_unstaffed: Bool, on.move) {
+view CrewRow(
+  crew: ShownCrew,
+  arrival: Arrival?,
+  has_just_moved: Bool,
+  is_unstaffed: Bool,
+  on.move,
+) {
   <li class="crew {tone_of(crew.standing)}">
     <span class="symbol"><StatusIcon standing={crew.standing}/></span>
     <div>

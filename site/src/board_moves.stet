@@ -12,11 +12,19 @@ pub view Suggestions(advice: Advice, shown: Board, on.pick: Plan) {
     <h2>"Best move"</h2>
     if plans.first() is some(best) {
       <div class="moves">
-        <BestMove plan={best} has_just_moved={shown.just_moved.has(best.crew_id)} on.pick={on.pick(best)}/>
+        <BestMove
+          plan={best}
+          has_just_moved={shown.just_moved.has(best.crew_id)}
+          on.pick={on.pick(best)}
+        />
         if plans.size > 1 {
           <ul class="plans" aria-label="Other moves">
             for plan in plans[1..] key (plan.crew_id, plan.to.id) {
-              <PlanRow plan={plan} has_just_moved={shown.just_moved.has(plan.crew_id)} on.pick={on.pick(plan)}/>
+              <PlanRow
+                plan={plan}
+                has_just_moved={shown.just_moved.has(plan.crew_id)}
+                on.pick={on.pick(plan)}
+              />
             }
           </ul>
         }

@@ -55,7 +55,11 @@ view BoardScreen() at "/board" in Shell {
     />
   }
   if @picked is some(plan) {
-    <RequestDialog plan={plan} has_just_moved={@shown.just_moved.has(plan.crew_id)} on.close={@picked = none}/>
+    <RequestDialog
+      plan={plan}
+      has_just_moved={@shown.just_moved.has(plan.crew_id)}
+      on.close={@picked = none}
+    />
   }
 }
 
