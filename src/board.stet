@@ -47,6 +47,7 @@ export query current(user: User, db: State, now: Now) -> Board {
   claim if succeeds { are_true_districts(db, result.districts) }
   claim if succeeds { are_true_crews(db, result.crews) }
   claim if succeeds { are_true_arrivals(db, now, result.arrivals) }
+  claim if succeeds { are_true_marks(db, now, result.just_moved) }
   claim if succeeds { result.uncovered_later == left_uncovered(db, now) }
 
   valley = snapshot.valley_of(db, user, now)

@@ -2,7 +2,7 @@
 part of board
 
 import ./saved_spec {
-  is_awaited, is_coming_near, is_expected, is_free_near, is_saved_crew, saved_crews,
+  has_just_moved, is_awaited, is_coming_near, is_expected, is_free_near, is_saved_crew, saved_crews,
   saved_districts, saved_report,
 }
 
@@ -32,6 +32,14 @@ spec fn is_true_arrival(db: State, now: Moment, arrival: Arrival) -> Bool {
     and arrival.due == sent + trip.drive.minutes * 1m
     and arrival.is_guess == trip.drive.is_guess
     and arrival.is_overdue == (not is_expected(db, now, arrival.crew_id))
+}
+
+// The crews that are marked are just those that have just moved.
+spec fn are_true_marks(db: State, now: Moment, marked: [Text]) -> Bool {
+  opaque
+  every id in marked { has_just_moved(db, now, id) } and every crew in saved_crews(db) {
+    if has_just_moved(db, now, crew.id) { marked.has(crew.id) }
+  }
 }
 
 // While any crew is expected, how many districts have neither a free crew nor an expected one.

@@ -158,6 +158,10 @@ pub fn Valley.helpful_moves(self) -> List<Move> {
     if @allows(move) and @earned_by(move) > 0 { result.size > 0 and @is_as_good(result[0], move) }
   }
 
+  // None is left out, and each is as good as those after it.
+  claim every move: Move { result.has(move) == (@allows(move) and @benefit(move) > 0) }
+  claim @is_ranked(result)
+
   var moves = List<Move>()
   for crew in 0..@crews.size {
     invariant every move: Move {
@@ -188,6 +192,7 @@ pub fn Valley.could_cover_more(self) -> Bool {
 pub fn Valley.best_first(self, moves: [Move]) -> List<Move> {
   claim is_permutation(result, moves)
   claim every move in result { @is_as_good(result[0], move) }
+  claim @is_ranked(result)
 
   moves.sorted_by(move => (-@benefit(move), @drive(move).minutes, @drawbacks(move)))
 }

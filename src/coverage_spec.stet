@@ -57,9 +57,15 @@ spec fn Valley.earned_by(self, move: Move) -> Int {
   @covered_after(move) - @covered_now() - @covers.count(cover => @doubles_up(move, cover.district))
 }
 
-spec fn Valley.is_as_good(self, move: Move, other: Move) -> Bool {
+pub spec fn Valley.is_as_good(self, move: Move, other: Move) -> Bool {
   @benefit(move) > @benefit(other)
     or (@benefit(move) == @benefit(other) and @drive(move).minutes <= @drive(other).minutes)
+}
+
+pub spec fn Valley.is_ranked(self, moves: [Move]) -> Bool {
+  every i, move in moves {
+    every j, later in moves { j < i or @is_as_good(move, later) }
+  }
 }
 
 // A district's count of crews is enough to tell whether a move gains it or loses it.

@@ -2,7 +2,9 @@
 import calls { Seen }
 import server/backend { Now, Tx, User }
 import ./access
-import ./plans { Plan, can_move, helps_whoever_arrives, is_true_plan, no_move_beats, plan_for }
+import ./plans {
+  Plan, can_move, helps_whoever_arrives, is_true_plan, no_move_beats, passes_over_nobody, plan_for,
+}
 import ./recording
 import ./saved_spec { is_crew, is_dispatcher, saved_drive, saved_report }
 import ./showing
@@ -37,10 +39,16 @@ export query suggestions(user: User, db: State, now: Now) -> Advice {
     }
   }
 
+  // None is for a crew that has just moved while another that hasn't is free at the same post.
+  claim if succeeds {
+    every plan in result.plans { passes_over_nobody(db, now, plan.crew_id) }
+  }
+
   valley = snapshot.valley_of(db, user, now)
   moves = suggesting.suggested_moves(valley)
   proof plans.plans_are_true(valley, db, moves)
   proof plans.moves_are_safe(valley, db, moves)
+  proof plans.moves_are_fair(valley, db, moves)
   proof {
     if moves.first() is some(best) {
       plans.none_beats(valley, db, valley.benefit(best), valley.drive(best).minutes)

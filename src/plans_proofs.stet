@@ -145,6 +145,37 @@ pub proof fn moves_are_safe(valley: Valley, db: State, moves: [Move]) {
   }
 }
 
+// Another crew at the same post could make the same move, with the same benefit and drive.
+proof fn move_is_fair(valley: Valley, db: State, first: Move, move: Move) {
+  require snapshot.mirrors(valley, db), valley.allows(move), valley.benefit(move) > 0
+  require suggesting.is_fair(valley, first, move)
+  claim passes_over_nobody(db, valley.now, valley.crews[move.crew].id)
+
+  prove every i, crew in valley.crews {
+    if valley.has_just_moved(move) and crew.report.status == :free(move.from) {
+      crew.report.has_just_moved(valley.now)
+    }
+  } by {
+    if crew.report.status == :free(move.from) {
+      twin = Move { ..move, crew: i }
+      prove valley.allows(twin) and valley.benefit(twin) == valley.benefit(move)
+    }
+  }
+}
+
+pub proof fn moves_are_fair(valley: Valley, db: State, moves: [Move]) {
+  require snapshot.mirrors(valley, db)
+  require every move in moves {
+    valley.allows(move) and valley.benefit(move) > 0 and suggesting.is_fair(valley, moves[0], move)
+  }
+
+  claim every move in moves {
+    passes_over_nobody(db, valley.now, valley.crews[move.crew].id)
+  } by {
+    move_is_fair(valley, db, moves[0], move)
+  }
+}
+
 proof fn place_is_saved(valley: Valley, db: State, id: Text) {
   require is_permutation(valley.posts, snapshot.saved_posts(db))
   claim if place(valley, id) returns found { found.id == id and is_saved_place(db, found) }

@@ -3,11 +3,12 @@
 part of plans
 
 import ./saved_spec {
-  Label, is_awaited, is_coming_near, is_crew, is_expected, is_free_near, is_post, is_saved_place,
-  reaches, saved_crews, saved_districts, saved_drive, saved_report,
+  Label, has_just_moved, is_awaited, is_coming_near, is_crew, is_expected, is_free_near, is_post,
+  is_saved_place, reaches, saved_crews, saved_districts, saved_drive, saved_report,
 }
 import ./snapshot
 import ./state { State }
+import ./suggesting
 
 pub spec fn can_move(db: State, crew_id: Str, to: Str) -> Bool {
   is_crew(db, crew_id)
@@ -76,6 +77,16 @@ pub spec fn no_move_beats(db: State, now: Moment, benefit: Int, minutes: Int) ->
   every crew_id: Text {
     every to: Text {
       if can_move(db, crew_id, to) { not beats(db, now, crew_id, to, benefit, minutes) }
+    }
+  }
+}
+
+// If the crew has just moved, so has every other that's free at the same post.
+pub spec fn passes_over_nobody(db: State, now: Moment, crew_id: Text) -> Bool {
+  opaque
+  not has_just_moved(db, now, crew_id) or every other in saved_crews(db) {
+    if saved_report(db, other.id).status == saved_report(db, crew_id).status {
+      has_just_moved(db, now, other.id)
     }
   }
 }

@@ -9,6 +9,7 @@ pub spec fn is_recorded(before: State, after: State, tx: Tx, crew_id: Text) -> B
   after.reports.row(crew_id)?.owner == crew_id
     and later.revision > earlier.revision
     and later.since == tx.now
+    and later.is_arrival == arrives(earlier.status, later.status)
     and after.log.row(new_key) is some(row)
     and row.read(private_rows.read_as(row.owner)) is some(entry)
     and entry.author_id == tx.user_id

@@ -82,6 +82,12 @@ export mutation set_status(
 
   claim if says(choice, was.status) { identical(db.log, (old db).log) }
 
+  // A repeat neither ends nor restarts the time for which a crew has just moved.
+  claim if says(choice, was.status) {
+    saved_report(db, crew_id).since == was.since
+      and saved_report(db, crew_id).is_arrival == was.is_arrival
+  }
+
   // A crew that has been called out never has to press twice, or stays on the board as cover.
   claim if choice is :busy and is_crew(old db, crew_id) and is_own {
     succeeds and saved_report(db, crew_id).status is :busy

@@ -71,6 +71,12 @@ pub spec fn is_awaited(db: State, now: Moment, district_id: Str) -> Bool {
   }
 }
 
+// Its status began with an arrival, under 30 minutes ago.
+pub spec fn has_just_moved(db: State, now: Moment, crew_id: Str) -> Bool {
+  report = saved_report(db, crew_id)
+  report.is_arrival and report.since is some(arrived) and now < arrived + 30m
+}
+
 pub spec fn is_saved_place(db: State, place: Place) -> Bool {
   db.posts.row(place.id) is some(post) and post.name == place.name
 }

@@ -5,13 +5,54 @@ const max_suggestions = 3
 
 // Each goes to a different post, so that they're real choices.
 pub fn suggested_moves(valley: Valley) -> List<Move> {
-  first_to_each_post(sparing(valley, valley.helpful_moves()))
+  claim every move in result { valley.allows(move) and valley.benefit(move) > 0 }
+
+  // If any move would help, the first one here helps more, or as much and is no farther.
+  claim every move: Move {
+    if valley.allows(move) and valley.benefit(move) > 0 {
+      result.size > 0 and valley.is_as_good(result[0], move)
+    }
+  }
+
+  claim every move in result { is_fair(valley, result[0], move) }
+
+  moves = sparing(valley, valley.helpful_moves())
+  chosen = first_to_each_post(moves)
+  prove every move in chosen { is_fair(valley, chosen[0], move) } by {
+    if moves.find_where(it => it.to == move.to) is some(at) {
+      prove moves[at] == move
+      prove every earlier in moves[..at] { earlier.to != move.to }
+    }
+  }
+
+  chosen
+}
+
+// A crew that has just moved is only sent where another's move would help if it's the first choice,
+// and then only if its move is the better one.
+pub spec fn is_fair(valley: Valley, first: Move, move: Move) -> Bool {
+  not valley.has_just_moved(move) or every other: Move {
+    if valley.allows(other) and valley.benefit(other) > 0 and other.to == move.to {
+      valley.has_just_moved(other) or (move == first and not valley.is_as_good(other, move))
+    }
+  }
 }
 
 // Takes moves with the best first, and puts those of crews that have just moved last. But sparing a
 // crew never costs the valley its best move, so that's also put in front if no other crew's matches
 // it.
 fn sparing(valley: Valley, moves: [Move]) -> List<Move> {
+  proved require valley.is_ranked(moves)
+  claim every move: Move { result.has(move) == moves.has(move) }
+  claim every move in moves { valley.is_as_good(result[0], move) }
+  claim every i, move in result {
+    every other in moves {
+      if valley.has_just_moved(move) and not valley.has_just_moved(other) {
+        result[..i].has(other) or (i == 0 and not valley.is_as_good(other, move))
+      }
+    }
+  }
+
   best = moves.first() else return []
   others = moves.filter(move => not valley.has_just_moved(move))
   spared = moves.filter(move => valley.has_just_moved(move))
@@ -25,6 +66,7 @@ fn sparing(valley: Valley, moves: [Move]) -> List<Move> {
 fn first_to_each_post(moves: [Move]) -> List<Move> {
   claim result.first() == moves.first() and every move in result { moves.has(move) }
   claim result.size <= max_suggestions and result.all_distinct(move => move.to)
+  claim every move in result { moves.first_where(it => it.to == move.to) == move }
 
   var chosen = List<Move>()
   for move in moves {
