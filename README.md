@@ -16,30 +16,45 @@ Anyone can create an account, but sees nothing until a supervisor gives them a r
 A sign-in ends after 30 days without use, or 365 days after it began, whichever comes first. An open board or crew's screen counts as use, but the 365 days can still run out in the middle of a shift. Disabling someone signs them out at once.
 
 ## What's proved, and what's tested
-The proofs run from the saved rows to what a query or a mutation returns. They take Stet's word for its store, its clock and who is signed in, and say nothing of a call that panics or can't be saved. The page is only tested, both in what it draws and in what it sends back.
+The proofs are about the server: what it saves, and what it answers from that. They take Stet's word for its store, its clock and who is signed in, and say nothing of a call that panics or can't be saved. Three things that every rule below rests on are only tested:
+- The page, both in what it draws and in whether a tap sends the report that was meant. REVIEWS.md has cases where it doesn't.
+- That Setup and People save what the supervisor entered, such as the districts that a post reaches.
+- That only a supervisor gives roles.
+
+A supervisor counts as a dispatcher throughout.
 
 ### Proved of what people are shown
-- The board has each district once. It's marked uncovered, one crew or more by the number of crews that are free at a post which reaches it, so a crew in transit counts for nothing. It names just those crews, and just the ones that are on the way (src/board.stet).
-- The board has each crew once, with its saved status. A crew member's screen has their own crew's (src/reports.stet).
-- Each crew in transit is shown as due when the drive that was saved with its move ends, and as overdue from five minutes later. Until then it's *expected*. While any crew is, the board has the number of districts that have neither a free crew nor an expected one (src/board_spec.stet).
-- The board lists a crew as having *just moved* exactly when its saved status began with an arrival, under 30 minutes ago (src/board_spec.stet). The claims on cover and on requests make no exception for such a crew.
-- A move's benefit is how many more districts would be covered once the crew has arrived, less those of them that an expected crew will reach. Its lists have just the districts that it would gain, share with an expected crew, leave uncovered, leave uncovered during the drive, and leave on one crew. Its drive is the saved one, or else 15 minutes marked as a guess (src/plans_spec.stet).
-- Each suggested move leaves fewer districts uncovered than not making it, whether all, some or none of the expected crews arrive. If any move has a benefit above zero, there's a suggestion. No move of any free crew has a greater benefit than the first one, or the same benefit and a shorter drive. A free crew's own list has a move to every other post (src/moves.stet).
-- No suggestion is for a crew that has just moved while another that hasn't is free at the same post (src/plans_spec.stet).
+These are in src/board.stet and src/moves.stet.
+- The board has each district once, marked as having no crew, one or more. Only crews that are free at a post which reaches it count, so one in transit doesn't, and one that has just moved does. The district names just those crews, and just the ones on the way.
+- The board has each crew once, with its saved status. A crew's screen has its own status (src/reports.stet).
+- A crew in transit is due when its drive ends, and overdue from five minutes later. Until then it's *expected*. While any crew is expected, the board counts the districts that have neither a free crew nor an expected one.
+- A crew is marked as having *just moved* exactly when its status began with an arrival, under 30 minutes ago.
+- A move's benefit is the uncovered districts that it would cover, less those that it would leave uncovered. It gets no credit for a district that an expected crew will reach.
+- A move's lists of districts are exact: those that it would gain, share with an expected crew, leave uncovered, leave uncovered during the drive, and leave on one crew. Its drive is the saved time, or else 15 minutes marked as a guess.
+- If any move has a benefit above zero, there's a suggestion. No move has a greater benefit than the first one, or the same benefit and a shorter drive.
+- Each suggested move leaves fewer districts uncovered than not making it, whether all, some or none of the expected crews arrive.
+- No suggestion is for a crew that has just moved while another that hasn't is free at the same post.
+- A free crew's own list has a move to every other post.
 
-Only tested: the order of names, the choice between moves with the same benefit and drive, that the second and third suggestions are the next best, with crews that have just moved last, which crews a move names as on the way or overdue, the reason given for suggesting nothing, that an open board keeps up with the clock, Setup's count of pairs with no time, the flag for a crew with nobody on it, and the districts on a crew's screen.
+Only tested:
+- The choice between moves with the same benefit and drive, and that the second and third suggestions are the next best, with crews that have just moved last.
+- Which crews a move names as on the way or overdue, and the reason given for suggesting nothing.
+- That an open board keeps up with the clock.
+- The order of names, Setup's count of pairs with no time, the flag for a crew with nobody on it, and the districts on a crew's screen.
 
 ### Proved of reports and requests
-These are in src/reports.stet and src/moves.stet. Each screen is given the crew's saved revision, and a revision only goes up. That a phone sends back the one that the crew has had time to read is only tested (src/presses.tests), and so is the wait after a supervisor moves its buttons (src/moved_buttons.tests).
-- A "busy" from anyone on the crew that reaches the server is accepted and saved, however old the screen is. From a screen that's up to date, so is any other report by the crew, unless it names a post that has gone.
-- Once a report, a request or a call-back has been accepted, no report or mark from an earlier screen can change the status, except a "busy" from someone on the crew. That holds even if the accepted report was a repeat.
-- A dispatcher's mark is accepted if their screen is up to date, or if it repeats the status. That the board sends the revision from when they chose it is only tested (src/marks.tests).
-- A request is refused unless the crew is free and hasn't reported or been moved since the dispatcher looked, and the benefit, the drive and the five lists of districts are still true. A move that's on the crew's list now is accepted, and sends that crew to that post, with that drive, and no other crew anywhere. That time alone refuses nothing else is only tested (src/planning.tests).
-- A call-back is accepted just when it's for the move that the dispatcher saw, and that's still on its way out.
-- A change of status is saved as an arrival just when the crew says that it's free at the post that it was sent or called back to. A repeat changes neither that nor its time.
-- Each change's line in the log says what happened, to which crew and by whom. Putting that into words is only tested, and so is dropping it after a week.
+These are in src/reports.stet and src/moves.stet. Each report, request and call-back raises a crew's *revision*, even a report that repeats its status. A screen is *up to date* if it sends back the latest revision, and *old* otherwise. That it sends the one that the person really saw is only tested (src/presses.tests, src/marks.tests), and so is the wait after a supervisor moves a phone's buttons (src/moved_buttons.tests).
+- A "busy" from anyone on the crew is saved if it reaches the server, however old the screen is.
+- Any other report by the crew is saved if the screen is up to date, unless it names a post that has gone.
+- Apart from the crew's own "busy", nothing from an old screen changes a crew's status.
+- A dispatcher can mark a crew busy or off duty if their screen is up to date, or if that repeats the status.
+- A request is refused unless the crew is free, the screen is up to date, and the benefit, the drive and the lists of districts are still true.
+- A request for a move that's on the crew's list now is accepted. It sends that crew to that post, with that drive, and moves no other crew. It's only tested that a request is still accepted when all that has changed is that a crew it names is overdue (src/planning.tests).
+- A call-back is accepted just when it's for the move that the dispatcher saw, and the crew is still on its way out.
+- A report counts as an arrival just when the crew says that it's free at the post that it was sent or called back to. Repeating "free" there neither ends nor restarts its 30 minutes.
+- Each change is saved in the log with what happened, to which crew and by whom. Listing, searching and wording those lines is only tested, and so is dropping them after a week.
 
-### Proved of every mutation, including any that's added later
+### Proved of every change to the data, even by code that's added later
 These are in src/rules.stet, and are checked on every save as well.
 - Only a supervisor changes the districts, the posts, the drive times, the crews, who is on them, or someone else's name.
 - Only someone on a crew can make it free or put it on a break. Only they or a dispatcher can make it busy or off duty.
@@ -50,8 +65,8 @@ These are in src/rules.stet, and are checked on every save as well.
 These are checked on every save, and not proved: a post or a crew that's in use isn't removed, a post reaches only districts that exist, and a drive time is only kept for two posts that exist.
 
 ### Proved of who can see what
-- A crew's status can only be read for its own people and for dispatchers, and the log only for dispatchers (src/access.stet).
-- For anyone else, a crew's saved status makes no difference to the reply or the refusal from the board, the moves, their own crew's screen or a report (src/privacy.stet). That leaves out the other routes, the log's rows, and how long a reply takes.
+- Only a crew's own people and dispatchers can read its status, and only dispatchers can read the log (src/access.stet).
+- Nobody else can work out a crew's status from what the server answers, even in a refusal, when they ask for the board, moves or their own crew, or send a report, a request or a call-back (src/privacy.stet). That proof leaves out the other routes, the log's lines, and how long an answer takes.
 
 Every route is tested for leaks of a crew's status and of email addresses, and against each role (src/access.tests).
 
