@@ -39,3 +39,40 @@ Three bugs, all on a crew's phone. Each was seen with the built server and Chrom
 - A "busy" through 75 seconds of a proxy's 404, 500, 502, 503 or 504, with its reply lost, and held up for 90 seconds. Each was saved once.
 - Two supervisors on one drive time, a district removed under an open post, drives of 0, 1.5, 180 and 181 minutes, and odd pages of the log.
 - 600 districts, 100 posts and 100 crews, with names of 40 characters and 30,000 lines of log. Suggestions took 132 ms, and the other calls that I timed 30 ms or less.
+
+## 2027-01-09, a second look, at da6a5d8
+
+Two more bugs, both on the page. Each was seen with the built server and Chromium, in the valley of src/fixture.tests. The code hasn't changed since the review above, and I didn't repeat its cases.
+
+### Bugs, worst first
+
+**1. With many posts, a request doesn't show on an open phone, and the crew can end the move without having seen it.**
+- Input: add posts until there are 20, with names that sort before Summit. On a 390 by 800 screen, Medic 1 scrolls down just far enough to tap "Summit", and leaves the screen open. Dee sends it to Depot. A minute later, the crew taps "Summit" again.
+- Right answer: the phone shows "Move to Depot". README.md asks only that the screen be open for a crew to see a request. NOTES.md says that a report other than "busy" is refused until the screen has shown the move.
+- What it did: the request was drawn wholly above the top of the screen, and stayed there. The phone showed just the posts' buttons, and the only sign was that Summit's was no longer marked, which invites another tap. The crew was in transit and covered nothing. The tap was saved with no warning, as "Medic 1 became free at Summit, before reaching Depot". "We're busy" was off the screen too.
+- On a 390 by 660 screen, 16 posts hid all of the request, and 12 hid the words "Move to Depot" but left "We've arrived at Depot".
+
+**2. In an outage, Back shows an old board in full color, with no warning.**
+- Input: Medic 1 is free at Depot and Medic 2 at Ford. Dee goes from Board to Log, where she sees both become busy. Her browser then goes offline. Two minutes later, she dismisses "This page couldn't be brought up to date" and presses Back.
+- Right answer: the board is gray, with its warning. NOTES.md says that it is within 25 seconds of losing the server, which was lost two minutes ago.
+- What it did: for 25 seconds it showed "Crews free: 2 of 2", with Abbey, Bridge and Cross covered and a best move for Medic 1, and no warning of any kind. No crew was free, and the board was older than the log that she had just read. It did the same when the server had stopped answering. If she didn't dismiss the notice, the offline board was gray at once.
+
+### For the owner to decide
+- **A board that's left open through a release can keep an old "Best move", and doesn't turn gray.** I opened it on afb20f6, from before drive times, and then started today's server. The tiles and crews kept up, but it went on suggesting a crew that had become busy. A notice that can be dismissed said to reload. A board from 89341f5, the release before this one, kept up.
+- **Putting someone on another crew loses their waiting "busy".** The phone was offline when the supervisor moved them. Once the signal was back it said only "You aren't on that crew", and Medic 1 stayed free. NOTES.md says that a press from before the change still goes, and also that nobody reports for another crew.
+- **A tap on "We're busy" does nothing while the page is first loading, and nothing says so.** The buttons are faded meanwhile. With an empty cache at 12 KB a second, a tap five seconds after they showed was lost, and one at nine was saved. With the page cached, each tap was saved.
+- **In a post's form, typing "Dale" and Enter picks Abbeydale,** if there's such a district. Its name does show before the post is saved.
+- **"Since" goes by the reader's clock.** On a phone that's three hours fast, a new "busy" says "3 hours ago".
+- **"Ｍedic １", in full-width characters, is accepted beside "Medic 1".**
+
+### Tried, and found right
+- Time passing, which the review above only read. Four valleys ran for 34 minutes on the real clock, with random reports, requests and call-backs, and a kill and a restart. In 5,631 checks, the suggestions, each crew's list of moves, the marks and the count under the headline matched a model written for this review. A crew was overdue in 3,307 of them, and one's 30 minutes had run out in 664. One open board agreed on the best move and its marks throughout.
+- Today's server on the data of both earlier releases, with a crew in transit and a "busy" waiting on an open phone. The release before this one refuses today's data, as README.md says.
+- A release on plain http by a name in HOSTS, with an invitation through a mail relay on this machine and capitals in its address. DATA_THERE with no data.
+- A waiting "busy" through a change of role, "Go off duty" followed at once by "Sign out" on a slow or briefly lost signal, signing in again under an open screen, and Back after signing out.
+- A phone's clock that's hours or days out, and 22 more sign-ins to an account whose phone is open.
+- A crew that arrives while its call-back is being confirmed, a dispatcher demoted with a dialog open, and a crew removed under an open form in People.
+- 50 races of two supervisors demoting each other, and a restart with ADMIN_EMAIL's account disabled.
+- One report that drops 30,000 old lines of the log took 68 ms, in a copy that keeps lines for 100 seconds.
+
+I couldn't try out/backup or the Dockerfile, since `stet deploy docker` needs a tool that this copy of Stet doesn't have.
