@@ -1,7 +1,7 @@
 # Notes
 
 ## Open questions about the spec
-- Should sparing a crew that has just moved ever cost the board its best move? The ticket puts any helpful move by another crew first, but it doesn't name the rule under "Moves" that no move beats the first suggestion, which is also the brief's promise. So that rule is kept. If a crew that has just moved would gain 3 districts and any other crew only 1, or as many by a longer drive, its move still comes first, marked "Just moved". The second and third suggestions follow the ticket. If the other crew should come first even then, that rule has to go, and the heading "Best move" with it.
+None.
 
 ## Rules that always hold
 
@@ -26,6 +26,7 @@
 - A crew has *just moved* for 30 minutes after it confirms its arrival at the post that it was sent to, or called back to. Repeating "free" there neither ends nor restarts that time, and any change of its status ends it.
 - A move's benefit is the uncovered districts it would cover that no expected crew's destination reaches, less the districts it would leave uncovered, even if a crew is on the way to those.
 - No move of a free crew has a greater benefit than the one that the board suggests first, or the same benefit and a shorter drive.
+- Sparing a crew that has just moved never costs the board its best move, which stays first with its mark.
 - The board never suggests a crew that has just moved while another crew that hasn't is free at the same post.
 - A crew that has just moved covers its districts like any other free crew, and a dispatcher can still send it anywhere.
 - A suggested move leaves fewer districts uncovered than not making it, whether all, some or none of the expected crews arrive.
