@@ -80,6 +80,11 @@ pub fn Fixture.add_post(self, name: districts.Name, reaches: [Str]) -> Text {
   @admin.send(Server.posts.add(Details { name, districts: reached.map(district => district.id) }))
 }
 
+// Adds posts that reach nothing until there are this many. Summit is still the last.
+pub fn Fixture.fill_posts(self, count: Int) {
+  for number in 3..count { _ = @add_post(districts.Name("Post {number}"), []) }
+}
+
 pub fn Fixture.send(self, crew_id: Text, to: Str) {
   plans = @dee.send(Server.moves.options(crew_id))
   plan = plans.first_where(plan => plan.to.id == to) else panic("it isn't free elsewhere")

@@ -119,7 +119,7 @@ test "a free with no signal gives up, and says so" with scenarios, test_tabs {
 }
 
 // With the last two kinds of loss the screen's queries still work, and only a save is affected.
-type Outage = offline | server_down | requests_lost | replies_lost | saves_lost | receipts_lost
+pub type Outage = offline | server_down | requests_lost | replies_lost | saves_lost | receipts_lost
 
 // The page's own retries end after 30 seconds, so these fall on both sides of that.
 table Pause | length: Duration {
@@ -129,7 +129,7 @@ table Pause | length: Duration {
   very_long | 4m
 }
 
-fn during(outage: Outage, cab: BrowserTab, scene: fn()) {
+pub fn during(outage: Outage, cab: BrowserTab, scene: fn()) {
   always = test_server.every_time
   match outage {
     :offline => cab.set_network(:offline)

@@ -1,6 +1,6 @@
 // A crew's phone as a finger meets it, for the scenes that depend on where things are.
 import test_tabs { BoundingBox, BrowserTab, css }
-import server/scenarios { TestClient }
+import server/scenarios { TestClient, wait }
 
 pub const warning = "This screen may be out of date. Use the radio until it's back."
 
@@ -10,13 +10,42 @@ pub fn phone_of(member: TestClient, height: Int = 800) -> BrowserTab {
   cab
 }
 
-pub fn buttons(cab: BrowserTab) -> List<BoundingBox> { cab.bounding_boxes(css(".cab button")) }
+pub fn buttons(cab: BrowserTab) -> List<BoundingBox> { cab.bounding_boxes(css(".cab button:not([role=alert] *)")) }
+
+// This goes by their middles, since a button shrinks a little as it's pressed.
+pub fn are_still_at(cab: BrowserTab, places: [BoundingBox]) -> Bool {
+  buttons(cab).map(middle) == places.map(middle)
+}
+
+fn middle(place: BoundingBox) -> (F64, F64) {
+  ((place.x + place.width / 2.0).round(), (place.y + place.height / 2.0).round())
+}
 
 // Taps whatever is now at the middle of `place`, or that many pixels from it.
 pub fn tap_at(cab: BrowserTab, place: BoundingBox, right: F64 = 0.0, down: F64 = 0.0) {
-  page = cab.bounding_box(css("html"))
-  x = place.x + place.width / 2.0 + right
-  y = place.y + place.height / 2.0 + down
-  cab.finger_down(css("html"), x - page.x, y - page.y)
+  (page, (x, y)) = (cab.bounding_box(css("html")), middle(place))
+  cab.finger_down(css("html"), x + right - page.x, y + down - page.y)
   cab.finger_up()
+}
+
+pub fn scroll(cab: BrowserTab, distance: F64) {
+  cab.scroll_by(css("html"), 0.0, distance)
+  wait(500ms)
+}
+
+// All that the phone is saying, in its own words or in Stet's, apart from the crew's status.
+pub fn messages(cab: BrowserTab) -> List<BoundingBox> {
+  message = css(":is([role=alert], [role=status]):not(.status-card *, .sr-only, .sr-only *)")
+  if cab.texts(message).is_empty() { [] } else { cab.bounding_boxes(message) }
+}
+
+// How far down the screen the bars reach. Buttons scroll under them.
+pub fn bars_bottom(cab: BrowserTab) -> F64 {
+  cab.bounding_boxes(css("header")).map(bar => bar.y + bar.height).max() else panic("it has a bar")
+}
+
+// No message is over any part of these places that would otherwise show.
+pub fn is_clear(cab: BrowserTab, places: [BoundingBox]) -> Bool {
+  top = bars_bottom(cab)
+  messages(cab).all(it => it.y + it.height <= top or not places.any(place => place.overlaps(it)))
 }

@@ -1,10 +1,11 @@
 // What the signal coming or going does to the buttons on a crew's phone.
-import test_tabs
+import test_tabs { BoundingBox, BrowserTab }
 import server/scenarios { becomes_true, wait }
 import ./fixture { say, small_valley, status_of }
 import ./history { latest_words }
 import ./main { play }
-import ./phone { buttons, phone_of, tap_at, warning }
+import ./no_signal { Outage, during }
+import ./phone { are_still_at, buttons, is_clear, messages, phone_of, scroll, tap_at, warning }
 
 test "a tap on busy just after the warning goes is saved as busy" with scenarios, test_tabs {
   play(() => {
@@ -42,4 +43,47 @@ test "a tap on busy just after the warning comes waits for the signal" with scen
     cab.set_network(:ok)
     expect becomes_true(1m, () => status_of(valley.ann) == "busy")
   })
+}
+
+// The press is at a post, and is refused if it's still being tried when the signal is back.
+test "no outage moves or covers a button, wherever the phone is scrolled, and all it says can be read"
+    with scenarios, test_tabs {
+  set_time_limit(5m)
+  outage = Outage.all[each(0..Outage.all.size)]
+  (distance, length) = each((0.0, 50s), (300.0, 20s), (5000.0, 50s))
+  play(() => {
+    valley = small_valley()
+    valley.fill_posts(20)
+    say(valley.ann, :busy)
+    cab = phone_of(valley.ann, 660)
+    scroll(cab, distance)
+    at_first = buttons(cab)
+    post = at_first[2..].first_where(it => it.y > 300.0) else panic("a post is in view")
+    say(valley.ann, :busy)
+
+    during(outage, cab, () => {
+      tap_at(cab, post)
+      expect stays_steady(cab, at_first, length)
+      expect not messages(cab).is_empty()
+    })
+
+    expect stays_steady(cab, at_first, 30s)
+  })
+}
+
+fn stays_steady(cab: BrowserTab, at_first: [BoundingBox], time: Duration) -> Bool {
+  for _ in 0..time.ms() by 5000 {
+    wait(5s)
+    if not (are_still_at(cab, at_first) and is_clear(cab, at_first) and is_readable(cab)) {
+      return false
+    }
+  }
+
+  true
+}
+
+// Each message is on the screen, and none is over another.
+fn is_readable(cab: BrowserTab) -> Bool {
+  shown = messages(cab)
+  shown.all(it => it.y >= 0.0 and shown.count(other => other.overlaps(it)) == 1)
 }
