@@ -10,7 +10,9 @@ pub fn phone_of(member: TestClient, height: Int = 800) -> BrowserTab {
   cab
 }
 
-pub fn buttons(cab: BrowserTab) -> List<BoundingBox> { cab.bounding_boxes(css(".cab button:not([role=alert] *)")) }
+pub fn buttons(cab: BrowserTab) -> List<BoundingBox> {
+  cab.bounding_boxes(css(".cab button:not([role=alert] *)"))
+}
 
 // This goes by their middles, since a button shrinks a little as it's pressed.
 pub fn are_still_at(cab: BrowserTab, places: [BoundingBox]) -> Bool {
@@ -35,8 +37,9 @@ pub fn scroll(cab: BrowserTab, distance: F64) {
 
 // All that the phone is saying, in its own words or in Stet's, apart from the crew's status.
 pub fn messages(cab: BrowserTab) -> List<BoundingBox> {
-  message = css(":is([role=alert], [role=status]):not(.status-card *, .sr-only, .sr-only *)")
-  if cab.texts(message).is_empty() { [] } else { cab.bounding_boxes(message) }
+  message = css(":is([role=alert], [role=status]):not(.status-card *)")
+  if cab.texts(message).is_empty() { return [] }
+  cab.bounding_boxes(message).filter(it => it.height > 1.0)  // The rest are for a screen reader.
 }
 
 // How far down the screen the bars reach. Buttons scroll under them.

@@ -179,7 +179,7 @@ test "a screen that has lost the server says so, and then catches up" with scena
     valley.dee.send(Server.reports.set_status(valley.medic_1, 0, :busy))
     expect becomes_true(20s, () => tab.is_visible(warning))
     wait(20s)
-    tab.click("Dismiss")
+    expect not tab.is_visible("Dismiss")
     expect consistently(1m, () => tab.is_visible(warning))
     tab.set_network(:ok)
     expect becomes_true(20s, () => not tab.is_visible(warning))

@@ -37,8 +37,7 @@ test "a tap on busy just after the warning comes waits for the signal" with scen
     wait(250ms)
     tap_at(cab, busy, down: 15.0)
     wait(1s)
-    expect cab.is_visible("Not sent yet: busy")
-    expect not cab.bounding_box(warning).overlaps(cab.bounding_box("Not sent yet: busy"))
+    expect cab.is_visible("Not sent yet: busy") and cab.is_visible(warning) and is_readable(cab)
 
     cab.set_network(:ok)
     expect becomes_true(1m, () => status_of(valley.ann) == "busy")

@@ -11,7 +11,7 @@ import ./board_moves { Suggestions }
 import ./layout { Shell }
 import ./log_screen { LatestLines }
 import ./move_dialogs { OptionsDialog, RequestDialog }
-import ./status_parts { Live, stay_signed_in }
+import ./status_parts { StaleWarning, stay_signed_in, watch_server }
 
 view BoardScreen() at "/board" in Shell {
   live me = await Server.account.me()
@@ -19,6 +19,7 @@ view BoardScreen() at "/board" in Shell {
   live unstaffed = await Server.board.unstaffed()
   live suggested = await Server.moves.suggestions()
   live latest = await Server.history.latest()
+  live contact = watch_server()
   var choosing_for: Text? = none  // a crew's id
 
   // This is a copy, so what the dispatcher confirms stays the same while the board changes behind
@@ -31,7 +32,8 @@ view BoardScreen() at "/board" in Shell {
     <NotSetUp may_supervise={@me.may_supervise}/>
   } else {
     <title>{headline(@shown)}</title>
-    <Live>
+    if @contact.is_stale { <StaleWarning/> }
+    <div class="stack" class.stale={@contact.is_stale}>
       <Summary shown={@shown}/>
       <div class="board">
         <div class="stack districts">
@@ -45,7 +47,7 @@ view BoardScreen() at "/board" in Shell {
         </div>
         <div class="news"><LatestLines lines={@latest}/></div>
       </div>
-    </Live>
+    </div>
   }
   if @shown.crews.first_where(it => it.id == @choosing_for) is some(crew) {
     <OptionsDialog

@@ -2,6 +2,9 @@
 
 .cab h2, .cab button { margin-block: 0 }
 
+/* A button that gets the focus is scrolled clear of the bar. */
+.cab button { scroll-margin-top: 8.5rem }
+
 .status-card {
   display: grid;
   gap: 1rem;
@@ -14,9 +17,6 @@
 .sending .status-card { opacity: .6 }
 .status-card > div { --gap: .375rem }
 .status-card h1 { font-size: 2rem; line-height: 1.15; overflow-wrap: anywhere }
-
-.call-sign { display: flex; align-items: center; gap: .5rem; font-weight: 600; color: var(--tone) }
-.call-sign :global(time) { margin-inline-start: auto; font-weight: 400 }
 
 /* These have to be easy to hit in gloves. */
 .choices { display: grid; grid-template-columns: 1fr 1fr; gap: .625rem }
@@ -34,18 +34,3 @@
   outline-offset: -2px;
   background: var(--selected);
 }
-
-/* This lies over the header, where it moves no button and the page's own notices can't cover it. */
-.unsent {
-  position: fixed;
-  inset: 0 0 auto;
-  z-index: 100;
-  display: block;
-  padding-block: .5rem;
-  border-radius: 0;
-  text-align: center;
-  pointer-events: none;
-  animation: unless-quick .4s step-end;
-}
-.unsent strong { font-size: 1.125rem }
-@keyframes unless-quick { from { opacity: 0 } }

@@ -5,10 +5,11 @@ import locale
 import ../../share/standing { Standing }
 import ../../src/account
 import ../../src/reports { OwnCrew }
+import ./crew_bar { CrewBar }
 import ./layout { Shell }
 import ./rearranging { reading_time }
 import ./sending
-import ./status_parts { Live, Since, StatusIcon, stay_signed_in, tone_of }
+import ./status_parts { stay_signed_in, tone_of, watch_server }
 
 view CrewScreen() at "/crew" in Shell {
   live me = await Server.account.me()
@@ -33,6 +34,7 @@ view CrewScreen() at "/crew" in Shell {
 // News can change or move a button under a finger that's on its way down. So a report carries the
 // latest revision that the person can know of, which isn't always the one that's drawn.
 view Cab(own: OwnCrew, is_rearranged: Bool) {
+  live contact = watch_server()
   var read_revision = own.crew.revision
 
   // The revisions that this screen's saved reports were sent with. Each led to the next revision,
@@ -76,34 +78,18 @@ view Cab(own: OwnCrew, is_rearranged: Bool) {
   }
 
   <div class="cab" class.sending={report.running}>
-    <Live>
+    <CrewBar crew={own.crew} is_stale={@contact.is_stale} unsent={@unsent}/>
+    <div class="stack" class.stale={@contact.is_stale}>
       <StatusCard own={own} on.report={press(value)}/>
       <StatusButtons own={own} on.report={press(value)}/>
-    </Live>
-    if not @unsent.is_empty() { <Unsent presses={@unsent}/> }
+    </div>
   </div>
-}
-
-view Unsent(presses: [Standing]) {
-  <div class="alert warning unsent" role="status">
-    <strong>"Not sent yet: {in_turn(presses)}"</strong>
-    <p>"Still trying. Keep this screen open."</p>
-  </div>
-}
-
-fn in_turn(presses: [Standing]) -> Text {
-  var words = presses.map(pressed => pressed.words())
-  words.dedup()
-  words.join(", then ")
 }
 
 view StatusCard(own: OwnCrew, on.report: Standing) {
   live standing = own.crew.standing
 
   <section class="status-card {tone_of(@standing)}">
-    <p class="call-sign">
-      <StatusIcon standing={@standing}/>{own.crew.name}<Since at={own.crew.since}/>
-    </p>
     <div role="status" class="stack">
       <h1>
         match @standing {

@@ -28,13 +28,12 @@ pub view Since(at: Moment?) {
   if at is some(moment) { <RelativeTime at={moment} is_past={true}/> }
 }
 
-// Goes around what would mislead if it were old. It fades that, and says why, when the server is
-// out of reach.
-pub view Live(children: view()) {
+// Keeps a screen fresh, and notices when the server is out of reach.
+pub helper watch_server() {
   // The notice alone isn't enough, since it can be dismissed.
   var is_cut_off = false
   var answers = 0
-  live is_stale = @is_cut_off or notices.all.any(notice => notice.kind is :out_of_date)
+  pub live is_stale = @is_cut_off or notices.all.any(notice => notice.kind is :out_of_date)
 
   // Following changes rests in a hidden tab, and takes 40 seconds to notice a dead connection.
   task keep_fresh {
@@ -53,13 +52,13 @@ pub view Live(children: view()) {
     await sleep(25s)
     @is_cut_off = true
   }
+}
 
-  if @is_stale {
-    <p class="alert danger" role="alert">
-      "This screen may be out of date. Use the radio until it's back."
-    </p>
-  }
-  <div class="stack live" class.stale={@is_stale}>children()</div>
+// A screen that's stale shows this, and gives the class `stale` to whatever would mislead.
+pub view StaleWarning() {
+  <p class="alert danger" role="alert">
+    "This screen may be out of date. Use the radio until it's back."
+  </p>
 }
 
 // Keeps the sign-in from going idle, for as long as it's awaited. A query won't do, since one that

@@ -1,0 +1,47 @@
+// The bar above a crew's buttons. All that the phone has to say goes here, where it moves and hides
+// none of them.
+import notices { Notice, Notices }
+import ../../share/standing { ShownCrew, Standing }
+import ./status_parts { Since, StaleWarning, StatusIcon, tone_of }
+
+pub view CrewBar(crew: ShownCrew, is_stale: Bool, unsent: [Standing]) {
+  <header class="bar">
+    <p class="call-sign {tone_of(crew.standing)}" class.stale={is_stale}>
+      <StatusIcon standing={crew.standing}/><span>{crew.name}</span><Since at={crew.since}/>
+    </p>
+    <div class="messages">
+      if not unsent.is_empty() { <Unsent presses={unsent}/> }
+
+      // Stet would otherwise draw its notices over the lowest buttons.
+      <Notices>
+        view show(notice) { <Message notice={notice}/> }
+      </Notices>
+      <Notices status>
+        view show(notice) { <Message notice={notice}/> }
+      </Notices>
+      if is_stale { <StaleWarning/> }
+    </div>
+  </header>
+}
+
+view Message(notice: Notice) {
+  // The bar says these in its own words.
+  if notice.kind is (:waiting | :out_of_date) and not notice.is_page_out_of_date {
+    <p class="sr-only">{notice.text}</p>
+  } else {
+    <p class="alert warning notice"><span>{notice.text}</span><notices.Buttons notice={notice}/></p>
+  }
+}
+
+view Unsent(presses: [Standing]) {
+  <div class="alert warning unsent" role="status">
+    <strong>"Not sent yet: {in_turn(presses)}"</strong>
+    <p>"Still trying. Keep this screen open."</p>
+  </div>
+}
+
+fn in_turn(presses: [Standing]) -> Text {
+  var words = presses.map(pressed => pressed.words())
+  words.dedup()
+  words.join(", then ")
+}
