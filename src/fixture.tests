@@ -85,6 +85,15 @@ pub fn Fixture.fill_posts(self, count: Int) {
   for number in 3..count { _ = @add_post(districts.Name("Post {number}"), []) }
 }
 
+// Adds a post that takes the most room on a phone, by its name and by those of its 20 districts.
+pub fn Fixture.add_wordy_post(self) -> Text {
+  names = List.filled_by(20, i => districts.Name("Upper Heath and the Reservoir Cottage {i}"))
+  ids = names.map(name => @admin.send(Server.districts.add(name)))
+  @admin.send(Server.posts.add(Details { name: wordy_name, districts: ids }))
+}
+
+pub const wordy_name: districts.Name = "MOORWOOD MEMORIAL AMBULANCE HEADQUARTERS"
+
 pub fn Fixture.send(self, crew_id: Text, to: Str) {
   plans = @dee.send(Server.moves.options(crew_id))
   plan = plans.first_where(plan => plan.to.id == to) else panic("it isn't free elsewhere")
