@@ -43,8 +43,7 @@ test "a crew that presses free by mistake, and then break, ends up on a break"
   })
 }
 
-test "a double tap on Arrived doesn't press the button that takes its place"
-    with scenarios, test_tabs {
+test "a double tap on Arrived presses nothing else" with scenarios, test_tabs {
   play(() => {
     valley = small_valley()
     say(valley.ann, :free(valley.depot))
@@ -55,7 +54,7 @@ test "a double tap on Arrived doesn't press the button that takes its place"
     spot = cab.bounding_box("We've arrived at Summit")
     cab.double_click("We've arrived at Summit")
     wait(5s)
-    expect cab.bounding_box("We're busy").overlaps(spot)
+    expect not cab.bounding_box("We're busy").overlaps(spot)
     expect status_of(valley.ann) == "free at Summit"
   })
 }

@@ -90,8 +90,8 @@ view StatusCard(own: OwnCrew, on.report: Standing) {
   live standing = own.crew.standing
 
   <section class="status-card {tone_of(@standing)}">
-    <div role="status" class="stack">
-      <h1>
+    <div role="status">
+      <h1 class.long={@standing.post() is some(post) and post.name.char_count() > 16}>
         match @standing {
           :free(at) => "Free at {at.name}"
           :moving(_, to) => "Move to {to.name}"
@@ -150,10 +150,8 @@ view StatusButtons(own: OwnCrew, on.report: Standing) {
       </button>
     }
   </div>
-  if @standing is not :off_duty {
-    <button class="ghost" on.click={on.report(:off_duty)}>
-      <Icon name={icons.moon}/>
-      "Go off duty"
-    </button>
-  }
+  <button class="ghost" class.gone={@standing is :off_duty} on.click={on.report(:off_duty)}>
+    <Icon name={icons.moon}/>
+    "Go off duty"
+  </button>
 }

@@ -24,8 +24,7 @@ pub helper watch(own: OwnCrew?, role: Role) {
   }
 }
 
-// The crew's name and its districts are above the buttons, and may take another line. The districts
-// also change when the crew changes post, which isn't a supervisor's doing.
+// The districts also change when the crew changes post, which isn't a supervisor's doing.
 fn is_rearranged(earlier: OwnCrew?, later: OwnCrew?) -> Bool {
   (some(was), some(now)) = (earlier, later) else return true
   was.posts != now.posts
