@@ -1,0 +1,60 @@
+// A request or a call-back on a phone that has been scrolled away from the top.
+import test_tabs { BrowserTab, css }
+import server/scenarios { becomes_true, wait }
+import ./fixture { say, small_valley, status_of }
+import ./history { latest_words }
+import ./main { play }
+import ./phone { bars_bottom, is_clear, phone_of, scroll, tap_at }
+
+// The heading, the arrival button and "We're busy" are wholly in view, with nothing over them.
+fn shows(cab: BrowserTab, heading: Str, height: Int) -> Bool {
+  parts = [css("h1"), css(".status-card button"), "We're busy"].map(it => cab.bounding_box(it))
+  cab.texts(css("h1")) == [heading]
+    and parts.all(it => it.y >= bars_bottom(cab) and it.y + it.height <= F64(height))
+    and is_clear(cab, parts)
+}
+
+test "with many posts, a request and a call-back come into view" with scenarios, test_tabs {
+  set_time_limit(2m)
+  (posts, height) = each((20, 800), (60, 660))
+  play(() => {
+    valley = small_valley()
+    valley.fill_posts(posts)
+    cab = phone_of(valley.ann, height)
+    cab.tap("We're free at Summit")
+    wait(5s)
+    valley.send(valley.medic_1, valley.depot)
+    expect becomes_true(1s, () => shows(cab, "Move to Depot", height))
+
+    scroll(cab, 5000.0)
+    expect not shows(cab, "Move to Depot", height)
+    valley.call_back()
+    expect becomes_true(1s, () => shows(cab, "Go back to Summit", height))
+  })
+}
+
+test "a request that has come into view has time to be read, and then lets the crew scroll away"
+    with scenarios, test_tabs {
+  play(() => {
+    valley = small_valley()
+    valley.fill_posts(20)
+    cab = phone_of(valley.ann)
+    cab.tap("We're free at Summit")
+    wait(5s)
+    valley.send(valley.medic_1, valley.depot)
+    expect becomes_true(1s, () => shows(cab, "Move to Depot", 800))
+    wait(500ms)
+    tap_at(cab, cab.bounding_box("We've arrived at Depot"))
+    expect status_of(valley.ann) == "moving to Depot"
+    expect cab.is_visible(
+      "That wasn't saved, because Medic 1 is now moving to Depot. Check, and try again."
+    )
+
+    scroll(cab, 5000.0)
+    summit = cab.bounding_box("We're free at Summit")
+    wait(1m)
+    expect cab.bounding_box("We're free at Summit") == summit
+    tap_at(cab, summit)
+    expect latest_words(valley.dee)[0] == "Medic 1 became free at Summit, before reaching Depot"
+  })
+}
