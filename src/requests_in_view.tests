@@ -1,9 +1,10 @@
 // A request or a call-back on a phone that has been scrolled away from the top.
 import test_tabs { BrowserTab, css }
 import server/scenarios { becomes_true, wait }
-import ./fixture { say, small_valley, status_of }
+import ./fixture { say, small_valley, status_of, wordy_name }
 import ./history { latest_words }
 import ./main { play }
+import ./people { invited }
 import ./phone { bars_bottom, is_clear, phone_of, scroll, tap_at }
 
 // The heading, the arrival button and "We're busy" are wholly in view, with nothing over them.
@@ -56,5 +57,48 @@ test "a request that has come into view has time to be read, and then lets the c
     expect cab.bounding_box("We're free at Summit") == summit
     tap_at(cab, summit)
     expect latest_words(valley.dee)[0] == "Medic 1 became free at Summit, before reaching Depot"
+  })
+}
+
+// What the phone is doing when the dispatcher acts.
+type Meanwhile = idle | offline | hidden | awaiting_reply
+
+// A dispatcher's phone has the least room, since it has links at its foot.
+test "however a move reaches the phone it comes into view, and only then is there time to read it"
+    with scenarios, test_tabs {
+  set_time_limit(3m)
+  meanwhile = Meanwhile.all[each(0..Meanwhile.all.size)]
+  (is_return, distance) = each((false, 120.0), (false, 5000.0), (true, 700.0))
+  play(() => {
+    valley = small_valley()
+    wordy = valley.add_wordy_post()
+    valley.fill_posts(20)
+    start = if is_return { wordy } else { valley.depot }
+    say(valley.ann, :free(start))
+    cab = phone_of(invited("cy", :dispatcher, valley.medic_1).0, 660)
+    if meanwhile is :awaiting_reply {
+      cab.set_network(:late_reply(1900ms))
+      cab.tap(css("[aria-pressed=true]"))
+    }
+
+    scroll(cab, distance)
+    if meanwhile is :offline { cab.set_network(:offline) }
+    if meanwhile is :hidden { cab.hide() }
+    valley.send(valley.medic_1, if is_return { valley.summit } else { wordy })
+    if is_return { valley.call_back() }
+    if meanwhile is (:offline | :hidden) { wait(1m) }
+    if meanwhile is :offline { cab.set_network(:ok) }
+    cab.show()
+    heading = if is_return { "Go back to {wordy_name}" } else { "Move to {wordy_name}" }
+    expect becomes_true(5s, () => cab.is_visible(heading))
+    expect shows(cab, heading, 600)
+
+    (status, arrived) = (status_of(valley.ann), cab.bounding_box(css(".status-card button")))
+    wait(1s)
+    tap_at(cab, arrived)
+    expect status_of(valley.ann) == status and shows(cab, heading, 600)
+    wait(1s)
+    tap_at(cab, arrived)
+    expect status_of(valley.ann) == "free at {wordy_name}"
   })
 }
