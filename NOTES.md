@@ -54,6 +54,7 @@ None.
 - A mark's confirmation says what the crew was when the dispatcher chose it. The mark is refused if the crew has reported or been moved since, unless it repeats the current status, and the refusal says what the crew is now.
 - A crew's phone shows its warnings and refusals in a bar that stays at the top, in place of the crew's name, so they move and hide none of its buttons. They can't be dismissed while they're about the signal.
 - No change of status moves a crew's buttons, and nothing takes the place of "We've arrived" or "Go off duty", so a second tap there does nothing. The status card has one height, and a list of districts that's too long for it scrolls inside it.
+- A request or a call-back scrolls a crew's screen to the top, once, as it arrives. The time for reading any news only runs while the screen is showing.
 - Presses on one phone are sent in order, and don't count against each other, so a crew can correct one that's still on its way.
 - A phone keeps trying "busy", "on a break" and "off duty" until the server answers, and lists the presses that haven't been sent. A refusal is an answer. "Free" waits its turn, and then gives up after 30 seconds with no signal, and says so.
 - A repeat adds no line to the log and doesn't restart the crew's clock. But it counts as a report, so a report or a request that was made from an earlier screen is then refused. A crew that repeats "free" therefore voids a request that's being confirmed, and the dispatcher has to pick the move again.

@@ -60,6 +60,32 @@ test "a request that has come into view has time to be read, and then lets the c
   })
 }
 
+test "busy is saved as soon as a request has come into view" with scenarios, test_tabs {
+  set_time_limit(2m)
+  distance = each(0.0, 140.0, 420.0)
+  is_by_mouse = each(false, true)
+  play(() => {
+    valley = small_valley()
+    valley.fill_posts(20)
+    say(valley.ann, :free(valley.summit))
+    cab = phone_of(valley.ann)
+    busy = cab.bounding_box("We're busy")
+    scroll(cab, distance)
+    cab.point_at(css("html"), busy.x + 50.0, busy.y + 30.0 + distance)
+    valley.send(valley.medic_1, valley.depot)
+    expect becomes_true(1s, () => shows(cab, "Move to Depot", 800))
+    wait(250ms)
+    if is_by_mouse {
+      cab.pointer_down()
+      cab.pointer_up()
+    } else {
+      tap_at(cab, busy)
+    }
+
+    expect status_of(valley.ann) == "busy"
+  })
+}
+
 // What the phone is doing when the dispatcher acts.
 type Meanwhile = idle | offline | hidden | awaiting_reply
 

@@ -2,6 +2,7 @@
 import calls
 import icons { Icon }
 import locale
+import tab
 import ../../share/standing { Standing }
 import ../../src/account
 import ../../src/reports { OwnCrew }
@@ -44,7 +45,19 @@ view Cab(own: OwnCrew, is_rearranged: Bool) {
   // The presses that the server hasn't answered, oldest first.
   var unsent = List<Standing>()
 
+  // A crew in transit has a new revision only when it's sent or called back.
+  task bring_move_into_view {
+    run while own.crew.standing.destination() is not none
+    restart on own.crew.revision
+
+    // If the scroll came with the news itself, Stet would drop the next press, even of "We're
+    // busy".
+    await sleep(1ms)
+    Window.scroll("html", 0, 0)
+  }
+
   task wait_for_reading {
+    run while tab.visible
     restart on own.crew.revision
 
     await sleep(reading_time)
