@@ -17,7 +17,7 @@ fn cut_off_at_depot(valley: Fixture) -> BrowserTab {
   cab
 }
 
-fn unsent(cab: BrowserTab) -> List<Text> { cab.texts(css(".unsent strong")) }
+pub fn unsent(cab: BrowserTab) -> List<Text> { cab.texts(css(".unsent strong")) }
 
 test "busy, a break and off duty wait for the signal, and the phone says so"
     with scenarios, test_tabs {
@@ -122,7 +122,7 @@ test "a free with no signal gives up, and says so" with scenarios, test_tabs {
 pub type Outage = offline | server_down | requests_lost | replies_lost | saves_lost | receipts_lost
 
 // The page's own retries end after 30 seconds, so these fall on both sides of that.
-table Pause | length: Duration {
+pub table Pause | length: Duration {
   brief     | 1s
   short     | 25s
   long      | 45s

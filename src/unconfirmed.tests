@@ -1,10 +1,11 @@
 // A "free" or an arrival that gets no answer.
 import test_tabs { BrowserTab, css }
 import server/scenarios { becomes_true, wait }
-import ./fixture { say, small_valley, status_of }
+import ./fixture { Word, say, small_valley, status_of }
 import ./history { latest_words }
 import ./main { play }
-import ./no_signal { Outage, during }
+import ./no_signal { Outage, Pause, during, unsent }
+import ./presses { button_for }
 
 fn is_unconfirmed(cab: BrowserTab, words: Str) -> Bool {
   cab.is_visible("“{words}” wasn't confirmed. Check, and press again.")
@@ -74,5 +75,65 @@ test "a busy that follows an unconfirmed free stands, and nothing is left to try
     expect becomes_true(1m, () => status_of(valley.ann) == "busy" and has_nothing_to_say(cab))
     wait(10m)
     expect status_of(valley.ann) == "busy" and has_nothing_to_say(cab)
+  })
+}
+
+// What a phone that has had no answers should be saying at `now`, given each press and its time.
+// That's the presses that it's still trying, and the last one that it gave up on.
+fn expected(pressed: [(Word, Duration)], now: Duration) -> (List<Text>, Word?) {
+  var trying = List<Text>(), given_up: Word? = none, last_end = 0s
+  for (word, at) in pressed {
+    last_end = max(last_end, at) + 30s
+    if word is (:depot | :ford) and trying.is_empty() and last_end <= now {
+      given_up = word
+    } else if trying.last() != word.status {
+      trying.push(word.status)
+    }
+  }
+
+  (trying, given_up)
+}
+
+fn unconfirmed(cab: BrowserTab) -> List<Word> {
+  Word.all.filter(word => is_unconfirmed(cab, word.status))
+}
+
+test "through any outage the phone says just what it's trying, and what wasn't confirmed" (
+  outage: Outage,
+  presses: [(Word, Pause); 3],
+) with scenarios, test_tabs {
+  set_time_limit(5m)
+  play(() => {
+    valley = small_valley()
+    say(valley.ann, :free(valley.summit))
+    cab = valley.ann.open_tab("/crew")
+    var pressed = List<(Word, Duration)>(), now = 0s
+    during(outage, cab, () => {
+      for (word, pause) in presses {
+        if not cab.is_visible(button_for(word)) { continue }  // It's off duty already.
+        cab.click(button_for(word))
+        pressed.push((word, now))
+        wait(pause.length)
+        now += pause.length
+        if outage is :receipts_lost { continue }  // The screen can still see what was saved.
+
+        (trying, given_up) = expected(pressed, now)
+        expect unsent(cab)
+          == if trying.is_empty() { [] } else { ["Not sent yet: {trying.join(", then ")}"] }
+        expect unconfirmed(cab) == Word.all.filter(it => it == given_up)
+      }
+    })
+
+    wait(1m)
+    last_word = pressed[pressed.size - 1].0
+    if status_of(valley.ann) == last_word.status {
+      expect has_nothing_to_say(cab)
+    } else {
+      expect unconfirmed(cab) == [last_word] and cab.count(css("[role=alert]")) == 1
+    }
+
+    // Whatever became of those, the next press is saved.
+    cab.click("We're free at Summit")
+    expect status_of(valley.ann) == "free at Summit" and has_nothing_to_say(cab)
   })
 }
