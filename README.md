@@ -6,6 +6,8 @@ A crew only sees a request while its screen is open, and there's no sound or pus
 
 With no signal, a phone keeps trying "busy", "on a break" and "off duty", and says which presses haven't been sent. Closing, reloading or leaving the crew's screen loses what's waiting, and so does the end of the sign-in. A late press meets the same rules as any held-up report, so a late "busy" is saved even over a crewmate's newer report, and the crew then has to say again that it's free.
 
+A "free" or an arrival gives up after 30 seconds without an answer, counted from its turn, and the phone says that it wasn't confirmed. It can't always know whether the press was saved, or stop one that's still on its way. If that reaches the server after all, it meets the rules for any held-up report: it's saved unless the crew has reported or been moved since.
+
 ## Starting it
     ADMIN_EMAIL=you@example.com ADMIN_PASSWORD=a-long-password stet run --watch
 

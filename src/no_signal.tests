@@ -113,7 +113,7 @@ test "a free with no signal gives up, and says so" with scenarios, test_tabs {
     expect unsent(cab).is_empty()
     cab.set_network(:ok)
     wait(1m)
-    expect cab.is_visible("The server can't be reached. Please try again.")
+    expect cab.is_visible("“free at Ford” wasn't confirmed. Check, and press again.")
     expect status_of(valley.ann) == "free at Depot"
   })
 }
@@ -123,10 +123,10 @@ pub type Outage = offline | server_down | requests_lost | replies_lost | saves_l
 
 // The page's own retries end after 30 seconds, so these fall on both sides of that.
 pub table Pause | length: Duration {
-  brief     | 1s
-  short     | 25s
-  long      | 45s
-  very_long | 4m
+  brief         | 1s
+  short         | 25s
+  long          | 45s
+  very_long     | 4m
 }
 
 pub fn during(outage: Outage, cab: BrowserTab, scene: fn()) {

@@ -6,6 +6,7 @@ import ./history { latest_words }
 import ./main { play }
 import ./no_signal { Outage, Pause, during, unsent }
 import ./presses { button_for }
+import ./reports
 
 fn is_unconfirmed(cab: BrowserTab, words: Str) -> Bool {
   cab.is_visible("“{words}” wasn't confirmed. Check, and press again.")
@@ -75,6 +76,63 @@ test "a busy that follows an unconfirmed free stands, and nothing is left to try
     expect becomes_true(1m, () => status_of(valley.ann) == "busy" and has_nothing_to_say(cab))
     wait(10m)
     expect status_of(valley.ann) == "busy" and has_nothing_to_say(cab)
+  })
+}
+
+test "a refused free doesn't ask to be tried again once the busy behind it is saved"
+    with scenarios, test_tabs {
+  play(() => {
+    valley = small_valley()
+    say(valley.ann, :free(valley.depot))
+    cab = valley.ann.open_tab("/crew")
+    during(:offline, cab, () => {
+      cab.click("We're free at Ford")
+      cab.click("We're busy")
+      valley.send_to_summit()
+    })
+
+    wait(1m)
+    expect status_of(valley.ann) == "busy" and has_nothing_to_say(cab)
+  })
+}
+
+test "a free that repeats an old screen stays unconfirmed, unless the server agrees"
+    with scenarios, test_tabs {
+  is_marked = each(false, true)
+  play(() => {
+    valley = small_valley()
+    say(valley.ann, :free(valley.ford))
+    cab = valley.ann.open_tab("/crew")
+    during(:requests_lost, cab, () => {
+      cab.click("We're free at Ford")
+      wait(2m)
+      if is_marked {
+        valley.dee.send(Server.reports.set_status(valley.medic_1, 1, :busy))
+      }
+
+      expect is_unconfirmed(cab, "free at Ford")
+    })
+
+    wait(1m)
+    expect is_unconfirmed(cab, "free at Ford") == is_marked
+  })
+}
+
+test "a free that reaches the server after the phone gave up meets the rules for a held-up report"
+    with scenarios, test_tabs {
+  is_overtaken = each(false, true)
+  play(() => {
+    valley = small_valley()
+    say(valley.ann, :busy)
+    cab = valley.ann.open_tab("/crew")
+    cab.set_network(:late_request(1m))
+    cab.click("We're free at Ford")
+    cab.set_network(:offline)
+    wait(35s)
+    expect is_unconfirmed(cab, "free at Ford")
+    if is_overtaken { say(valley.ann, :on_break) }
+    wait(1m)
+    expect status_of(valley.ann) == if is_overtaken { "on a break" } else { "free at Ford" }
   })
 }
 

@@ -4,13 +4,29 @@ import notices { Notice, Notices }
 import ../../share/standing { ShownCrew, Standing }
 import ./status_parts { Since, StaleWarning, StatusIcon, tone_of }
 
-pub view CrewBar(crew: ShownCrew, is_stale: Bool, unsent: [Standing]) {
+pub view CrewBar(crew: ShownCrew, is_stale: Bool, unsent: [Standing], unconfirmed: Standing?) {
+  // Stet follows up a call that had no answer, without saying which press it means.
+  task drop_follow_ups {
+    restart on notices.all
+
+    is_named = not unsent.is_empty() or unconfirmed is not none
+    for notice in notices.all {
+      is_doubt = notice.kind is :uncertain and is_named and not notice.is_page_out_of_date
+      if is_doubt or notice.kind is (:saved | :saved_but_out_of_date) { notice.choose(:dismiss) }
+    }
+  }
+
   <header class="bar">
     <p class="call-sign {tone_of(crew.standing)}" class.stale={is_stale}>
       <StatusIcon standing={crew.standing}/><span>{crew.name}</span><Since at={crew.since}/>
     </p>
     <div class="messages">
       if not unsent.is_empty() { <Unsent presses={unsent}/> }
+      if unconfirmed is some(pressed) {
+        <p class="alert warning" role="alert">
+          <strong>"“{pressed.words()}” wasn't confirmed. Check, and press again."</strong>
+        </p>
+      }
 
       // Stet would otherwise draw its notices over the lowest buttons.
       <Notices>

@@ -36,14 +36,8 @@ view CrewScreen() at "/crew" in Shell {
 // latest revision that the person can know of, which isn't always the one that's drawn.
 view Cab(own: OwnCrew, is_rearranged: Bool) {
   live contact = watch_server()
+  live outbox = sending.outbox(own.crew)
   var read_revision = own.crew.revision
-
-  // The revisions that this screen's saved reports were sent with. Each led to the next revision,
-  // which isn't news here. If anything else came between them, the server refuses that one.
-  var reported_at = Set<Int>()
-
-  // The presses that the server hasn't answered, oldest first.
-  var unsent = List<Standing>()
 
   // A crew in transit has a new revision only when it's sent or called back.
   task bring_move_into_view {
@@ -71,27 +65,16 @@ view Cab(own: OwnCrew, is_rearranged: Bool) {
       )
     }
 
-    @unsent.push(pressed)
-    report(pressed, @read_revision)
+    @outbox.add(pressed, @read_revision)
   }
 
-  // A press waits for the ones before it, so that a correction builds on what it corrects.
-  action report(pressed: Standing, read_revision_then: Int) {
-    queue if running
-
-    var revision = read_revision_then
-    while @reported_at.has(revision) { revision += 1 }
-    await sending.send(own.crew.id, revision, pressed) catch error {
-      _ = @unsent.remove(0)
-      fail error
-    }
-
-    _ = @unsent.remove(0)
-    @reported_at.add(revision)
-  }
-
-  <div class="cab" class.sending={report.running}>
-    <CrewBar crew={own.crew} is_stale={@contact.is_stale} unsent={@unsent}/>
+  <div class="cab" class.sending={not @outbox.unsent.is_empty()}>
+    <CrewBar
+      crew={own.crew}
+      is_stale={@contact.is_stale}
+      unsent={@outbox.unsent}
+      unconfirmed={@outbox.unconfirmed}
+    />
     <div class="stack" class.stale={@contact.is_stale}>
       <StatusCard own={own} on.report={press(value)}/>
       <StatusButtons own={own} on.report={press(value)}/>
