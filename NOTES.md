@@ -15,6 +15,7 @@ None.
 ### Cover
 - A district is covered only by crews that are free at a post which reaches it.
 - A crew that is busy, on a break, off duty or in transit covers nothing. One in transit covers nothing until it confirms, however long ago it was due.
+- No board or crew's screen looks up to date once the server has been lost for 25 seconds. Going between screens never restarts them.
 - Only a crew itself can say that it's free, that it's on a break, or that it has arrived.
 - A crew can always say that it's busy, however old its screen is.
 - If a crew's last press is "busy" and its screen stays open, it becomes busy once the signal is back.
@@ -81,4 +82,4 @@ None.
 - A crew can only be removed while it's off duty. Someone who is disabled is taken off their crew, and can't be put on one until they're enabled.
 - The log keeps the names that crews, posts and people had at the time. A line that's over a week old is dropped at the next change of any crew's status.
 - The board's "Latest" gives a line's date as well as its time, unless it's from today by the reader's own clock and time zone.
-- The board and a crew's screen turn gray, with a warning, within 25 seconds of losing the server.
+- An old board or crew's screen is gray, with a warning, even if it's empty. The 25 seconds count from the server's last answer, whichever screen was open then, and include any time for which the device was asleep.

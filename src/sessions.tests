@@ -85,3 +85,15 @@ test "any open board or crew's screen keeps its sign-in, until one of three thin
     expect tab.is_visible("Sign in")
   })
 }
+
+test "an open log doesn't keep its sign-in, though it stays in touch with the server"
+    with scenarios, test_tabs {
+  play(() => {
+    tab = invited("sam", :dispatcher).0.open_tab("/log")
+    for is_ended in [false, true] {
+      move_clock(day * 16)
+      wait(1m)
+      expect tab.is_visible("Sign in") == is_ended
+    }
+  })
+}

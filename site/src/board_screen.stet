@@ -8,10 +8,11 @@ import ../../src/plans { Plan }
 import ./board_crews { CrewPanel }
 import ./board_districts { DistrictGroups }
 import ./board_moves { Suggestions }
+import ./contact
 import ./layout { Shell }
 import ./log_screen { LatestLines }
 import ./move_dialogs { OptionsDialog, RequestDialog }
-import ./status_parts { StaleWarning, stay_signed_in, watch_server }
+import ./status_parts { Live, stay_signed_in }
 
 view BoardScreen() at "/board" in Shell {
   live me = await Server.account.me()
@@ -19,21 +20,20 @@ view BoardScreen() at "/board" in Shell {
   live unstaffed = await Server.board.unstaffed()
   live suggested = await Server.moves.suggestions()
   live latest = await Server.history.latest()
-  live contact = watch_server()
   var choosing_for: Text? = none  // a crew's id
 
   // This is a copy, so what the dispatcher confirms stays the same while the board changes behind
   // it.
   var picked: Plan? = none
 
+  task keep_fresh { await contact.keep_fresh() }
   task count_as_use { await stay_signed_in() }
 
   if @shown.districts.is_empty() or @shown.posts.is_empty() or @shown.crews.is_empty() {
-    <NotSetUp may_supervise={@me.may_supervise}/>
+    <Live><NotSetUp may_supervise={@me.may_supervise}/></Live>
   } else {
     <title>{headline(@shown)}</title>
-    if @contact.is_stale { <StaleWarning/> }
-    <div class="stack" class.stale={@contact.is_stale}>
+    <Live>
       <Summary shown={@shown}/>
       <div class="board">
         <div class="stack districts">
@@ -47,7 +47,7 @@ view BoardScreen() at "/board" in Shell {
         </div>
         <div class="news"><LatestLines lines={@latest}/></div>
       </div>
-    </div>
+    </Live>
   }
   if @shown.crews.first_where(it => it.id == @choosing_for) is some(crew) {
     <OptionsDialog

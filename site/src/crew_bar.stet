@@ -2,9 +2,10 @@
 // none of them.
 import notices { Notice, Notices }
 import ../../share/standing { ShownCrew, Standing }
+import ./contact
 import ./status_parts { Since, StaleWarning, StatusIcon, tone_of }
 
-pub view CrewBar(crew: ShownCrew, is_stale: Bool, unsent: [Standing], unconfirmed: Standing?) {
+pub view CrewBar(crew: ShownCrew, unsent: [Standing], unconfirmed: Standing?) {
   // Stet follows up a call that had no answer, without saying which press it means.
   task drop_follow_ups {
     restart on notices.all
@@ -17,7 +18,7 @@ pub view CrewBar(crew: ShownCrew, is_stale: Bool, unsent: [Standing], unconfirme
   }
 
   <header class="bar">
-    <p class="call-sign {tone_of(crew.standing)}" class.stale={is_stale}>
+    <p class="call-sign {tone_of(crew.standing)}" class.stale={contact.is_stale}>
       <StatusIcon standing={crew.standing}/><span>{crew.name}</span><Since at={crew.since}/>
     </p>
     <div class="messages">
@@ -35,7 +36,7 @@ pub view CrewBar(crew: ShownCrew, is_stale: Bool, unsent: [Standing], unconfirme
       <Notices status>
         view show(notice) { <Message notice={notice}/> }
       </Notices>
-      if is_stale { <StaleWarning/> }
+      <StaleWarning/>
     </div>
   </header>
 }

@@ -6,17 +6,19 @@ import tab
 import ../../share/standing { Standing }
 import ../../src/account
 import ../../src/reports { OwnCrew }
+import ./contact
 import ./crew_bar { CrewBar }
 import ./layout { Shell }
 import ./rearranging { reading_time }
 import ./sending
-import ./status_parts { stay_signed_in, tone_of, watch_server }
+import ./status_parts { Live, stay_signed_in, tone_of }
 
 view CrewScreen() at "/crew" in Shell {
   live me = await Server.account.me()
   live found = await Server.reports.own_crew()
   live rearrangement = rearranging.watch(@found, @me.role)
 
+  task keep_fresh { await contact.keep_fresh() }
   task count_as_use { await stay_signed_in() }
 
   if @found is some(own) {
@@ -24,18 +26,19 @@ view CrewScreen() at "/crew" in Shell {
     <Cab own={own} is_rearranged={@rearrangement.is_recent} key={own.crew.id}/>
   } else {
     <title>"My crew"</title>
-    <div class="empty">
-      <Icon name={icons.ambulance}/>
-      <h1>"You aren't on a crew yet"</h1>
-      <p>"Ask a supervisor to put you on one. This screen will change as soon as they have."</p>
-    </div>
+    <Live>
+      <div class="empty">
+        <Icon name={icons.ambulance}/>
+        <h1>"You aren't on a crew yet"</h1>
+        <p>"Ask a supervisor to put you on one. This screen will change as soon as they have."</p>
+      </div>
+    </Live>
   }
 }
 
 // News can change or move a button under a finger that's on its way down. So a report carries the
 // latest revision that the person can know of, which isn't always the one that's drawn.
 view Cab(own: OwnCrew, is_rearranged: Bool) {
-  live contact = watch_server()
   live outbox = sending.outbox(own.crew)
   var read_revision = own.crew.revision
 
@@ -69,13 +72,8 @@ view Cab(own: OwnCrew, is_rearranged: Bool) {
   }
 
   <div class="cab" class.sending={not @outbox.unsent.is_empty()}>
-    <CrewBar
-      crew={own.crew}
-      is_stale={@contact.is_stale}
-      unsent={@outbox.unsent}
-      unconfirmed={@outbox.unconfirmed}
-    />
-    <div class="stack" class.stale={@contact.is_stale}>
+    <CrewBar crew={own.crew} unsent={@outbox.unsent} unconfirmed={@outbox.unconfirmed}/>
+    <div class="stack" class.stale={contact.is_stale}>
       <StatusCard own={own} on.report={press(value)}/>
       <StatusButtons own={own} on.report={press(value)}/>
     </div>

@@ -2,10 +2,12 @@
 import avatar { Avatar }
 import icons { Icon }
 import router
+import tab
 import widgets/dialog
 import widgets/menus
 import widgets/toasts
 import ../../src/account { Me }
+import ./contact
 import ./sign_in { SignInAgain }
 
 // Goes around every screen.
@@ -28,6 +30,12 @@ pub view Shell(children: view()) in Layout {
   live me = await Server.account.me()
 
   task live { await Server.follow_changes() }
+
+  task keep_in_touch {
+    restart on tab.visible
+
+    await contact.keep_in_touch()
+  }
 
   <div class="shell">
     <header>

@@ -1,10 +1,9 @@
 // What the board and a crew's screen share.
 import icons { Icon }
-import notices
 import web
 import widgets/relative_time { RelativeTime }
 import ../../share/standing { Standing }
-import ../../src/account
+import ./contact
 
 // The class that gives a status its color.
 pub table tone_of(standing: Standing) -> Literal {
@@ -28,37 +27,19 @@ pub view Since(at: Moment?) {
   if at is some(moment) { <RelativeTime at={moment} is_past={true}/> }
 }
 
-// Keeps a screen fresh, and notices when the server is out of reach.
-pub helper watch_server() {
-  // The notice alone isn't enough, since it can be dismissed.
-  var is_cut_off = false
-  var answers = 0
-  pub live is_stale = @is_cut_off or notices.all.any(notice => notice.kind is :out_of_date)
-
-  // Following changes rests in a hidden tab, and takes 40 seconds to notice a dead connection.
-  task keep_fresh {
-    loop {
-      await sleep(10s)
-      Server.refresh()
-      _ = await Server.account.me() catch _ { continue }
-      @answers += 1
-    }
-  }
-
-  task watch_for_silence {
-    restart on @answers
-
-    @is_cut_off = false
-    await sleep(25s)
-    @is_cut_off = true
-  }
+// Goes around what would mislead if it were old. It fades that, and says why, when the server is
+// out of reach.
+pub view Live(children: view()) {
+  <StaleWarning/>
+  <div class="stack" class.stale={contact.is_stale}>children()</div>
 }
 
-// A screen that's stale shows this, and gives the class `stale` to whatever would mislead.
 pub view StaleWarning() {
-  <p class="alert danger" role="alert">
-    "This screen may be out of date. Use the radio until it's back."
-  </p>
+  if contact.is_stale {
+    <p class="alert danger" role="alert">
+      "This screen may be out of date. Use the radio until it's back."
+    </p>
+  }
 }
 
 // Keeps the sign-in from going idle, for as long as it's awaited. A query won't do, since one that
