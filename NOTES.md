@@ -1,7 +1,7 @@
 # Notes
 
 ## Open questions about the spec
-None.
+- Should "We're busy" count in the instant after a request has scrolled the screen? That button may then be where a post's was, so a tap that was meant for the post makes the crew busy and ends the move. If the request arrived with the signal, that's also the signal changing what a tap reports. It counts, since a crew can always say that it's busy, and that errs toward less cover. Any other tap is refused then.
 
 ## Rules that always hold
 

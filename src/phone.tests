@@ -1,12 +1,16 @@
 // A crew's phone as a finger meets it, for the scenes that depend on where things are.
-import test_tabs { BoundingBox, BrowserTab, css }
+import test_tabs { BoundingBox, BrowserTab, css, open_blank_tab }
 import server/scenarios { TestClient, wait }
 
 pub const warning = "This screen may be out of date. Use the radio until it's back."
 
+// A touch screen has larger text than a narrow window does.
 pub fn phone_of(member: TestClient, height: Int = 800) -> BrowserTab {
-  cab = member.open_tab("/crew")
+  member.open_tab("/account", browser: "phone").close()  // This signs the browser in.
+  cab = open_blank_tab(browser: "phone")
+  cab.add_touch_screen()
   cab.resize(390, height)
+  cab.visit("/crew")
   cab
 }
 

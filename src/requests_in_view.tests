@@ -1,11 +1,11 @@
 // A request or a call-back on a phone that has been scrolled away from the top.
 import test_tabs { BrowserTab, css }
 import server/scenarios { becomes_true, wait }
-import ./fixture { say, small_valley, status_of, wordy_name }
+import ./fixture { crew_of, say, small_valley, status_of, wordy_name }
 import ./history { latest_words }
 import ./main { play }
 import ./people { invited }
-import ./phone { bars_bottom, is_clear, phone_of, scroll, tap_at }
+import ./phone { bars_bottom, is_clear, messages, phone_of, scroll, tap_at }
 
 // The heading, the arrival button and "We're busy" are wholly in view, with nothing over them.
 fn shows(cab: BrowserTab, heading: Str, height: Int) -> Bool {
@@ -82,7 +82,9 @@ test "busy is saved as soon as a request has come into view" with scenarios, tes
       tap_at(cab, busy)
     }
 
-    expect status_of(valley.ann) == "busy"
+    wait(250ms)
+    expect status_of(valley.ann) == "busy" and crew_of(valley.ann).revision == 3
+    expect messages(cab).is_empty()
   })
 }
 

@@ -2,6 +2,7 @@
 import calls
 import icons { Icon }
 import locale
+import notices
 import tab
 import ../../share/standing { Standing }
 import ../../src/account
@@ -47,9 +48,6 @@ view Cab(own: OwnCrew, is_rearranged: Bool) {
     run while own.crew.standing.destination() is not none
     restart on own.crew.revision
 
-    // If the scroll came with the news itself, Stet would drop the next press, even of "We're
-    // busy".
-    await sleep(1ms)
     Window.scroll("html", 0, 0)
   }
 
@@ -119,10 +117,7 @@ view StatusButtons(own: OwnCrew, on.report: Standing) {
   live standing = own.crew.standing
 
   <div class="choices">
-    <button class="big" aria-pressed={@standing is :busy} on.click={on.report(:busy)}>
-      <Icon name={icons.siren}/>
-      "We're busy"
-    </button>
+    <BusyButton is_busy={@standing is :busy} on.press={on.report(:busy)}/>
     <button class="big" aria-pressed={@standing is :on_break} on.click={on.report(:on_break)}>
       <Icon name={icons.coffee}/>
       "We're on a break"
@@ -147,5 +142,33 @@ view StatusButtons(own: OwnCrew, on.report: Standing) {
   <button class="ghost" class.gone={@standing is :off_duty} on.click={on.report(:off_duty)}>
     <Icon name={icons.moon}/>
     "Go off duty"
+  </button>
+}
+
+// Stet drops a click, with a notice, where news has only just taken another button's place, as when
+// a request scrolls the screen. A crew can always say that it's busy, so this one counts anyway.
+view BusyButton(is_busy: Bool, on.press) {
+  action press_if_dropped() {
+    restart if running
+
+    earlier = notices.all
+    await sleep(200ms)
+    dropped =
+      notices.all.first_where(it => it.kind is :unsaved_work and not earlier.has(it)) else return
+    dropped.choose(:dismiss)
+    on.press()
+  }
+
+  <button
+    class="big"
+    aria-pressed={is_busy}
+    on.pointerup={press_if_dropped()}
+    on.click={
+      press_if_dropped.stop()
+      on.press()
+    }
+  >
+    <Icon name={icons.siren}/>
+    "We're busy"
   </button>
 }
