@@ -1,7 +1,7 @@
 // What the signal coming or going does to the buttons on a crew's phone.
-import test_tabs { BoundingBox, BrowserTab }
+import test_tabs { BoundingBox, BrowserTab, css }
 import server/scenarios { becomes_true, wait }
-import ./fixture { say, small_valley, status_of }
+import ./fixture { say, small_valley, status_of, wordy_name }
 import ./history { latest_words }
 import ./main { play }
 import ./no_signal { Outage, during }
@@ -41,6 +41,24 @@ test "a tap on busy just after the warning comes waits for the signal" with scen
 
     cab.set_network(:ok)
     expect becomes_true(1m, () => status_of(valley.ann) == "busy")
+  })
+}
+
+test "the warning, an unconfirmed press and a waiting one can all be read at once"
+    with scenarios, test_tabs {
+  play(() => {
+    valley = small_valley()
+    _ = valley.add_wordy_post()
+    cab = phone_of(valley.ann)
+    during(:requests_lost, cab, () => {
+      cab.tap("We're free at {wordy_name}")
+      cab.tap("We're busy")
+      wait(40s)
+      expect messages(cab).size == 3 and is_readable(cab) and is_clear(cab, buttons(cab))
+      (waiting, words) = (messages(cab)[0], cab.bounding_box(css(".unsent strong")))
+      expect cab.is_visible("Not sent yet: busy")
+      expect waiting.y <= words.y and words.y + words.height <= waiting.y + waiting.height
+    })
   })
 }
 

@@ -8,6 +8,9 @@
   margin: -1.25rem -1rem .5rem;
   background: var(--background);
 }
+@media (pointer: coarse) and (width >= 48rem) {
+  .bar { --header: 4rem }
+}
 
 .call-sign {
   display: flex;
@@ -40,6 +43,7 @@
   margin: 0;
   padding: .125rem 1rem;
   border-radius: 0;
+  font-size: .875rem;
   line-height: 1.15;
   overflow-wrap: anywhere;
 }
@@ -50,6 +54,6 @@
 
 /* If there's no room for everything, this gives way. */
 .messages > .unsent { display: grid; gap: 0; align-content: safe center; overflow: hidden; animation: unless-quick .4s step-end }
-.unsent strong { font-size: 1.125rem }
+.unsent strong { font-size: 1.0625rem }
 .unsent p { margin: 0 }
 @keyframes unless-quick { from { opacity: 0 } }

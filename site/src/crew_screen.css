@@ -11,7 +11,7 @@
   display: grid;
   grid-template: minmax(0, 1fr) / minmax(0, 1fr);
   gap: .75rem;
-  height: clamp(9rem, 100svh - 13.5rem, 15rem);
+  height: clamp(9rem, 100svh - var(--look-bars) - 10.25rem, 15rem);
   padding: 1rem;
   border: 2px solid var(--tone);
   border-radius: calc(var(--radius) * 2);
