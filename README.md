@@ -19,7 +19,7 @@ A sign-in ends after 30 days without use, or 365 days after it began, whichever 
 
 ## What's proved, and what's tested
 The proofs are about the server: what it saves, and what it answers from that. They take Stet's word for its store, its clock and who is signed in, and say nothing of a call that panics or can't be saved. Three things that every rule below rests on are only tested:
-- The page, both in what it draws and in whether a tap sends the report that was meant. REVIEWS.md has cases where it doesn't.
+- The page, both in what it draws and in whether a tap sends the report that was meant. NOTES.md's open question has a case where it may not.
 - That Setup and People save what the supervisor entered, such as the districts that a post reaches.
 - That only a supervisor gives roles.
 
@@ -73,13 +73,17 @@ These are checked on every save, and not proved: a post or a crew that's in use 
 Every route is tested for leaks of a crew's status and of email addresses, and against each role (src/access.tests).
 
 ### Also tested
-Races, held-up and lost requests, that a crew's last press stands on a poor signal and after an outage (src/no_signal.tests), names that read the same, restarts, accounts, how long a sign-in lasts, and that someone who is disabled stays off every crew. Generated shifts are played against two plain models, in src/shift.tests and src/old_screens.tests, and the order of suggestions is compared with a third, in src/suggesting.tests. `stet test --scripts` also runs 300 districts, 60 posts, 60 crews and every drive time through the built server, takes all its advice, and has those crews arrive.
+Races, held-up and lost requests, that a crew's last press stands on a poor signal and after an outage (src/no_signal.tests), names that read the same, restarts, accounts, how long a sign-in lasts, and that someone who is disabled stays off every crew.
+
+On a crew's phone, that no outage or change of status moves a button, that no message covers one, and that a request comes into view (src/warning.tests, src/second_taps.tests, src/requests_in_view.tests). What it says of presses that get no answer is compared with a plain model (src/unconfirmed.tests), and screens are checked for turning gray along generated paths between them (src/outages.tests).
+
+Generated shifts are played against two plain models, in src/shift.tests and src/old_screens.tests, and the order of suggestions is compared with a third, in src/suggesting.tests. `stet test --scripts` also runs 300 districts, 60 posts, 60 crews and every drive time through the built server, takes all its advice, and has those crews arrive.
 
 ## Reading the code
 - src/ is the server. Start with status.stet and state.stet for the data, rules.stet and access.stet for what's allowed, coverage.stet for the arithmetic, suggesting.stet for which moves are suggested, and then reports.stet, moves.stet and drives.stet.
 - saved_spec.stet says what the saved rows mean, in the words that the claims use. Neither it nor any other `_spec` or `_proofs` file ever runs.
-- site/src/ is the page, with a `_screen` file for each address. share/ has what both sides use.
-- The page uses Stet's data tables, dialogs, menus, tabs, toasts and MultiSelect. The board's tiles and crew list aren't data tables, since they have one fixed order and no columns. Nor is the board in resizable panes, since it has to stack on a phone.
+- site/src/ is the page, with a `_screen` file for each address. sending.stet sends a crew's presses, and contact.stet notices that the server is lost. share/ has what both sides use.
+- The page uses Stet's data tables, dialogs, menus, tabs, toasts and MultiSelect. The board's tiles and crew list aren't data tables, since they have one fixed order and no columns. Nor is the board in resizable panes, since it has to stack on a phone. A crew's phone has its messages in a bar, and not in toasts, which would lie over its buttons.
 
 ## Putting it online
 Stet's pages are experimental.
