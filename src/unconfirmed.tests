@@ -96,6 +96,26 @@ test "a refused free doesn't ask to be tried again once the busy behind it is sa
   })
 }
 
+test "a refusal that came late doesn't ask to be tried again once a later busy is saved"
+    with scenarios, test_tabs {
+  outage = each(Outage.offline, Outage.requests_lost, Outage.saves_lost)
+  play(() => {
+    valley = small_valley()
+    say(valley.ann, :free(valley.depot))
+    cab = valley.ann.open_tab("/crew")
+    during(outage, cab, () => {
+      cab.click("We're on a break")
+      wait(2m)
+      valley.send_to_summit()
+    })
+
+    wait(1m)
+    expect cab.has_text(css(".messages"), "try again")
+    cab.click("We're busy")
+    expect status_of(valley.ann) == "busy" and has_nothing_to_say(cab)
+  })
+}
+
 test "a free that repeats an old screen stays unconfirmed, unless the server agrees"
     with scenarios, test_tabs {
   is_marked = each(false, true)
