@@ -57,7 +57,7 @@
 - No change of status moves a crew's buttons, and nothing takes the place of "We've arrived" or "Go off duty", so a second tap there does nothing. The status card has one height, and a list of districts that's too long for it scrolls inside it.
 - A request or a call-back scrolls a crew's screen to the top, once, as it arrives. The time for reading any news only runs while the screen is showing.
 - Presses on one phone are sent in order, and don't count against each other, so a crew can correct one that's still on its way.
-- A phone keeps trying "busy", "on a break" and "off duty" until the server answers, and lists the presses that haven't been sent. A refusal is an answer. It isn't shown if a later press is waiting.
+- A phone keeps trying "busy", "on a break" and "off duty" until the server answers, and lists the presses that haven't been sent. A refusal is an answer. It goes at the next press, and isn't shown if one is already waiting.
 - "Free" or an arrival waits its turn, and then gives up after 30 seconds with no answer, however the signal was lost. The phone names the last such press, says that it wasn't confirmed, and asks the crew to check and press again. Those words go once a later press is saved, or the screen shows that status and the server has said so since. So a repeat of what a gray screen shows stays unconfirmed until the signal is back.
 - A repeat adds no line to the log and doesn't restart the crew's clock. But it counts as a report, so a report or a request that was made from an earlier screen is then refused. A crew that repeats "free" therefore voids a request that's being confirmed, and the dispatcher has to pick the move again.
 - Transit begins at the request, so the board doesn't count a crew that has been sent and hasn't left its post yet.

@@ -1,5 +1,6 @@
 // How a crew's presses get to the server on a poor signal.
 import calls { CallError }
+import notices
 import ../../share/standing { ShownCrew, Standing }
 import ../../src/reports { Choice }
 
@@ -32,6 +33,11 @@ pub helper outbox(crew: ShownCrew) {
   }
 
   pub fn add(pressed: Standing, read_revision: Int) {
+    // Stet keeps a refusal that came late, which would go on asking for the earlier press.
+    for notice in notices.all {
+      if notice.kind is :invalid { notice.choose(:dismiss) }
+    }
+
     @unsent.push(pressed)
     send(pressed, read_revision)
   }
