@@ -19,7 +19,7 @@ A sign-in ends after 30 days without use, or 365 days after it began, whichever 
 
 ## What's proved, and what's tested
 The proofs are about the server: what it saves, and what it answers from that. They take Stet's word for its store, its clock and who is signed in, and say nothing of a call that panics or can't be saved. Three things that every rule below rests on are only tested:
-- The page, both in what it draws and in whether a tap sends the report that was meant. NOTES.md's open question has a case where it may not.
+- The page, both in what it draws and in whether a tap sends the report that was meant. NOTES.md's rule on "We're busy" has a case where it may not.
 - That Setup and People save what the supervisor entered, such as the districts that a post reaches.
 - That only a supervisor gives roles.
 
