@@ -5,6 +5,7 @@ import server/scenarios { becomes_true, wait }
 import ./crews
 import ./districts { Name }
 import ./fixture { Fixture, say, small_valley, status_of }
+import ./history { latest_words }
 import ./main { play }
 import ./people
 import ./posts
@@ -68,6 +69,43 @@ test "a second change starts the wait again, even if it undoes the first"
     wait(1200ms)
     cab.click("We're free at Depot")
     expect status_of(valley.ann) == "off duty" and cab.is_visible(refusal)
+  })
+}
+
+test "a crew whose destination is renamed can arrive once there's been time to read it"
+    with scenarios, test_tabs {
+  play(() => {
+    valley = small_valley()
+    say(valley.ann, :free(valley.depot))
+    valley.send_to_summit()
+    cab = valley.ann.open_tab("/crew")
+    summit = copy valley.admin.send(Server.posts.list())[2].details
+    ridge = posts.Details { ..summit, name: "Ridge" }
+    _ = valley.admin.send(Server.posts.update(valley.summit, Edit.of(summit, ridge)))
+    expect becomes_true(1s, () => cab.is_visible("Move to Ridge"))
+    wait(500ms)
+    cab.tap("We've arrived at Ridge")
+    expect status_of(valley.ann) == "moving to Ridge" and cab.is_visible(refusal)
+
+    wait(2s)
+    cab.tap("We've arrived at Ridge")
+    expect status_of(valley.ann) == "free at Ridge"
+    expect valley.dee.open_tab("/board").has_text(css(".crew.is-free"), "Just moved")
+    expect latest_words(valley.dee)[..2]
+      == ["Medic 1 arrived at Ridge", "Medic 1 was asked to move from Depot to Summit"]
+  })
+}
+
+test "the time to read a supervisor's change runs on in a hidden screen" with scenarios, test_tabs {
+  play(() => {
+    valley = small_valley()
+    cab = valley.ann.open_tab("/crew")
+    cab.hide()
+    _ = valley.add_post("Church", [])
+    wait(15s)
+    cab.show()
+    cab.click("We're free at Church")
+    expect status_of(valley.ann) == "free at Church"
   })
 }
 

@@ -6,6 +6,7 @@ import ./board { districts_at }
 import ./crews
 import ./fixture { Fixture, crew_of, say, small_valley, status_of }
 import ./main { play }
+import ./planning { moves_in, suggested }
 import ./posts
 import ./reports
 
@@ -290,6 +291,49 @@ test "a dispatcher picks a move of their own, and calls it back when it's overdu
     expect desk.texts(css(".standing")) == ["Returning to Depot", "Free at Summit"]
     expect not desk.is_visible("Overdue") and not desk.is_visible("Call back Medic 1")
     expect valley.ann.open_tab("/crew").texts(css("h1")) == ["Go back to Depot"]
+  })
+}
+
+test "a crew's open list of moves follows its reports" with scenarios, test_tabs {
+  play(() => {
+    valley = small_valley()
+    say(valley.ann, :free(valley.depot))
+    desk = valley.dee.open_tab("/board")
+    desk.click("Move Medic 1")
+    expect moves_in(desk, "dialog").size == 2
+
+    say(valley.ann, :busy)
+    wait(2s)
+    expect moves_in(desk, "dialog").is_empty()
+    expect desk.texts(css("dialog p")) == [
+      "It's busy.",
+      "A crew can only be moved while it's free, and to a post other than its own.",
+    ]
+
+    say(valley.ann, :free(valley.ford))
+    wait(2s)
+    expect moves_in(desk, "dialog") == [
+      "Medic 1 to Summit, +1, 15 minutes (a guess)",
+      "Medic 1 to Depot, 0, 15 minutes (a guess)",
+    ]
+  })
+}
+
+test "a crew at a post that reaches nothing is free, and any move of it helps"
+    with scenarios, test_tabs {
+  play(() => {
+    valley = small_valley()
+    _ = valley.add_post("Yard", [])
+    cab = valley.ann.open_tab("/crew")
+    cab.click("We're free at Yard")
+    expect cab.is_visible("You're covering no districts.")
+    desk = valley.dee.open_tab("/board")
+    expect desk.is_visible("Districts covered: 0 of 7. Crews free: 1 of 1 on duty.")
+    expect suggested(desk) == [
+      "Medic 1 from Yard to Summit, +3, 15 minutes (a guess)",
+      "Medic 1 to Depot, +2, 15 minutes (a guess)",
+      "Medic 1 to Ford, +2, 15 minutes (a guess)",
+    ]
   })
 }
 

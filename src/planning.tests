@@ -3,7 +3,7 @@ import test_tabs { BrowserTab, css, open_blank_tab }
 import server/scenarios { TestClient, becomes_true, kill, move_clock, start, wait }
 import ./account { sign_in_by_form }
 import ./board { districts_at }
-import ./fixture { Fixture, say, status_of, timed_valley }
+import ./fixture { Fixture, say, small_valley, status_of, timed_valley }
 import ./main { play }
 
 type Post = depot | ford
@@ -217,6 +217,25 @@ test "an open board gives credit again once the crew is overdue" with scenarios,
     wait(1s)
     expect desk.texts(css("h1")) == ["2 districts have no free crew"]
     expect suggested(desk) == ["Medic 2 from Depot to Ford, +1, 6 minutes"]
+  })
+}
+
+test "a move warns of every overdue crew that may yet cover its districts"
+    with scenarios, test_tabs {
+  play(() => {
+    valley = small_valley()
+    for member in [valley.ann, valley.bo, valley.add_crew(3)] { say(member, :free(valley.depot)) }
+    for crew_id in [valley.medic_1, valley.medic_2] { valley.send(crew_id, valley.summit) }
+    desk = valley.dee.open_tab("/board")
+    wait_until(19)
+    expect suggested(desk).is_empty()
+    expect desk.is_visible(
+      "Nothing is suggested, because a crew is already on the way to where a move would help."
+    )
+    wait_until(21)
+    expect suggested(desk) == ["Medic 3 from Depot to Summit, +1, 15 minutes (a guess)"]
+    expect desk.texts(css(".moves .warning"))
+      == ["Medic 1 and Medic 2 are overdue, and may yet cover some of the same districts."]
   })
 }
 

@@ -2,7 +2,7 @@ import calls { Edit, Seen }
 import test_tabs { css, open_tab }
 import server/scenarios { anonymous, becomes_true, consistently, kill, start, wait }
 import ../share/standing { ShownCrew }
-import ./account { join_by_form, joined }
+import ./account { join_by_form, joined, signed_in }
 import ./crews
 import ./fixture { crew_of, say, small_valley, status_of }
 import ./history
@@ -137,6 +137,18 @@ test "a crew reports with one press, and sees what it covers" with scenarios, te
     }
 
     expect tab.count(css("input, textarea")) == 0
+  })
+}
+
+test "a crew can say that it's busy before there are any posts" with scenarios, test_tabs {
+  play(() => {
+    medic_1 = signed_in("admin").send(Server.crews.add("Medic 1"))
+    (ann, _) = invited("ann", :crew, medic_1)
+    cab = ann.open_tab("/crew")
+    expect cab.is_visible("A supervisor hasn't listed any posts yet.")
+    cab.click("We're busy")
+    expect status_of(ann) == "busy"
+    expect invited("dee", :dispatcher).0.open_tab("/board").is_visible("The board isn't set up yet")
   })
 }
 

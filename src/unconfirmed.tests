@@ -1,10 +1,11 @@
 // A "free" or an arrival that gets no answer.
 import test_tabs { BrowserTab, css }
 import server/scenarios { becomes_true, wait }
-import ./fixture { Word, say, small_valley, status_of }
+import ./fixture { Fixture, Word, say, small_valley, status_of }
 import ./history { latest_words }
 import ./main { play }
 import ./no_signal { Outage, Pause, during, unsent }
+import ./people { invited }
 import ./presses { button_for }
 import ./reports
 
@@ -55,6 +56,44 @@ test "a free that was saved but not confirmed clears up by itself" with scenario
     expect latest_words(valley.dee) == ["Medic 1 became free at Ford", "Medic 1 became busy"]
     cab.click("We're on a break")
     expect status_of(valley.ann) == "on a break" and has_nothing_to_say(cab)
+  })
+}
+
+// Medic 1 is busy, and Ann's phone gave up on "free at Ford" before it got its signal back.
+fn gave_up_on_ford(valley: Fixture) -> BrowserTab {
+  say(valley.ann, :busy)
+  cab = valley.ann.open_tab("/crew")
+  during(:offline, cab, () => {
+    cab.click("We're free at Ford")
+    wait(1m)
+  })
+
+  wait(1m)
+  expect is_unconfirmed(cab, "free at Ford")
+  cab
+}
+
+test "an unconfirmed free clears up when a crewmate reports the same" with scenarios, test_tabs {
+  play(() => {
+    valley = small_valley()
+    cab = gave_up_on_ford(valley)
+    say(invited("cy", :crew, valley.medic_1).0, :free(valley.ford))
+    expect becomes_true(3s, () => cab.is_visible("Free at Ford") and has_nothing_to_say(cab))
+  })
+}
+
+test "an unconfirmed free outlasts other news, until a later press is saved"
+    with scenarios, test_tabs {
+  play(() => {
+    valley = small_valley()
+    cab = gave_up_on_ford(valley)
+    say(invited("cy", :crew, valley.medic_1).0, :free(valley.depot))
+    valley.send_to_summit()
+    expect becomes_true(3s, () => cab.is_visible("Move to Summit"))
+    wait(5s)
+    expect is_unconfirmed(cab, "free at Ford")
+    cab.click("We've arrived at Summit")
+    expect status_of(valley.ann) == "free at Summit" and has_nothing_to_say(cab)
   })
 }
 
