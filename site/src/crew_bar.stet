@@ -1,11 +1,12 @@
 // The bar above a crew's buttons. All that the phone has to say goes here, where it moves and hides
 // none of them.
 import notices { Notice, Notices }
-import ../../share/standing { ShownCrew, Standing }
+import ../../share/standing { ShownCrew }
 import ./contact
+import ./press { Press }
 import ./status_parts { Since, StaleWarning, StatusIcon, tone_of }
 
-pub view CrewBar(crew: ShownCrew, unsent: [Standing], unconfirmed: Standing?) {
+pub view CrewBar(crew: ShownCrew, unsent: [Press], unconfirmed: Press?) {
   // Stet follows up a call that had no answer, without saying which press it means.
   task drop_follow_ups {
     restart on notices.all
@@ -23,9 +24,9 @@ pub view CrewBar(crew: ShownCrew, unsent: [Standing], unconfirmed: Standing?) {
     </p>
     <div class="messages">
       if not unsent.is_empty() { <Unsent presses={unsent}/> }
-      if unconfirmed is some(pressed) {
+      if unconfirmed is some(press) {
         <p class="alert warning" role="alert">
-          <strong>"“{pressed.words()}” wasn't confirmed. Check, and press again."</strong>
+          <strong>"“{press.words()}” wasn't confirmed. Check, and press again."</strong>
         </p>
       }
 
@@ -50,15 +51,15 @@ view Message(notice: Notice) {
   }
 }
 
-view Unsent(presses: [Standing]) {
+view Unsent(presses: [Press]) {
   <div class="alert warning unsent" role="status">
     <strong>"Not sent yet: {in_turn(presses)}"</strong>
     <p>"Still trying. Keep this screen open."</p>
   </div>
 }
 
-fn in_turn(presses: [Standing]) -> Text {
-  var words = presses.map(pressed => pressed.words())
+fn in_turn(presses: [Press]) -> Text {
+  var words = presses.map(press => press.words())
   words.dedup()
   words.join(", then ")
 }

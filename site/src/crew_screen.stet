@@ -4,12 +4,12 @@ import icons { Icon }
 import locale
 import notices
 import tab
-import ../../share/standing { Standing }
 import ../../src/account
 import ../../src/reports { OwnCrew }
 import ./contact
 import ./crew_bar { CrewBar }
 import ./layout { Shell }
+import ./press { Press }
 import ./rearranging { reading_time }
 import ./sending
 import ./status_parts { Live, stay_signed_in, tone_of }
@@ -59,26 +59,26 @@ view Cab(own: OwnCrew, is_rearranged: Bool) {
     @read_revision = own.crew.revision
   }
 
-  fn press(pressed: Standing) {
-    if is_rearranged and pressed is not :busy {
+  fn report(press: Press) {
+    if is_rearranged and press is not :busy {
       fail calls.invalid(
         "That wasn't saved, because a supervisor has just changed this screen. Check, and try again."
       )
     }
 
-    @outbox.add(pressed, @read_revision)
+    @outbox.add(press, @read_revision)
   }
 
   <div class="cab" class.sending={not @outbox.unsent.is_empty()}>
     <CrewBar crew={own.crew} unsent={@outbox.unsent} unconfirmed={@outbox.unconfirmed}/>
     <div class="stack" class.stale={contact.is_stale}>
-      <StatusCard own={own} on.report={press(value)}/>
-      <StatusButtons own={own} on.report={press(value)}/>
+      <StatusCard own={own} on.report={report(value)}/>
+      <StatusButtons own={own} on.report={report(value)}/>
     </div>
   </div>
 }
 
-view StatusCard(own: OwnCrew, on.report: Standing) {
+view StatusCard(own: OwnCrew, on.report: Press) {
   live standing = own.crew.standing
 
   <section class="status-card {tone_of(@standing)}">
@@ -113,7 +113,7 @@ fn covering(own: OwnCrew) -> Text {
   }
 }
 
-view StatusButtons(own: OwnCrew, on.report: Standing) {
+view StatusButtons(own: OwnCrew, on.report: Press) {
   live standing = own.crew.standing
 
   <div class="choices">
