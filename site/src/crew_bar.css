@@ -48,10 +48,6 @@
   overflow-wrap: anywhere;
 }
 
-.notice { display: flex; align-items: center; gap: .5rem }
-.notice > span { flex: 1 }
-.notice :global(button) { pointer-events: auto }
-
 /* If there's no room for everything, this gives way. */
 .messages > .unsent { display: grid; gap: 0; align-content: safe center; overflow: hidden; animation: unless-quick .4s step-end }
 .unsent strong { font-size: 1.0625rem }

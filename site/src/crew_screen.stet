@@ -2,12 +2,12 @@
 import calls
 import icons { Icon }
 import locale
-import notices
 import tab
 import ../../src/account
 import ../../src/reports { OwnCrew }
 import ./contact
 import ./crew_bar { CrewBar }
+import ./crew_notices
 import ./layout { Shell }
 import ./press { Press }
 import ./rearranging { reading_time }
@@ -66,6 +66,7 @@ view Cab(own: OwnCrew, is_rearranged: Bool) {
       )
     }
 
+    crew_notices.dismiss_refusals()
     @outbox.add(press, @read_revision)
   }
 
@@ -145,18 +146,12 @@ view StatusButtons(own: OwnCrew, on.report: Press) {
   </button>
 }
 
-// Stet drops a click, with a notice, where news has only just taken another button's place, as when
-// a request scrolls the screen. A crew can always say that it's busy, so this one counts anyway.
+// A crew can always say that it's busy, so a tap on this counts even if Stet drops its click.
 view BusyButton(is_busy: Bool, on.press) {
   action press_if_dropped() {
     restart if running
 
-    earlier = notices.all
-    await sleep(200ms)
-    dropped =
-      notices.all.first_where(it => it.kind is :unsaved_work and not earlier.has(it)) else return
-    dropped.choose(:dismiss)
-    on.press()
+    if await crew_notices.recover_dropped_click() { on.press() }
   }
 
   <button

@@ -1,5 +1,4 @@
 // Sends a crew's presses in turn, and keeps what its phone has to say about them.
-import notices
 import ../../share/standing { ShownCrew }
 import ./delivery
 import ./press { Press }
@@ -24,11 +23,6 @@ pub helper outbox(crew: ShownCrew) {
   }
 
   pub fn add(press: Press, read_revision: Int) {
-    // Stet keeps a refusal that came late, which would go on asking for the earlier press.
-    for notice in notices.all {
-      if notice.kind is :invalid { notice.choose(:dismiss) }
-    }
-
     @unsent.push(press)
     send(press, read_revision)
   }
