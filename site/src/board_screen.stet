@@ -12,7 +12,7 @@ import ./contact
 import ./layout { Shell }
 import ./log_screen { LatestLines }
 import ./move_dialogs { OptionsDialog, RequestDialog }
-import ./status_parts { Live, stay_signed_in }
+import ./status_parts { Live }
 
 view BoardScreen() at "/board" in Shell {
   live me = await Server.account.me()
@@ -26,9 +26,7 @@ view BoardScreen() at "/board" in Shell {
   // it.
   var picked: Plan? = none
 
-  task keep_fresh { await contact.keep_fresh() }
-  task count_as_use { await stay_signed_in() }
-
+  <contact.KeepWatch/>
   if @shown.districts.is_empty() or @shown.posts.is_empty() or @shown.crews.is_empty() {
     <Live><NotSetUp may_supervise={@me.may_supervise}/></Live>
   } else {

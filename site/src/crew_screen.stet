@@ -2,7 +2,6 @@
 import calls
 import icons { Icon }
 import locale
-import tab
 import ../../src/account
 import ../../src/reports { OwnCrew }
 import ./contact
@@ -10,21 +9,19 @@ import ./crew_bar { CrewBar }
 import ./crew_notices
 import ./layout { Shell }
 import ./press { Press }
-import ./rearranging { reading_time }
+import ./reading
 import ./sending
-import ./status_parts { Live, stay_signed_in, tone_of }
+import ./status_parts { Live, tone_of }
 
 view CrewScreen() at "/crew" in Shell {
   live me = await Server.account.me()
   live found = await Server.reports.own_crew()
-  live rearrangement = rearranging.watch(@found, @me.role)
+  live rearrangement = reading.rearrangements(@found, @me.role)
 
-  task keep_fresh { await contact.keep_fresh() }
-  task count_as_use { await stay_signed_in() }
-
+  <contact.KeepWatch/>
   if @found is some(own) {
     <title>"{own.crew.name} is {own.crew.standing.words()}"</title>
-    <Cab own={own} is_rearranged={@rearrangement.is_recent} key={own.crew.id}/>
+    <Cab own={own} is_rearranged={@rearrangement.is_unread} key={own.crew.id}/>
   } else {
     <title>"My crew"</title>
     <Live>
@@ -37,11 +34,9 @@ view CrewScreen() at "/crew" in Shell {
   }
 }
 
-// News can change or move a button under a finger that's on its way down. So a report carries the
-// latest revision that the person can know of, which isn't always the one that's drawn.
 view Cab(own: OwnCrew, is_rearranged: Bool) {
   live outbox = sending.outbox(own.crew)
-  var read_revision = own.crew.revision
+  live news = reading.status_news(own.crew)
 
   // A crew in transit has a new revision only when it's sent or called back.
   task bring_move_into_view {
@@ -49,14 +44,6 @@ view Cab(own: OwnCrew, is_rearranged: Bool) {
     restart on own.crew.revision
 
     Window.scroll("html", 0, 0)
-  }
-
-  task wait_for_reading {
-    run while tab.visible
-    restart on own.crew.revision
-
-    await sleep(reading_time)
-    @read_revision = own.crew.revision
   }
 
   fn report(press: Press) {
@@ -67,7 +54,7 @@ view Cab(own: OwnCrew, is_rearranged: Bool) {
     }
 
     crew_notices.dismiss_refusals()
-    @outbox.add(press, @read_revision)
+    @outbox.add(press, @news.read_revision)
   }
 
   <div class="cab" class.sending={not @outbox.unsent.is_empty()}>

@@ -2,7 +2,6 @@
 import avatar { Avatar }
 import icons { Icon }
 import router
-import tab
 import widgets/dialog
 import widgets/menus
 import widgets/toasts
@@ -31,12 +30,7 @@ pub view Shell(children: view()) in Layout {
 
   task live { await Server.follow_changes() }
 
-  task keep_in_touch {
-    restart on tab.visible
-
-    await contact.keep_in_touch()
-  }
-
+  <contact.KeepInTouch/>
   <div class="shell">
     <header>
       <a class="brand" href="/"><Icon name={icons.ambulance}/>"Who Covers the Valley"</a>

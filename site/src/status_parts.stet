@@ -1,6 +1,5 @@
 // What the board and a crew's screen share.
 import icons { Icon }
-import web
 import widgets/relative_time { RelativeTime }
 import ../../share/standing { Standing }
 import ./contact
@@ -39,14 +38,5 @@ pub view StaleWarning() {
     <p class="alert danger" role="alert">
       "This screen may be out of date. Use the radio until it's back."
     </p>
-  }
-}
-
-// Keeps the sign-in from going idle, for as long as it's awaited. A query won't do, since one that
-// the page makes by itself doesn't count as use. The queries report an outage or a sign-out.
-pub fn stay_signed_in() {
-  loop {
-    await sleep(10s)
-    _ = await web.send("/in-use", web.Request { is_unattended: false })
   }
 }
