@@ -4,9 +4,9 @@ import server/scenarios { TestClient, anonymous }
 import server/two_worlds
 import ./account { UserName, joined, signed_in }
 import ./crews { Name }
-import ./fixture { crew_of, say }
+import ./helpers/fixture { both_at_depot, crew_of, say }
 import ./main { play }
-import ./moves { both_at_depot }
+import ./moves
 import ./people { Details, invited }
 import ./posts
 import ./reports { Choice }

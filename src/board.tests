@@ -1,13 +1,10 @@
-import test_tabs { BrowserTab, css }
+import test_tabs { css }
 import server/scenarios { anonymous, wait }
 import ./account { joined, signed_in }
-import ./fixture { say, small_valley, status_of }
+import ./helpers/desk { districts_at }
+import ./helpers/fixture { say, small_valley, status_of }
 import ./main { play }
 import ./people { invited }
-
-pub fn districts_at(tab: BrowserTab, level: Level) -> List<Text> {
-  tab.texts(css("section.level-{level.name} strong"))
-}
 
 test "only a dispatcher sees the board, even an empty one" with scenarios {
   play(() => {

@@ -1,8 +1,8 @@
 import calls { Seen }
 import tasks
 import test_tabs { css, role }
-import server/scenarios { TestClient, kill, start, wait }
-import ./fixture { Fixture, small_valley, timed_valley }
+import server/scenarios { kill, start, wait }
+import ./helpers/fixture { Fixture, small_valley, timed_valley }
 import ./main { play }
 import ./posts
 

@@ -1,22 +1,13 @@
 import calls { Edit, Seen }
 import test_tabs { css, open_blank_tab }
-import server/scenarios { TestClient, move_clock, wait }
+import server/scenarios { move_clock, wait }
 import ./account { sign_in_by_form }
 import ./crews
-import ./fixture { Fixture, say, small_valley }
+import ./helpers/desk { latest_words }
+import ./helpers/fixture { say, small_valley }
 import ./main { play }
 import ./moves
 import ./people { Details }
-
-fn send_ann(valley: Fixture) {
-  valley.dee.send(
-    Server.moves.request(Seen.of(valley.dee.send(Server.moves.options(valley.medic_1))[0]))
-  )
-}
-
-pub fn latest_words(dispatcher: TestClient) -> List<Text> {
-  dispatcher.send(Server.history.latest()).map(line => "{line.crew} {line.what}")
-}
 
 test "the log says what happened and who did it, newest first" with scenarios, test_tabs {
   play(() => {
@@ -24,9 +15,9 @@ test "the log says what happened and who did it, newest first" with scenarios, t
     desk = valley.dee.open_tab("/log")
     expect desk.is_visible("No crew has reported yet.")
     say(valley.ann, :free(valley.depot))
-    send_ann(valley)
+    valley.send_medic_1_to_summit()
     say(valley.ann, :free(valley.summit))
-    send_ann(valley)
+    valley.send(valley.medic_1, valley.depot)
     valley.admin.send(Server.moves.call_back(valley.medic_1, 4))
     say(valley.ann, :busy)
     wait(1m)

@@ -1,10 +1,10 @@
 // A crew that has just moved, as a dispatcher sees it.
 import test_tabs { BrowserTab, css }
 import server/scenarios { TestClient, kill, start, wait }
-import ./board { districts_at }
-import ./fixture { Fixture, Word, crew_of, say, status_of, timed_valley }
+import ./board
+import ./helpers/desk { districts_at, moves_in, open_request, suggested }
+import ./helpers/fixture { Fixture, Word, crew_of, say, status_of, timed_valley, wait_until }
 import ./main { play }
-import ./planning { moves_in, open_request, suggested, wait_until }
 
 fn move_to_depot(valley: Fixture, member: TestClient) {
   say(member, :free(valley.ford))
@@ -88,8 +88,8 @@ test "only the post that a crew was last sent to counts, however late it gets th
   play(() => {
     valley = timed_valley()
     say(valley.ann, :free(valley.depot))
-    valley.send_to_summit()
-    if is_called_back { valley.call_back() }
+    valley.send_medic_1_to_summit()
+    if is_called_back { valley.call_back_medic_1() }
     wait_until(40)
     places = valley.dee.send(Server.board.current()).posts
     say(valley.ann, :free(places.filter(place => place.name == post)[0].id))
@@ -156,7 +156,7 @@ test "a dispatcher can still send it, and coming back starts another 30 minutes"
     expect status_of(valley.ann) == "moving to Summit" and marked(desk).is_empty()
 
     wait_until(4)
-    valley.call_back()
+    valley.call_back_medic_1()
     wait_until(10)
     say(valley.ann, :free(valley.depot))
     wait_until(39)

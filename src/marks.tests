@@ -1,7 +1,7 @@
 // A dispatcher's mark, when the crew has changed since they chose it.
 import test_tabs { BrowserTab, css }
 import server/scenarios { wait }
-import ./fixture { say, small_valley, status_of }
+import ./helpers/fixture { say, small_valley, status_of }
 import ./history
 import ./main { play }
 import ./people { invited }
@@ -20,7 +20,7 @@ test "a mark that was left open doesn't end another dispatcher's move" with scen
     say(valley.ann, :free(valley.depot))
     desk = invited("sam", :dispatcher).0.open_tab("/board")
     choose_mark(desk, words)
-    valley.send_to_summit()
+    valley.send_medic_1_to_summit()
     wait(10m)
     desk.click("Mark it")
     expect status_of(valley.ann) == "moving to Summit"
@@ -51,7 +51,7 @@ test "an old busy is accepted from anyone on the crew, whatever their role" with
     for role in [Role.crew, :dispatcher, :supervisor] {
       (member, _) = invited(role.name, role, valley.medic_1)
       say(valley.ann, :free(valley.depot))
-      valley.send_to_summit()
+      valley.send_medic_1_to_summit()
       member.send(Server.reports.set_status(valley.medic_1, 0, :busy))
       expect status_of(valley.ann) == "busy"
     }

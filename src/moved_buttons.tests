@@ -1,11 +1,12 @@
 // What a press on a crew's phone comes to, when a supervisor has just changed what's on it.
 import calls { Edit, Seen }
-import test_tabs { BoundingBox, BrowserTab, css }
+import test_tabs { css }
 import server/scenarios { becomes_true, wait }
 import ./crews
 import ./districts { Name }
-import ./fixture { Fixture, say, small_valley, status_of }
-import ./history { latest_words }
+import ./helpers/desk { latest_words }
+import ./helpers/fixture { Fixture, say, small_valley, status_of }
+import ./helpers/phone { buttons, labels }
 import ./main { play }
 import ./people
 import ./posts
@@ -77,7 +78,7 @@ test "a crew whose destination is renamed can arrive once there's been time to r
   play(() => {
     valley = small_valley()
     say(valley.ann, :free(valley.depot))
-    valley.send_to_summit()
+    valley.send_medic_1_to_summit()
     cab = valley.ann.open_tab("/crew")
     summit = copy valley.admin.send(Server.posts.list())[2].details
     ridge = posts.Details { ..summit, name: "Ridge" }
@@ -169,10 +170,6 @@ fn make(valley: Fixture, change: Change) {
   }
 }
 
-fn buttons(cab: BrowserTab) -> (List<Text>, List<BoundingBox>) {
-  (cab.texts(css(".cab button")), cab.bounding_boxes(css(".cab button")))
-}
-
 // The browser says whether a button has moved, so this doesn't share the page's idea of that.
 test "any change that moves or renames a button holds up a press, and one that doesn't show never does"
     with scenarios, test_tabs {
@@ -183,10 +180,11 @@ test "any change that moves or renames a button holds up a press, and one that d
     say(valley.ann, :free(valley.depot))
     cab = valley.ann.open_tab("/crew")
     cab.resize(360, 800)
-    (old_screen, old_buttons) = (cab.screen(), buttons(cab))
+    (old_screen, old_labels, old_places) = (cab.screen(), labels(cab), buttons(cab))
     make(valley, change)
     wait(1200ms)
-    (shows, has_moved) = (cab.screen() != old_screen, buttons(cab) != old_buttons)
+    shows = cab.screen() != old_screen
+    has_moved = labels(cab) != old_labels or buttons(cab) != old_places
 
     cab.tap("We're on a break")
     is_saved = status_of(valley.ann) == "on a break"

@@ -2,20 +2,13 @@ import calls { Edit, Seen }
 import tasks
 import test_tabs { css }
 import server/scenarios { TestClient, becomes_true, kill, start, wait }
-import ./board { districts_at }
+import ./board
 import ./crews
-import ./fixture { Fixture, crew_of, say, small_valley, status_of }
+import ./helpers/desk { districts_at, moves_in, suggested }
+import ./helpers/fixture { both_at_depot, crew_of, say, small_valley, status_of }
 import ./main { play }
-import ./planning { moves_in, suggested }
 import ./posts
 import ./reports
-
-// Both crews are free at Depot, so they cover Abbey and Bridge.
-pub fn both_at_depot() -> Fixture {
-  valley = small_valley()
-  for member in [valley.ann, valley.bo] { say(member, :free(valley.depot)) }
-  valley
-}
 
 fn best(dispatcher: TestClient) -> Plan {
   copy dispatcher.send(Server.moves.suggestions()).plans[0]

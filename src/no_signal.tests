@@ -1,13 +1,12 @@
 // What becomes of a crew's presses while its phone can't reach the server.
-import test_server
 import test_tabs { BrowserTab, css }
-import server/scenarios { becomes_true, kill, start, wait }
-import ./board { districts_at }
-import ./fixture { Fixture, Word, crew_of, say, small_valley, status_of }
-import ./history { latest_words }
+import server/scenarios { becomes_true, wait }
+import ./helpers/desk { districts_at, latest_words }
+import ./helpers/fixture { Fixture, Word, crew_of, say, small_valley, status_of }
+import ./helpers/network { Outage, Pause, during }
+import ./helpers/phone { button_for, unsent }
 import ./main { play }
 import ./people { invited }
-import ./presses { button_for }
 
 // Ann's phone, which has just lost its signal while Medic 1 is free at Depot.
 fn cut_off_at_depot(valley: Fixture) -> BrowserTab {
@@ -16,8 +15,6 @@ fn cut_off_at_depot(valley: Fixture) -> BrowserTab {
   cab.set_network(:offline)
   cab
 }
-
-pub fn unsent(cab: BrowserTab) -> List<Text> { cab.texts(css(".unsent strong")) }
 
 test "busy, a break and off duty wait for the signal, and the phone says so"
     with scenarios, test_tabs {
@@ -64,7 +61,7 @@ test "a late break doesn't end a move, and isn't tried again" with scenarios, te
     cab = cut_off_at_depot(valley)
     cab.click("We're on a break")
     wait(2m)
-    valley.send_to_summit()
+    valley.send_medic_1_to_summit()
     cab.set_network(:ok)
     wait(1m)
     expect cab.is_visible(
@@ -82,7 +79,7 @@ test "a late busy ends a move" with scenarios, test_tabs {
     cab = cut_off_at_depot(valley)
     cab.click("We're busy")
     wait(2m)
-    valley.send_to_summit()
+    valley.send_medic_1_to_summit()
     cab.set_network(:ok)
     wait(1m)
     expect latest_words(valley.dee)[0] == "Medic 1 became busy, before reaching Summit"
@@ -116,32 +113,6 @@ test "a free with no signal gives up, and says so" with scenarios, test_tabs {
     expect cab.is_visible("“free at Ford” wasn't confirmed. Check, and press again.")
     expect status_of(valley.ann) == "free at Depot"
   })
-}
-
-// With the last two kinds of loss the screen's queries still work, and only a save is affected.
-pub type Outage = offline | server_down | requests_lost | replies_lost | saves_lost | receipts_lost
-
-// The page's own retries end after 30 seconds, so these fall on both sides of that.
-pub table Pause | length: Duration {
-  brief         | 1s
-  short         | 25s
-  long          | 45s
-  very_long     | 4m
-}
-
-pub fn during(outage: Outage, cab: BrowserTab, scene: fn()) {
-  always = test_server.every_time
-  match outage {
-    :offline => cab.set_network(:offline)
-    :requests_lost => cab.set_network(:lost_request(always), only: "/_calls/")
-    :replies_lost => cab.set_network(:lost_reply(always), only: "/_calls/")
-    :saves_lost => cab.set_network(:lost_request(always))
-    :receipts_lost => cab.set_network(:lost_reply(always))
-    :server_down => kill()
-  }
-
-  scene()
-  if outage is :server_down { start([]) } else { cab.set_network(:ok) }
 }
 
 test "a press whose replies are all lost is saved once, and the next builds on it"

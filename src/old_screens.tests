@@ -4,7 +4,7 @@ import calls { Seen }
 import tasks
 import server/scenarios
 import ./board
-import ./fixture { Fixture, Word, crew_of, say, small_valley, status_of }
+import ./helpers/fixture { Fixture, Word, crew_of, say, small_valley, status_of }
 import ./history
 import ./main { play }
 import ./moves

@@ -2,11 +2,11 @@
 import test_tabs { BrowserTab, css }
 import server/scenarios { becomes_true, move_clock, wait }
 import ./account { signed_in }
-import ./fixture { say, small_valley }
+import ./helpers/fixture { say, small_valley }
+import ./helpers/network { Outage, during }
+import ./helpers/phone { warning }
 import ./main { play }
-import ./no_signal { Outage, during }
 import ./people { invited }
-import ./phone { warning }
 
 fn is_gray(tab: BrowserTab) -> Bool { tab.is_visible(warning) and tab.count(css(".stale h1")) == 1 }
 

@@ -1,9 +1,9 @@
 // Drive times and crews on the way, as a dispatcher sees them.
 import test_tabs { BrowserTab, css, open_blank_tab }
-import server/scenarios { TestClient, becomes_true, kill, move_clock, start, wait }
+import server/scenarios { TestClient, kill, move_clock, start, wait }
 import ./account { sign_in_by_form }
-import ./board { districts_at }
-import ./fixture { Fixture, say, small_valley, status_of, timed_valley }
+import ./helpers/desk { districts_at, moves_in, open_request, suggested }
+import ./helpers/fixture { Fixture, say, small_valley, status_of, timed_valley, wait_until }
 import ./main { play }
 
 type Post = depot | ford
@@ -20,19 +20,6 @@ fn free_at(posts: [Post]) -> (Fixture, List<TestClient>) {
   (valley, members)
 }
 
-// The moves that are in `part` of the page, in order.
-pub fn moves_in(desk: BrowserTab, part: Str) -> List<Text> {
-  (benefits, drives) = (desk.texts(css("{part} .benefit b")), desk.texts(css("{part} .drive b")))
-  var moves = List<Text>()
-  for i, title in desk.texts(css("{part} .title h3, {part} .plan strong")) {
-    moves.push("{title}, {benefits[i]}, {drives[i]}")
-  }
-
-  moves
-}
-
-pub fn suggested(desk: BrowserTab) -> List<Text> { moves_in(desk, ".moves") }
-
 fn outlook(desk: BrowserTab) -> List<Text> { desk.texts(css(".outlook")) }
 
 fn still_uncovered(districts: Str) -> List<Text> {
@@ -41,17 +28,9 @@ fn still_uncovered(districts: Str) -> List<Text> {
 
 fn dues(desk: BrowserTab) -> List<Text> { desk.texts(css(".crew .due")) }
 
-// A scene starts just after 9:00.
-pub fn wait_until(minute: Int) { wait(Clock.now().round_down(1h) + minute * 1m - Clock.now()) }
-
 fn request_best(desk: BrowserTab) {
   desk.click("Request this move")
   desk.click("Request the move")
-}
-
-pub fn open_request(desk: BrowserTab, crew: Str, post: Str) {
-  desk.click("Move {crew}")
-  desk.click("Request {crew} to {post}")
 }
 
 // At 9:00, Dee sends Medic 1 from Depot to Summit. Medic 2 and Medic 3 are still at Depot.
@@ -122,7 +101,7 @@ test "a move keeps its due time through a change to its drive, and a restart"
     (valley, _) = free_at([:depot, :depot])
     valley.set_drive(valley.depot, valley.summit, 30)
     wait_until(3)
-    valley.send_to_summit()
+    valley.send_medic_1_to_summit()
     valley.set_drive(valley.depot, valley.summit, 5)
     kill()
     start([])
@@ -135,7 +114,7 @@ test "a move keeps its due time through a change to its drive, and a restart"
     expect desk.texts(css(".coming")) == List.filled(3, Text("Medic 1 overdue"))
 
     // The way back takes as long as the way out was to, and not the drive's new time.
-    valley.call_back()
+    valley.call_back_medic_1()
     wait(1s)
     expect dues(desk) == ["Due at 10:09 AM"]
   })
@@ -144,7 +123,7 @@ test "a move keeps its due time through a change to its drive, and a restart"
 test "an overdue crew covers nothing, however long ago it was due" with scenarios, test_tabs {
   play(() => {
     (valley, _) = free_at([:depot])
-    valley.send_to_summit()
+    valley.send_medic_1_to_summit()
     move_clock(24h * 20)
     desk = valley.dee.open_tab("/board")
     expect dues(desk) == ["Overdue"] and districts_at(desk, :uncovered).size == 7
@@ -159,7 +138,7 @@ test "a tile gives each crew's own time, in the reader's zone" with scenarios, t
     desk.visit("/board")
     sign_in_by_form(desk, "dee", "a-password")
     valley.set_drive(valley.ford, valley.summit, none)
-    valley.send_to_summit()
+    valley.send_medic_1_to_summit()
     wait(1s)
     open_request(desk, "Medic 2", "Summit")
     desk.click("Request the move")
@@ -281,11 +260,11 @@ test "a district that would be left is subtracted until the crew on the way conf
 test "a crew that's called back is expected at the post that it left" with scenarios, test_tabs {
   play(() => {
     (valley, _) = free_at([:depot, :ford, :ford])
-    valley.send_to_summit()
+    valley.send_medic_1_to_summit()
     desk = valley.dee.open_tab("/board")
     expect suggested(desk) == ["Medic 2 from Ford to Depot, +1, 6 minutes"]
     wait_until(4)
-    valley.call_back()
+    valley.call_back_medic_1()
     wait(1s)
     expect dues(desk) == ["Due at 9:16 AM"] and outlook(desk) == still_uncovered("4 districts")
     expect desk.texts(css("h1")) == ["5 districts have no free crew"]
@@ -309,7 +288,7 @@ test "time alone doesn't refuse a request whose districts are the same" with sce
     (valley, members) = free_at([:depot, :depot, :depot, :ford])
     say(members[3], :free(valley.add_post("Yard", [])))
     (desk, other_desk) = (valley.dee.open_tab("/board"), valley.admin.open_tab("/board"))
-    valley.send_to_summit()
+    valley.send_medic_1_to_summit()
     wait_until(10)
     open_request(desk, "Medic 2", "Summit")
     desk.click("Request the move")
@@ -336,7 +315,7 @@ test "a crew on the way isn't blamed if no move would help anyway" with scenario
   play(() => {
     (valley, members) = free_at([:depot, :ford])
     say(members[1], :free(valley.add_post("Town", ["Abbey", "Bridge", "Cross", "Tarn"])))
-    valley.send_to_summit()
+    valley.send_medic_1_to_summit()
     desk = valley.dee.open_tab("/board")
     expect outlook(desk) == ["Once all the expected crews arrive, every district will be covered."]
     expect desk.is_visible(

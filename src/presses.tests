@@ -1,7 +1,9 @@
 // What a press on a crew's phone comes to, when the screen has just changed or the signal is poor.
-import test_tabs { BrowserTab, css }
+import test_tabs { css }
 import server/scenarios { becomes_true, wait }
-import ./fixture { Word, say, small_valley, status_of }
+import ./helpers/fixture { Word, say, small_valley, status_of }
+import ./helpers/network { Hiccup, set_hiccup }
+import ./helpers/phone { button_for }
 import ./main { play }
 import ./people { invited }
 
@@ -10,12 +12,12 @@ test "a crew that taps Arrived just as it's called back isn't taken to be back"
   play(() => {
     valley = small_valley()
     say(valley.ann, :free(valley.depot))
-    valley.send_to_summit()
+    valley.send_medic_1_to_summit()
     cab = valley.ann.open_tab("/crew")
     arrived = css(".status-card button")
     expect cab.texts(arrived) == ["We've arrived at Summit"]
 
-    valley.call_back()
+    valley.call_back_medic_1()
     expect becomes_true(1s, () => cab.is_visible("Go back to Depot"))
     cab.tap(arrived)
     expect status_of(valley.ann) == "returning to Depot"
@@ -47,7 +49,7 @@ test "a double tap on Arrived presses nothing else" with scenarios, test_tabs {
   play(() => {
     valley = small_valley()
     say(valley.ann, :free(valley.depot))
-    valley.send_to_summit()
+    valley.send_medic_1_to_summit()
     cab = valley.ann.open_tab("/crew")
     cab.resize(390, 800)
     cab.point_at("We've arrived at Summit", 40.0, 30.0)
@@ -57,14 +59,6 @@ test "a double tap on Arrived presses nothing else" with scenarios, test_tabs {
     expect not cab.bounding_box("We're busy").overlaps(spot)
     expect status_of(valley.ann) == "free at Summit"
   })
-}
-
-pub table button_for(word: Word) -> Str {
-  :depot    => "We're free at Depot"
-  :ford     => "We're free at Ford"
-  :busy     => "We're busy"
-  :on_break => "We're on a break"
-  :off_duty => "Go off duty"
 }
 
 type News = crewmate_says(Word) | is_sent | is_called_back
@@ -82,8 +76,8 @@ test "no press but busy overrides news that the crew has had no time to read" (r
         say(crewmate, valley.choice(word))
       } else {
         say(crewmate, :free(valley.depot))
-        valley.send_to_summit()
-        if round.news is :is_called_back { valley.call_back() }
+        valley.send_medic_1_to_summit()
+        if round.news is :is_called_back { valley.call_back_medic_1() }
       }
 
       news = status_of(valley.ann)
@@ -98,29 +92,14 @@ test "no press but busy overrides news that the crew has had no time to read" (r
   })
 }
 
-type Signal = good | slow_request | slow_reply | lost_request | lost_reply
-
-fn set_signal(tab: BrowserTab, signal: Signal) {
-  tab.set_network(
-    match signal {
-      :good => :ok
-      :slow_request => :late_request(1900ms)
-      :slow_reply => :late_reply(1900ms)
-      :lost_request => :lost_request(1)
-      :lost_reply => :lost_reply(1)
-    },
-    only: if signal is :good { "" } else { "/_calls/reports/set_status" },
-  )
-}
-
-test "a crew's last press stands, whatever is still on its way" (signal: Signal, words: [Word; 3])
+test "a crew's last press stands, whatever is still on its way" (hiccup: Hiccup, words: [Word; 3])
     with scenarios, test_tabs {
   set_time_limit(5m)
   play(() => {
     valley = small_valley()
     say(valley.ann, :free(valley.summit))
     cab = valley.ann.open_tab("/crew")
-    set_signal(cab, signal)
+    set_hiccup(cab, hiccup)
     var last_word = words[0]
     for word in words {
       if not cab.is_visible(button_for(word)) { continue }  // It's off duty already.
@@ -141,13 +120,13 @@ test "presses that are on their way don't cancel a request that overtook them" (
     valley = small_valley()
     say(valley.ann, :free(valley.depot))
     cab = valley.ann.open_tab("/crew")
-    set_signal(cab, :slow_request)
+    set_hiccup(cab, :slow_request)
     for word in words {
       cab.click(button_for(word))
       wait(550ms)
     }
 
-    valley.send_to_summit()
+    valley.send_medic_1_to_summit()
     wait(10s)
     expect status_of(valley.ann) == if words.has(:busy) { "busy" } else { "moving to Summit" }
   })

@@ -4,7 +4,8 @@ import server/scenarios { anonymous, becomes_true, consistently, kill, start, wa
 import ../share/standing { ShownCrew }
 import ./account { join_by_form, joined, signed_in }
 import ./crews
-import ./fixture { crew_of, say, small_valley, status_of }
+import ./helpers/fixture { crew_of, say, small_valley, status_of }
+import ./helpers/phone { warning }
 import ./history
 import ./main { play }
 import ./people
@@ -185,7 +186,6 @@ test "a screen that has lost the server says so, and then catches up" with scena
   play(() => {
     valley = small_valley()
     tab = valley.ann.open_tab("/crew")
-    warning = "This screen may be out of date. Use the radio until it's back."
     expect consistently(1m, () => not tab.is_visible(warning))
     tab.set_network(:offline)
     valley.dee.send(Server.reports.set_status(valley.medic_1, 0, :busy))

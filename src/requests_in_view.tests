@@ -1,11 +1,11 @@
 // A request or a call-back on a phone that has been scrolled away from the top.
 import test_tabs { BrowserTab, css }
 import server/scenarios { becomes_true, wait }
-import ./fixture { crew_of, say, small_valley, status_of, wordy_name }
-import ./history { latest_words }
+import ./helpers/desk { latest_words }
+import ./helpers/fixture { crew_of, say, small_valley, status_of, wordy_name }
+import ./helpers/phone { bars_bottom, is_clear, messages, phone_of, scroll, tap_at }
 import ./main { play }
 import ./people { invited }
-import ./phone { bars_bottom, is_clear, messages, phone_of, scroll, tap_at }
 
 // The heading, the arrival button and "We're busy" are wholly in view, with nothing over them.
 fn shows(cab: BrowserTab, heading: Str, height: Int) -> Bool {
@@ -29,7 +29,7 @@ test "with many posts, a request and a call-back come into view" with scenarios,
 
     scroll(cab, 5000.0)
     expect not shows(cab, "Move to Depot", height)
-    valley.call_back()
+    valley.call_back_medic_1()
     expect becomes_true(1s, () => shows(cab, "Go back to Summit", height))
   })
 }
@@ -113,7 +113,7 @@ test "however a move reaches the phone it comes into view, and only then is ther
     if meanwhile is :offline { cab.set_network(:offline) }
     if meanwhile is :hidden { cab.hide() }
     valley.send(valley.medic_1, if is_return { valley.summit } else { wordy })
-    if is_return { valley.call_back() }
+    if is_return { valley.call_back_medic_1() }
     if meanwhile is (:offline | :hidden) { wait(1m) }
     if meanwhile is :offline { cab.set_network(:ok) }
     cab.show()

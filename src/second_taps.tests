@@ -1,10 +1,10 @@
 // What a tap on a crew's phone comes to, when the crew's own press has just changed the screen.
 import test_tabs { css }
 import server/scenarios { becomes_true, wait }
-import ./fixture { say, small_valley, status_of }
-import ./history { latest_words }
+import ./helpers/desk { latest_words }
+import ./helpers/fixture { say, small_valley, status_of }
+import ./helpers/phone { phone_of, scroll, tap_at }
 import ./main { play }
-import ./phone { phone_of, scroll, tap_at }
 import ./reports { Choice }
 
 type SecondTap = left | middle | right | on_busy
@@ -17,7 +17,7 @@ test "a second tap in the place of Arrived does nothing, and one on busy is save
   play(() => {
     valley = small_valley()
     say(valley.ann, :free(valley.depot))
-    valley.send_to_summit()
+    valley.send_medic_1_to_summit()
     cab = phone_of(valley.ann)
     wait(5m)
     (arrived, busy) = (cab.bounding_box("We've arrived at Summit"), cab.bounding_box("We're busy"))
@@ -65,9 +65,9 @@ test "no change of status moves a button, or puts one where another was" with sc
     }
 
     if is_at_foot { return }  // A request scrolls the screen.
-    valley.send_to_summit()
+    valley.send_medic_1_to_summit()
     for is_return in [false, true] {
-      if is_return { valley.call_back() }
+      if is_return { valley.call_back_medic_1() }
       wait(1s)
       arrived = cab.bounding_box(css(".status-card button"))
       expect cab.bounding_boxes(lasting) == at_first

@@ -2,7 +2,7 @@
 import test_tabs { open_tab }
 import server/scenarios { kill, move_clock, start, wait }
 import ./account { sign_in_by_form, signed_in }
-import ./fixture { small_valley }
+import ./helpers/fixture { small_valley }
 import ./main { play }
 import ./people
 import ./people { invited }

@@ -4,9 +4,9 @@ import calls { Seen }
 import server/scenarios { move_clock }
 import ../share/drive { Minutes }
 import ./board
-import ./fixture { Fixture, crew_of, say }
+import ./helpers/fixture { Fixture, both_at_depot, crew_of, say }
 import ./main { play }
-import ./moves { both_at_depot }
+import ./moves
 import ./plans { Plan }
 
 type Post = depot | ford | summit

@@ -3,8 +3,8 @@ import calls { Edit }
 import test_tabs
 import server/scenarios { anonymous, becomes_true, checkpoint, wait }
 import ./account { mailed_code, signed_in }
-import ./board { districts_at }
-import ./fixture { say, small_valley }
+import ./helpers/desk { districts_at }
+import ./helpers/fixture { say, small_valley }
 import ./main { play }
 import ./people { Details, id_of }
 import ./reports

@@ -1,5 +1,5 @@
 import ../share/drive { Minutes, Pair }
-import ./coverage { valley_of }
+import ./helpers/sketch { valley_of }
 
 // Posts are written as for `valley_of`, and `crews` has the post where each crew is free.
 // The crews whose positions are in `moved` have just moved.

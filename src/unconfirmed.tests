@@ -1,12 +1,12 @@
 // A "free" or an arrival that gets no answer.
 import test_tabs { BrowserTab, css }
 import server/scenarios { becomes_true, wait }
-import ./fixture { Fixture, Word, say, small_valley, status_of }
-import ./history { latest_words }
+import ./helpers/desk { latest_words }
+import ./helpers/fixture { Fixture, Word, say, small_valley, status_of }
+import ./helpers/network { Outage, Pause, during }
+import ./helpers/phone { button_for, has_nothing_to_say, unsent }
 import ./main { play }
-import ./no_signal { Outage, Pause, during, unsent }
 import ./people { invited }
-import ./presses { button_for }
 import ./reports
 
 fn is_unconfirmed(cab: BrowserTab, words: Str) -> Bool {
@@ -15,15 +15,13 @@ fn is_unconfirmed(cab: BrowserTab, words: Str) -> Bool {
 
 fn is_trying(cab: BrowserTab) -> Bool { cab.screen().contains("Still trying") }
 
-fn has_nothing_to_say(cab: BrowserTab) -> Bool { cab.texts(css(".messages")) == [""] }
-
 test "on a dead signal, free and an arrival give up, and can be pressed again"
     with scenarios, test_tabs {
   is_arrival = each(false, true)
   play(() => {
     valley = small_valley()
     say(valley.ann, if is_arrival { :free(valley.depot) } else { :busy })
-    if is_arrival { valley.send_to_summit() }
+    if is_arrival { valley.send_medic_1_to_summit() }
     button = if is_arrival { "We've arrived at Summit" } else { "We're free at Ford" }
     words = if is_arrival { "free at Summit" } else { "free at Ford" }
     cab = valley.ann.open_tab("/crew")
@@ -88,7 +86,7 @@ test "an unconfirmed free outlasts other news, until a later press is saved"
     valley = small_valley()
     cab = gave_up_on_ford(valley)
     say(invited("cy", :crew, valley.medic_1).0, :free(valley.depot))
-    valley.send_to_summit()
+    valley.send_medic_1_to_summit()
     expect becomes_true(3s, () => cab.is_visible("Move to Summit"))
     wait(5s)
     expect is_unconfirmed(cab, "free at Ford")
@@ -127,7 +125,7 @@ test "a refused free doesn't ask to be tried again once the busy behind it is sa
     during(:offline, cab, () => {
       cab.click("We're free at Ford")
       cab.click("We're busy")
-      valley.send_to_summit()
+      valley.send_medic_1_to_summit()
     })
 
     wait(1m)
@@ -145,7 +143,7 @@ test "a refusal that came late doesn't ask to be tried again once a later busy i
     during(outage, cab, () => {
       cab.click("We're on a break")
       wait(2m)
-      valley.send_to_summit()
+      valley.send_medic_1_to_summit()
     })
 
     wait(1m)

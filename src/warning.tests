@@ -1,11 +1,13 @@
 // What the signal coming or going does to the buttons on a crew's phone.
 import test_tabs { BoundingBox, BrowserTab, css }
 import server/scenarios { becomes_true, wait }
-import ./fixture { say, small_valley, status_of, wordy_name }
-import ./history { latest_words }
+import ./helpers/desk { latest_words }
+import ./helpers/fixture { say, small_valley, status_of, wordy_name }
+import ./helpers/network { Outage, during }
+import ./helpers/phone {
+  are_still_at, buttons, is_clear, messages, phone_of, scroll, tap_at, warning,
+}
 import ./main { play }
-import ./no_signal { Outage, during }
-import ./phone { are_still_at, buttons, is_clear, messages, phone_of, scroll, tap_at, warning }
 
 test "a tap on busy just after the warning goes is saved as busy" with scenarios, test_tabs {
   play(() => {

@@ -1,8 +1,23 @@
-// A crew's phone as a finger meets it, for the scenes that depend on where things are.
+// A crew's phone: what its buttons and its bar say, and where a finger finds them.
 import test_tabs { BoundingBox, BrowserTab, css, open_blank_tab }
 import server/scenarios { TestClient, wait }
+import ./fixture { Word }
 
 pub const warning = "This screen may be out of date. Use the radio until it's back."
+
+pub table button_for(word: Word) -> Str {
+  :depot    => "We're free at Depot"
+  :ford     => "We're free at Ford"
+  :busy     => "We're busy"
+  :on_break => "We're on a break"
+  :off_duty => "Go off duty"
+}
+
+pub fn unsent(cab: BrowserTab) -> List<Text> { cab.texts(css(".unsent strong")) }
+
+pub fn has_nothing_to_say(cab: BrowserTab) -> Bool { cab.texts(css(".messages")) == [""] }
+
+// ## Where things are
 
 // A touch screen has larger text than a narrow window does.
 pub fn phone_of(member: TestClient, height: Int = 800) -> BrowserTab {
@@ -14,9 +29,11 @@ pub fn phone_of(member: TestClient, height: Int = 800) -> BrowserTab {
   cab
 }
 
-pub fn buttons(cab: BrowserTab) -> List<BoundingBox> {
-  cab.bounding_boxes(css(".cab button:not([role=alert] *)"))
-}
+const crew_buttons = ".cab button:not([role=alert] *)"
+
+pub fn buttons(cab: BrowserTab) -> List<BoundingBox> { cab.bounding_boxes(css(crew_buttons)) }
+
+pub fn labels(cab: BrowserTab) -> List<Text> { cab.texts(css(crew_buttons)) }
 
 // This goes by their middles, since a button shrinks a little as it's pressed.
 pub fn are_still_at(cab: BrowserTab, places: [BoundingBox]) -> Bool {

@@ -4,18 +4,18 @@
 //     Ford           Bridge Cross
 //     Summit                      Dale Edge Fell
 import calls { Edit, Seen }
-import server/scenarios { TestClient }
-import ../share/drive { Minutes }
-import ../share/standing { ShownCrew }
-import ./account { signed_in }
-import ./crews
-import ./districts
-import ./drives
-import ./moves
-import ./people { invited }
-import ./posts { Details }
-import ./reports
-import ./reports { Choice }
+import server/scenarios { TestClient, wait }
+import ../../share/drive { Minutes }
+import ../../share/standing { ShownCrew }
+import ../account { signed_in }
+import ../crews
+import ../districts
+import ../drives
+import ../moves
+import ../people { invited }
+import ../posts { Details }
+import ../reports
+import ../reports { Choice }
 
 // Ann is on Medic 1 and Bo is on Medic 2, which both start off duty. Dee is a dispatcher.
 pub data Fixture {
@@ -57,6 +57,16 @@ pub fn timed_valley() -> Fixture {
   valley.set_drive(valley.depot, valley.summit, 12)
   valley
 }
+
+// Both crews are free at Depot, so they cover Abbey and Bridge.
+pub fn both_at_depot() -> Fixture {
+  valley = small_valley()
+  for member in [valley.ann, valley.bo] { say(member, :free(valley.depot)) }
+  valley
+}
+
+// A scene starts just after 9:00.
+pub fn wait_until(minute: Int) { wait(Clock.now().round_down(1h) + minute * 1m - Clock.now()) }
 
 pub fn Fixture.set_drive(self, from: Text, to: Text, time: Minutes?) {
   listed = @admin.send(Server.drives.list(from)).drives.first_where(it => it.to.id == to)
@@ -100,9 +110,9 @@ pub fn Fixture.send(self, crew_id: Text, to: Str) {
   @dee.send(Server.moves.request(Seen.of(plan)))
 }
 
-pub fn Fixture.send_to_summit(self) { @send(@medic_1, @summit) }
+pub fn Fixture.send_medic_1_to_summit(self) { @send(@medic_1, @summit) }
 
-pub fn Fixture.call_back(self) {
+pub fn Fixture.call_back_medic_1(self) {
   @dee.send(Server.moves.call_back(@medic_1, crew_of(@ann).revision))
 }
 
