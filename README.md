@@ -73,9 +73,9 @@ These are checked on every save, and not proved: a post or a crew that's in use 
 Every route is tested for leaks of a crew's status and of email addresses, and against each role (src/access.tests).
 
 ### Also tested
-Races, held-up and lost requests, that a crew's last press stands on a poor signal and after an outage (src/no_signal.tests), names that read the same, restarts, accounts, how long a sign-in lasts, and that someone who is disabled stays off every crew.
+Races, held-up and lost requests, that a crew's last press stands on a poor signal and after an outage (src/phone/sending.tests), names that read the same, restarts, accounts, how long a sign-in lasts, and that someone who is disabled stays off every crew.
 
-On a crew's phone, that no outage or change of status moves a button, that no message covers one, and that a request comes into view (src/warning.tests, src/second_taps.tests, src/requests_in_view.tests). What it says of presses that get no answer is compared with a plain model (src/unconfirmed.tests), and screens are checked for turning gray along generated paths between them (src/outages.tests).
+On a crew's phone, that no outage or change of status moves a button, that no message covers one, and that a request comes into view (src/warning.tests, src/second_taps.tests, src/requests_in_view.tests). What it says of presses that get no answer is compared with a plain model (src/phone/giving_up.tests), and screens are checked for turning gray along generated paths between them (src/outages.tests).
 
 Generated shifts are played against two plain models, in src/shift.tests and src/old_screens.tests, and the order of suggestions is compared with a third, in src/suggesting.tests. `stet test --scripts` also runs 300 districts, 60 posts, 60 crews and every drive time through the built server, takes all its advice, and has those crews arrive.
 

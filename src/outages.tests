@@ -1,12 +1,13 @@
 // How the board and a crew's screen look once the server is lost, as people go between screens.
 import test_tabs { BrowserTab, css }
-import server/scenarios { becomes_true, move_clock, wait }
+import server/scenarios { becomes_true, consistently, move_clock, wait }
 import ./account { signed_in }
 import ./helpers/fixture { say, small_valley }
 import ./helpers/network { Outage, during }
 import ./helpers/phone { warning }
 import ./main { play }
 import ./people { invited }
+import ./reports
 
 fn is_gray(tab: BrowserTab) -> Bool { tab.is_visible(warning) and tab.count(css(".stale h1")) == 1 }
 
@@ -16,6 +17,23 @@ fn is_in_color(tab: BrowserTab) -> Bool {
 
 fn dismiss_notices(tab: BrowserTab) {
   while tab.is_visible("Dismiss") { tab.click("Dismiss") }
+}
+
+test "a screen that has lost the server says so, and then catches up" with scenarios, test_tabs {
+  play(() => {
+    valley = small_valley()
+    tab = valley.ann.open_tab("/crew")
+    expect consistently(1m, () => not tab.is_visible(warning))
+    tab.set_network(:offline)
+    valley.dee.send(Server.reports.set_status(valley.medic_1, 0, :busy))
+    expect becomes_true(20s, () => tab.is_visible(warning))
+    wait(20s)
+    expect not tab.is_visible("Dismiss")
+    expect consistently(1m, () => tab.is_visible(warning))
+    tab.set_network(:ok)
+    expect becomes_true(20s, () => not tab.is_visible(warning))
+    expect tab.texts(css("h1")) == ["Busy"]
+  })
 }
 
 test "in an outage, Back shows a gray board" with scenarios, test_tabs {

@@ -2,7 +2,6 @@
 import test_tabs { css }
 import server/scenarios { becomes_true, wait }
 import ./helpers/fixture { Word, say, small_valley, status_of }
-import ./helpers/network { Hiccup, set_hiccup }
 import ./helpers/phone { button_for }
 import ./main { play }
 import ./people { invited }
@@ -28,20 +27,6 @@ test "a crew that taps Arrived just as it's called back isn't taken to be back"
     wait(2s)
     cab.tap(arrived)
     expect status_of(valley.ann) == "free at Depot"
-  })
-}
-
-test "a crew that presses free by mistake, and then break, ends up on a break"
-    with scenarios, test_tabs {
-  play(() => {
-    valley = small_valley()
-    cab = valley.ann.open_tab("/crew")
-    cab.set_network(:late_request(1500ms))
-    cab.click("We're free at Depot")
-    wait(1s)
-    cab.click("We're on a break")
-    wait(5s)
-    expect status_of(valley.ann) == "on a break"
   })
 }
 
@@ -89,45 +74,5 @@ test "no press but busy overrides news that the crew has had no time to read" (r
       is_saved = round.has_time_to_read or round.word is :busy
       expect status_of(valley.ann) == if is_saved { round.word.status } else { news }
     }
-  })
-}
-
-test "a crew's last press stands, whatever is still on its way" (hiccup: Hiccup, words: [Word; 3])
-    with scenarios, test_tabs {
-  set_time_limit(5m)
-  play(() => {
-    valley = small_valley()
-    say(valley.ann, :free(valley.summit))
-    cab = valley.ann.open_tab("/crew")
-    set_hiccup(cab, hiccup)
-    var last_word = words[0]
-    for word in words {
-      if not cab.is_visible(button_for(word)) { continue }  // It's off duty already.
-      cab.click(button_for(word))
-      last_word = word
-      wait(600ms)
-    }
-
-    wait(10s)
-    expect status_of(valley.ann) == last_word.status
-  })
-}
-
-test "presses that are on their way don't cancel a request that overtook them" (words: [Word; 3])
-    with scenarios, test_tabs {
-  set_time_limit(5m)
-  play(() => {
-    valley = small_valley()
-    say(valley.ann, :free(valley.depot))
-    cab = valley.ann.open_tab("/crew")
-    set_hiccup(cab, :slow_request)
-    for word in words {
-      cab.click(button_for(word))
-      wait(550ms)
-    }
-
-    valley.send_medic_1_to_summit()
-    wait(10s)
-    expect status_of(valley.ann) == if words.has(:busy) { "busy" } else { "moving to Summit" }
   })
 }

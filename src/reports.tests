@@ -1,11 +1,10 @@
 import calls { Edit, Seen }
 import test_tabs { css, open_tab }
-import server/scenarios { anonymous, becomes_true, consistently, kill, start, wait }
+import server/scenarios { anonymous, becomes_true, kill, start, wait }
 import ../share/standing { ShownCrew }
 import ./account { join_by_form, joined, signed_in }
 import ./crews
 import ./helpers/fixture { crew_of, say, small_valley, status_of }
-import ./helpers/phone { warning }
 import ./history
 import ./main { play }
 import ./people
@@ -150,52 +149,6 @@ test "a crew can say that it's busy before there are any posts" with scenarios, 
     cab.click("We're busy")
     expect status_of(ann) == "busy"
     expect invited("dee", :dispatcher).0.open_tab("/board").is_visible("The board isn't set up yet")
-  })
-}
-
-test "a busy crew that says so again stays busy when an earlier free arrives"
-    with scenarios, test_tabs {
-  play(() => {
-    valley = small_valley()
-    say(valley.ann, :busy)
-    slow_phone = valley.ann.open_tab("/crew")
-    other_phone = invited("cy", :crew, valley.medic_1).0.open_tab("/crew")
-    slow_phone.set_network(:late_request(5s), only: "/_calls/reports/set_status")
-    slow_phone.click("We're free at Depot")
-    other_phone.click("We're busy")
-    wait(10s)
-    expect status_of(valley.ann) == "busy"
-    expect slow_phone.is_visible(
-      "That wasn't saved, because Medic 1 is now busy. Check, and try again."
-    )
-  })
-}
-
-test "a report whose reply is lost is saved once" with scenarios, test_tabs {
-  play(() => {
-    valley = small_valley()
-    tab = valley.ann.open_tab("/crew")
-    tab.set_network(:lost_reply(1), only: "/_calls/reports/set_status")
-    tab.click("We're free at Ford")
-    wait(10s)
-    expect tab.texts(css("h1")) == ["Free at Ford"] and crew_of(valley.ann).revision == 1
-  })
-}
-
-test "a screen that has lost the server says so, and then catches up" with scenarios, test_tabs {
-  play(() => {
-    valley = small_valley()
-    tab = valley.ann.open_tab("/crew")
-    expect consistently(1m, () => not tab.is_visible(warning))
-    tab.set_network(:offline)
-    valley.dee.send(Server.reports.set_status(valley.medic_1, 0, :busy))
-    expect becomes_true(20s, () => tab.is_visible(warning))
-    wait(20s)
-    expect not tab.is_visible("Dismiss")
-    expect consistently(1m, () => tab.is_visible(warning))
-    tab.set_network(:ok)
-    expect becomes_true(20s, () => not tab.is_visible(warning))
-    expect tab.texts(css("h1")) == ["Busy"]
   })
 }
 

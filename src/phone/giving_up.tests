@@ -1,19 +1,35 @@
-// A "free" or an arrival that gets no answer.
+// A "free" or an arrival that gets no answer, and what the phone then says.
 import test_tabs { BrowserTab, css }
 import server/scenarios { becomes_true, wait }
-import ./helpers/desk { latest_words }
-import ./helpers/fixture { Fixture, Word, say, small_valley, status_of }
-import ./helpers/network { Outage, Pause, during }
-import ./helpers/phone { button_for, has_nothing_to_say, unsent }
-import ./main { play }
-import ./people { invited }
-import ./reports
+import ../helpers/desk { latest_words }
+import ../helpers/fixture { Fixture, Word, say, small_valley, status_of }
+import ../helpers/network { Outage, Pause, during }
+import ../helpers/phone { button_for, has_nothing_to_say, unsent }
+import ../main { play }
+import ../people { invited }
+import ../reports
 
 fn is_unconfirmed(cab: BrowserTab, words: Str) -> Bool {
   cab.is_visible("“{words}” wasn't confirmed. Check, and press again.")
 }
 
 fn is_trying(cab: BrowserTab) -> Bool { cab.screen().contains("Still trying") }
+
+test "a free with no signal gives up, and says so" with scenarios, test_tabs {
+  play(() => {
+    valley = small_valley()
+    say(valley.ann, :free(valley.depot))
+    cab = valley.ann.open_tab("/crew")
+    cab.set_network(:offline)
+    cab.click("We're free at Ford")
+    wait(45s)
+    expect unsent(cab).is_empty()
+    cab.set_network(:ok)
+    wait(1m)
+    expect is_unconfirmed(cab, "free at Ford")
+    expect status_of(valley.ann) == "free at Depot"
+  })
+}
 
 test "on a dead signal, free and an arrival give up, and can be pressed again"
     with scenarios, test_tabs {
@@ -116,43 +132,6 @@ test "a busy that follows an unconfirmed free stands, and nothing is left to try
   })
 }
 
-test "a refused free doesn't ask to be tried again once the busy behind it is saved"
-    with scenarios, test_tabs {
-  play(() => {
-    valley = small_valley()
-    say(valley.ann, :free(valley.depot))
-    cab = valley.ann.open_tab("/crew")
-    during(:offline, cab, () => {
-      cab.click("We're free at Ford")
-      cab.click("We're busy")
-      valley.send_medic_1_to_summit()
-    })
-
-    wait(1m)
-    expect status_of(valley.ann) == "busy" and has_nothing_to_say(cab)
-  })
-}
-
-test "a refusal that came late doesn't ask to be tried again once a later busy is saved"
-    with scenarios, test_tabs {
-  outage = each(Outage.offline, Outage.requests_lost, Outage.saves_lost)
-  play(() => {
-    valley = small_valley()
-    say(valley.ann, :free(valley.depot))
-    cab = valley.ann.open_tab("/crew")
-    during(outage, cab, () => {
-      cab.click("We're on a break")
-      wait(2m)
-      valley.send_medic_1_to_summit()
-    })
-
-    wait(1m)
-    expect cab.has_text(css(".messages"), "try again")
-    cab.click("We're busy")
-    expect status_of(valley.ann) == "busy" and has_nothing_to_say(cab)
-  })
-}
-
 test "a free that repeats an old screen stays unconfirmed, unless the server agrees"
     with scenarios, test_tabs {
   is_marked = each(false, true)
@@ -192,6 +171,8 @@ test "a free that reaches the server after the phone gave up meets the rules for
     expect status_of(valley.ann) == if is_overtaken { "on a break" } else { "free at Ford" }
   })
 }
+
+// ## Against a plain model
 
 // What a phone that has had no answers should be saying at `now`, given each press and its time.
 // That's the presses that it's still trying, and the last one that it gave up on.
