@@ -45,7 +45,7 @@ Only tested:
 - The order of names, Setup's count of pairs with no time, the flag for a crew with nobody on it, and the districts on a crew's screen.
 
 ### Proved of reports and requests
-These are in src/reports.stet and src/moves.stet. Each report, request and call-back raises a crew's *revision*, even a report that repeats its status. A screen is *up to date* if it sends back the latest revision, and *old* otherwise. That it sends the one that the person really saw is only tested (src/presses.tests, src/marks.tests), and so is the wait after a supervisor moves a phone's buttons (src/moved_buttons.tests).
+These are in src/reports.stet and src/moves.stet. Each report, request and call-back raises a crew's *revision*, even a report that repeats its status. A screen is *up to date* if it sends back the latest revision, and *old* otherwise. That it sends the one that the person really saw is only tested (src/phone/reading.tests, src/marks.tests), and so is the wait after a supervisor moves a phone's buttons.
 - A "busy" from anyone on the crew is saved if it reaches the server, however old the screen is.
 - Any other report by the crew is saved if the screen is up to date, unless it names a post that has gone.
 - Apart from the crew's own "busy", nothing from an old screen changes a crew's status.
@@ -75,7 +75,7 @@ Every route is tested for leaks of a crew's status and of email addresses, and a
 ### Also tested
 Races, held-up and lost requests, that a crew's last press stands on a poor signal and after an outage (src/phone/sending.tests), names that read the same, restarts, accounts, how long a sign-in lasts, and that someone who is disabled stays off every crew.
 
-On a crew's phone, that no outage or change of status moves a button, that no message covers one, and that a request comes into view (src/warning.tests, src/second_taps.tests, src/requests_in_view.tests). What it says of presses that get no answer is compared with a plain model (src/phone/giving_up.tests), and screens are checked for turning gray along generated paths between them (src/outages.tests).
+On a crew's phone, that no outage or change of status moves a button, that no message covers one, and that a request comes into view (src/phone/layout.tests). What it says of presses that get no answer is compared with a plain model (src/phone/giving_up.tests), and screens are checked for turning gray along generated paths between them (src/outages.tests).
 
 Generated shifts are played against two plain models, in src/shift.tests and src/old_screens.tests, and the order of suggestions is compared with a third, in src/suggesting.tests. `stet test --scripts` also runs 300 districts, 60 posts, 60 crews and every drive time through the built server, takes all its advice, and has those crews arrive.
 
