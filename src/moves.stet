@@ -4,6 +4,7 @@ import server/backend { Now, Tx, User }
 import ./access
 import ./plans {
   Plan, can_move, helps_whoever_arrives, is_true_plan, no_move_beats, passes_over_nobody, plan_for,
+  plans_for_crew,
 }
 import ./recording
 import ./saved_spec { is_crew, is_dispatcher, saved_drive, saved_report }
@@ -86,11 +87,8 @@ export query options(user: User, db: State, now: Now, crew_id: Text) -> List<Pla
   }
 
   valley = snapshot.valley_of(db, user, now)
-  crew = valley.crews.find_where(crew => crew.id == crew_id) else return []
-  moves = valley.best_first(valley.moves_of(crew))
-  proof plans.plans_are_true(valley, db, moves)
-  proof plans.each_post_has_a_move(valley, db, crew, moves)
-  moves.map(move => plan_for(valley, move))
+  proof plans.crew_plans_are_true(valley, db, crew_id)
+  plans_for_crew(valley, crew_id)
 }
 
 // The crew is in transit from now on, and covers nothing until it confirms that it has arrived.
@@ -141,20 +139,16 @@ fn check_effect(user: User, db: State, now: Now, seen: Seen<Plan>) {
     if offered.has(seen.value) { succeeds }
   }
 
-  plan = options(user, db, now, seen.value.crew_id)
-      .first_where(plan => plan.to.id == seen.value.to.id)
+  valley = snapshot.valley_of(db, user, now)
+  proof plans.crew_plans_are_true(valley, db, seen.value.crew_id)
+  plan = plans_for_crew(valley, seen.value.crew_id).first_where(it => it.to.id == seen.value.to.id)
     else fail calls.invalid("Nothing was sent, because that post has been removed.")
 
   // One of two crews on the way may have become overdue. If that has changed nothing but the names,
   // it's only time passing.
-  overdue = snapshot.valley_of(db, user, now).crews.filter(crew => crew.report.is_overdue(now))
-  still_expected = seen.value.expected.filter(name => not overdue.any(crew => crew.name == name))
+  if plan == seen.value.without_overdue_crews(valley) { return }
   seen.check_unchanged(
-    if still_expected == plan.expected {
-      Plan { ..plan, expected: seen.value.expected }
-    } else {
-      plan
-    },
+    plan,
     "Nothing was sent, because that move's effect has changed. Look at the board again.",
   )
 }

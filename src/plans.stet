@@ -51,6 +51,18 @@ pub fn plan_for(valley: Valley, move: Move) -> Plan {
   }
 }
 
+// Every move that one crew could make, however bad, with the best first.
+pub fn plans_for_crew(valley: Valley, crew_id: Str) -> List<Plan> {
+  crew = valley.crews.find_where(crew => crew.id == crew_id) else return []
+  valley.best_first(valley.moves_of(crew)).map(move => plan_for(valley, move))
+}
+
+// An earlier plan, which no longer names as expected the crews that have since become overdue.
+pub fn Plan.without_overdue_crews(self, valley: Valley) -> Plan {
+  overdue = valley.crews.filter(crew => crew.report.is_overdue(valley.now))
+  Plan { ..self, expected: @expected.filter(name => not overdue.any(crew => crew.name == name)) }
+}
+
 fn names(valley: Valley, move: Move, change: Change) -> List<Text> {
   valley.covers.filter(cover => move.change_to(cover) == change).map(cover => cover.district.name)
 }

@@ -251,7 +251,7 @@ pub proof fn none_beats(valley: Valley, db: State, most: Int, minutes: Int) {
   }
 }
 
-pub proof fn each_post_has_a_move(valley: Valley, db: State, crew: Size, moves: [Move]) {
+proof fn each_post_has_a_move(valley: Valley, db: State, crew: Size, moves: [Move]) {
   require snapshot.mirrors(valley, db), crew < valley.crews.size
   require every move: Move {
     if move.crew == crew and valley.allows(move) { moves.has(move) }
@@ -265,5 +265,28 @@ pub proof fn each_post_has_a_move(valley: Valley, db: State, crew: Size, moves: 
     if valley.crews[crew].report.status is :free(from) {
       prove valley.allows(Move { crew, from, to })
     }
+  }
+}
+
+pub proof fn crew_plans_are_true(valley: Valley, db: State, crew_id: Text) {
+  require snapshot.mirrors(valley, db)
+  claim if plans_for_crew(valley, crew_id) returns found {
+    every plan in found {
+      plan.crew_id == crew_id and is_true_plan(db, valley.now, plan)
+    }
+  }
+
+  claim if plans_for_crew(valley, crew_id) returns found {
+    every to: Text {
+      if can_move(db, crew_id, to) {
+        any plan in found { plan.to.id == to }
+      }
+    }
+  }
+
+  if valley.crews.find_where(crew => crew.id == crew_id) is some(crew) {
+    moves = valley.best_first(valley.moves_of(crew))
+    plans_are_true(valley, db, moves)
+    each_post_has_a_move(valley, db, crew, moves)
   }
 }
