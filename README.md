@@ -45,7 +45,7 @@ Only tested:
 - The order of names, Setup's count of pairs with no time, the flag for a crew with nobody on it, and the districts on a crew's screen.
 
 ### Proved of reports and requests
-These are in src/reports.stet and src/moves.stet. Each report, request and call-back raises a crew's *revision*, even a report that repeats its status. A screen is *up to date* if it sends back the latest revision, and *old* otherwise. That it sends the one that the person really saw is only tested (src/phone/reading.tests, src/marks.tests), and so is the wait after a supervisor moves a phone's buttons.
+These are in src/reports.stet and src/moves.stet. Each report, request and call-back raises a crew's *revision*, even a report that repeats its status. A screen is *up to date* if it sends back the latest revision, and *old* otherwise. That it sends the one that the person really saw is only tested (src/phone/reading.tests, src/dispatcher_marks.tests), and so is the wait after a supervisor moves a phone's buttons.
 - A "busy" from anyone on the crew is saved if it reaches the server, however old the screen is.
 - Any other report by the crew is saved if the screen is up to date, unless it names a post that has gone.
 - Apart from the crew's own "busy", nothing from an old screen changes a crew's status.

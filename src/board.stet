@@ -28,16 +28,23 @@ pub data ShownDistrict {
   has_post: Bool,
 }
 
-// When a crew in transit is due. `is_guess` says that its drive had no time.
-pub data Arrival { key crew_id: Text, crew: Text, due: Moment, is_guess: Bool, is_overdue: Bool }
+// `is_guess` says that its drive had no time.
+pub data CrewInTransit {
+  key crew_id: Text,
+  crew: Text,
+  due: Moment,
+  is_guess: Bool,
+  is_overdue: Bool,
+}
 
 // `uncovered_later` is how many districts will still have no free crew once all the expected crews
-// arrive. It's none while no crew is expected. `just_moved` has crews' ids.
+// arrive. It's none while no crew is expected. `just_moved` has crews' ids. `arrivals` has the
+// crews that have yet to arrive, and keeps that name because boards that are already open read it.
 pub data Board {
   districts: List<ShownDistrict>,
   posts: List<Place>,
   crews: List<ShownCrew>,
-  arrivals: List<Arrival>,
+  arrivals: List<CrewInTransit>,
   just_moved: List<Text>,
   uncovered_later: Int?,
 }
@@ -46,8 +53,8 @@ export query current(user: User, db: State, now: Now) -> Board {
   claim succeeds == is_dispatcher(user)
   claim if succeeds { are_true_districts(db, result.districts) }
   claim if succeeds { are_true_crews(db, result.crews) }
-  claim if succeeds { are_true_arrivals(db, now, result.arrivals) }
-  claim if succeeds { are_true_marks(db, now, result.just_moved) }
+  claim if succeeds { are_true_transits(db, now, result.arrivals) }
+  claim if succeeds { lists_who_just_moved(db, now, result.just_moved) }
   claim if succeeds { result.uncovered_later == left_uncovered(db, now) }
 
   valley = snapshot.valley_of(db, user, now)
@@ -57,7 +64,7 @@ export query current(user: User, db: State, now: Now) -> Board {
     districts: valley.covers.map(cover => shown_district(valley, cover)),
     posts: showing.places(db),
     crews: shown_crews(db, valley.crews),
-    arrivals: valley.crews.filter_map(crew => arrival_of(crew, now)),
+    arrivals: valley.crews.filter_map(crew => transit_of(crew, now)),
     just_moved: valley.crews.filter(crew => crew.report.has_just_moved(now)).map(crew => crew.id),
     uncovered_later: uncovered_later(valley),
   }
@@ -85,9 +92,9 @@ fn shown_crews(db: State, crews: [Crew]) -> List<ShownCrew> {
   shown
 }
 
-fn arrival_of(crew: Crew, now: Moment) -> Arrival? {
+fn transit_of(crew: Crew, now: Moment) -> CrewInTransit? {
   :moving(trip) = crew.report.status else return none
-  Arrival {
+  CrewInTransit {
     crew_id: crew.id,
     crew: crew.name,
     due: crew.report.due() else panic("a move is saved with its time"),

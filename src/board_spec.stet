@@ -14,31 +14,30 @@ spec fn are_true_crews(db: State, shown: [ShownCrew]) -> Bool {
 }
 
 // Each crew in transit is there, and is due when its saved drive ends.
-spec fn are_true_arrivals(db: State, now: Moment, arrivals: [Arrival]) -> Bool {
+spec fn are_true_transits(db: State, now: Moment, in_transit: [CrewInTransit]) -> Bool {
   opaque
-  every arrival in arrivals { is_true_arrival(db, now, arrival) }
-    and every crew in saved_crews(db) {
-      if saved_report(db, crew.id).status is :moving(_) {
-        any arrival in arrivals { arrival.crew_id == crew.id }
-      }
+  every shown in in_transit { is_true_transit(db, now, shown) } and every crew in saved_crews(db) {
+    if saved_report(db, crew.id).status is :moving(_) {
+      any shown in in_transit { shown.crew_id == crew.id }
     }
+  }
 }
 
-spec fn is_true_arrival(db: State, now: Moment, arrival: Arrival) -> Bool {
-  report = saved_report(db, arrival.crew_id)
-  db.crews.row(arrival.crew_id)?.name == arrival.crew
+spec fn is_true_transit(db: State, now: Moment, shown: CrewInTransit) -> Bool {
+  report = saved_report(db, shown.crew_id)
+  db.crews.row(shown.crew_id)?.name == shown.crew
     and report.status is :moving(trip)
     and report.since is some(sent)
-    and arrival.due == sent + trip.drive.minutes * 1m
-    and arrival.is_guess == trip.drive.is_guess
-    and arrival.is_overdue == (not is_expected(db, now, arrival.crew_id))
+    and shown.due == sent + trip.drive.minutes * 1m
+    and shown.is_guess == trip.drive.is_guess
+    and shown.is_overdue == (not is_expected(db, now, shown.crew_id))
 }
 
-// The crews that are marked are just those that have just moved.
-spec fn are_true_marks(db: State, now: Moment, marked: [Text]) -> Bool {
+// It has every crew that has just moved, and no other.
+spec fn lists_who_just_moved(db: State, now: Moment, ids: [Text]) -> Bool {
   opaque
-  every id in marked { has_just_moved(db, now, id) } and every crew in saved_crews(db) {
-    if has_just_moved(db, now, crew.id) { marked.has(crew.id) }
+  every id in ids { has_just_moved(db, now, id) } and every crew in saved_crews(db) {
+    if has_just_moved(db, now, crew.id) { ids.has(crew.id) }
   }
 }
 

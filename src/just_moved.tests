@@ -20,14 +20,14 @@ fn one_has_moved() -> Fixture {
   valley
 }
 
-// The names of the crews whose rows have the mark.
-fn marked(desk: BrowserTab) -> List<Text> { desk.texts(css(".crew:has(.just-moved) strong")) }
+// The names of the crews whose rows have the badge, "Just moved".
+fn badged(desk: BrowserTab) -> List<Text> { desk.texts(css(".crew:has(.just-moved) strong")) }
 
-fn marked_moves(desk: BrowserTab) -> List<Text> {
+fn badged_moves(desk: BrowserTab) -> List<Text> {
   desk.texts(css(".best:has(.just-moved) h3, .moves .plan:has(.just-moved) strong"))
 }
 
-fn is_confirmation_marked(desk: BrowserTab) -> Bool {
+fn is_confirmation_badged(desk: BrowserTab) -> Bool {
   desk.is_visible(css("dialog .badge", text: "Just moved"))
 }
 
@@ -36,14 +36,14 @@ fn moves_of(crew: Str) -> List<Text> {
   ["{crew} from Depot to Summit, +3, 12 minutes", "{crew} to Ford, +1, 6 minutes"]
 }
 
-test "a crew that has just moved is marked and spared, and covers like any other"
+test "a crew that has just moved has a badge and is spared, and covers like any other"
     with scenarios, test_tabs {
   play(() => {
     valley = one_has_moved()
     desk = valley.dee.open_tab("/board")
-    expect marked(desk) == ["Medic 1"] and desk.texts(css(".crew .badge")) == ["Just moved"]
+    expect badged(desk) == ["Medic 1"] and desk.texts(css(".crew .badge")) == ["Just moved"]
     expect districts_at(desk, :covered) == ["Abbey", "Bridge"]
-    expect suggested(desk) == moves_of("Medic 2") and marked_moves(desk).is_empty()
+    expect suggested(desk) == moves_of("Medic 2") and badged_moves(desk).is_empty()
     expect not valley.ann.open_tab("/crew").screen().contains("Just moved")
   })
 }
@@ -60,7 +60,7 @@ test "the 30 minutes last through a repeat and a restart, and then an open board
     wait_until(29)
     desk = valley.dee.open_tab("/board")
     wait_until(30)
-    expect marked(desk) == ["Medic 1"] and suggested(desk) == moves_of("Medic 2")
+    expect badged(desk) == ["Medic 1"] and suggested(desk) == moves_of("Medic 2")
     if each(false, true) { desk.hide() }
     wait(15s)
     expect not desk.screen().contains("Just moved") and suggested(desk) == moves_of("Medic 1")
@@ -74,11 +74,11 @@ test "any change of status ends the 30 minutes" with scenarios, test_tabs {
     wait_until(5)
     say(valley.ann, valley.choice(word))
     desk = valley.dee.open_tab("/board")
-    expect marked(desk).is_empty()
+    expect badged(desk).is_empty()
     wait_until(10)
     say(valley.ann, :free(valley.depot))
     wait(1s)
-    expect marked(desk).is_empty() and suggested(desk) == moves_of("Medic 1")
+    expect badged(desk).is_empty() and suggested(desk) == moves_of("Medic 1")
   })
 }
 
@@ -94,7 +94,7 @@ test "only the post that a crew was last sent to counts, however late it gets th
     places = valley.dee.send(Server.board.current()).posts
     say(valley.ann, :free(places.filter(place => place.name == post)[0].id))
     destination = if is_called_back { "Depot" } else { "Summit" }
-    expect marked(valley.dee.open_tab("/board")).has("Medic 1") == (post == destination)
+    expect badged(valley.dee.open_tab("/board")).has("Medic 1") == (post == destination)
   })
 }
 
@@ -104,9 +104,9 @@ test "a crew that has just moved is suggested if no other would help" with scena
     move_to_depot(valley, valley.ann)
     desk = valley.dee.open_tab("/board")
     expect suggested(desk) == ["Medic 1 from Depot to Summit, +1, 12 minutes"]
-    expect marked_moves(desk) == ["Medic 1 from Depot to Summit"]
+    expect badged_moves(desk) == ["Medic 1 from Depot to Summit"]
     desk.click("Request this move")
-    expect is_confirmation_marked(desk)
+    expect is_confirmation_badged(desk)
     desk.click("Request the move")
     expect status_of(valley.ann) == "moving to Summit"
     say(valley.ann, :free(valley.ford))
@@ -116,12 +116,13 @@ test "a crew that has just moved is suggested if no other would help" with scena
   })
 }
 
-test "every suggestion is marked if all the free crews have just moved" with scenarios, test_tabs {
+test "every suggestion has the badge if all the free crews have just moved"
+    with scenarios, test_tabs {
   play(() => {
     valley = timed_valley()
     for member in [valley.ann, valley.bo] { move_to_depot(valley, member) }
     desk = valley.dee.open_tab("/board")
-    expect marked_moves(desk) == ["Medic 1 from Depot to Summit", "Medic 1 to Ford"]
+    expect badged_moves(desk) == ["Medic 1 from Depot to Summit", "Medic 1 to Ford"]
   })
 }
 
@@ -133,9 +134,9 @@ test "a request isn't refused because the 30 minutes ran out as it was confirmed
     wait_until(29)
     open_request(desk, "Medic 1", "Summit")
     open_request(other_desk, "Medic 2", "Summit")
-    expect is_confirmation_marked(desk) and not is_confirmation_marked(other_desk)
+    expect is_confirmation_badged(desk) and not is_confirmation_badged(other_desk)
     wait_until(31)
-    expect not is_confirmation_marked(desk)
+    expect not is_confirmation_badged(desk)
     desk.click("Request the move")
     expect status_of(valley.ann) == "moving to Summit"
   })
@@ -151,9 +152,9 @@ test "a dispatcher can still send it, and coming back starts another 30 minutes"
     expect moves_in(desk, "dialog")
       == ["Medic 1 to Summit, +3, 12 minutes", "Medic 1 to Ford, +1, 6 minutes"]
     desk.click("Request Medic 1 to Summit")
-    expect is_confirmation_marked(desk)
+    expect is_confirmation_badged(desk)
     desk.click("Request the move")
-    expect status_of(valley.ann) == "moving to Summit" and marked(desk).is_empty()
+    expect status_of(valley.ann) == "moving to Summit" and badged(desk).is_empty()
 
     wait_until(4)
     valley.call_back_medic_1()
@@ -195,6 +196,6 @@ test "the best move stays first if only a crew that has just moved can make it"
       "Medic 1 from Depot to Summit, +3, 12 minutes",
       "Medic 3 to Pass, +1, 15 minutes (a guess)",
     ]
-    expect marked_moves(desk) == ["Medic 1 from Depot to Summit"]
+    expect badged_moves(desk) == ["Medic 1 from Depot to Summit"]
   })
 }

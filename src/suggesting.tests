@@ -10,9 +10,9 @@ fn valley_with(
   drives: Map<Pair, Minutes> = Map(),
 ) -> Valley {
   plain = valley_of(posts, crews.map(post => :free(post)), drives)
-  var marked = copy plain.crews
-  for crew in moved { marked[crew].report.is_arrival = true }
-  Valley(plain.covers.map(cover => cover.district), plain.posts, marked, drives, plain.now)
+  var arrived = copy plain.crews
+  for crew in moved { arrived[crew].report.is_arrival = true }
+  Valley(plain.covers.map(cover => cover.district), plain.posts, arrived, drives, plain.now)
 }
 
 fn advice(valley: Valley) -> List<Text> {
@@ -65,14 +65,14 @@ test "the suggestions match a plain model" (
 
   (names, places) = (posts.map(post => post[..]), crews.map(crew => crew.post.name))
   moved = [0, 1, 2, 3].filter(crew => crews[crew].has_just_moved)
-  unmarked = valley_with(names, places, [], drives)
-  var left = unmarked.helpful_moves(), expected = List<Move>()
+  unspared = valley_with(names, places, [], drives)
+  var left = unspared.helpful_moves(), expected = List<Move>()
   while expected.size < 3 and left.first() is some(best) {
     // Only a move that's as good as the best can come first.
     choices = left.filter(
       move => not expected.is_empty()
-        or (unmarked.benefit(move), unmarked.drive(move))
-          == (unmarked.benefit(best), unmarked.drive(best))
+        or (unspared.benefit(move), unspared.drive(move))
+          == (unspared.benefit(best), unspared.drive(best))
     )
     pick = copy (choices.first_where(move => not moved.has(move.crew)) else choices[0])
     left.retain(move => move.to != pick.to)

@@ -3,7 +3,7 @@ import icons { Icon }
 import widgets/dialog
 import widgets/menus
 import ../../share/standing { Place, ShownCrew, Standing }
-import ../../src/board { Arrival, Board }
+import ../../src/board { Board, CrewInTransit }
 import ../../src/moves
 import ../../src/reports { Choice }
 import ./board_districts { due_time }
@@ -20,7 +20,7 @@ pub view CrewPanel(shown: Board, unstaffed: [Text], on.move: Text) {
       for crew in shown.crews.sorted_by(crew => position(crew.standing)) {
         <CrewRow
           crew={crew}
-          arrival={shown.arrivals.first_where(it => it.crew_id == crew.id)}
+          transit={shown.arrivals.first_where(it => it.crew_id == crew.id)}
           has_just_moved={shown.just_moved.has(crew.id)}
           is_unstaffed={unstaffed.has(crew.id)}
           on.move={on.move(crew.id)}
@@ -45,7 +45,7 @@ table position(standing: Standing) -> Int {
 
 view CrewRow(
   crew: ShownCrew,
-  arrival: Arrival?,
+  transit: CrewInTransit?,
   has_just_moved: Bool,
   is_unstaffed: Bool,
   on.move,
@@ -56,7 +56,7 @@ view CrewRow(
       <strong>{crew.name}</strong>
       <Since at={crew.since}/>
       <p class="standing">{capitalized(crew.standing.words())}</p>
-      if arrival is some(it) {
+      if transit is some(it) {
         <p class="due">
           if it.is_overdue {
             <span class="badge warning">"Overdue"</span>

@@ -1,7 +1,7 @@
 // The board's districts, in a group for each level of cover.
 import icons { Icon }
 import locale
-import ../../src/board { Arrival, Level, ShownDistrict }
+import ../../src/board { CrewInTransit, Level, ShownDistrict }
 
 table heading(level: Level) -> Str {
   :uncovered => "No free crew"
@@ -9,20 +9,22 @@ table heading(level: Level) -> Str {
   :covered   => "Two or more crews"
 }
 
-pub view DistrictGroups(districts: [ShownDistrict], arrivals: [Arrival]) {
+pub view DistrictGroups(districts: [ShownDistrict], in_transit: [CrewInTransit]) {
   for level in Level.all key level {
     group = districts.filter(district => district.level == level)
     if group.is_empty() { continue }
     <section class="group level-{level.name}" aria-label={heading(level)}>
       <h2>{heading(level)} <span class="count">"{group.size}"</span></h2>
       <ul class="tiles">
-        for district in group { <DistrictTile district={district} arrivals={arrivals}/> }
+        for district in group {
+          <DistrictTile district={district} in_transit={in_transit}/>
+        }
       </ul>
     </section>
   }
 }
 
-view DistrictTile(district: ShownDistrict, arrivals: [Arrival]) {
+view DistrictTile(district: ShownDistrict, in_transit: [CrewInTransit]) {
   <li class="tile">
     <strong>{district.name}</strong>
     if not district.crews.is_empty() {
@@ -31,21 +33,21 @@ view DistrictTile(district: ShownDistrict, arrivals: [Arrival]) {
       </small>
     }
     if not district.has_post { <small>"No post reaches it"</small> }
-    for arrival in arrivals if district.coming.has(arrival.crew) {
-      if arrival.is_overdue {
+    for transit in in_transit if district.coming.has(transit.crew) {
+      if transit.is_overdue {
         <small class="coming overdue">
-          <Icon name={icons.triangle_alert}/>"{arrival.crew} overdue"
+          <Icon name={icons.triangle_alert}/>"{transit.crew} overdue"
         </small>
       } else {
         <small class="coming">
           <Icon name={icons.navigation}/>
-          <span>"{arrival.crew} due at " <span class="when">{due_time(arrival)}</span></span>
+          <span>"{transit.crew} due at " <span class="when">{due_time(transit)}</span></span>
         </small>
       }
     }
   </li>
 }
 
-pub fn due_time(arrival: Arrival) -> Text {
-  "{locale.moment_time(arrival.due)}{if arrival.is_guess { " (a guess)" } else { "" }}"
+pub fn due_time(transit: CrewInTransit) -> Text {
+  "{locale.moment_time(transit.due)}{if transit.is_guess { " (a guess)" } else { "" }}"
 }

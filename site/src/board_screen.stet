@@ -35,7 +35,7 @@ view BoardScreen() at "/board" in Shell {
       <Summary shown={@shown}/>
       <div class="board">
         <div class="stack districts">
-          <DistrictGroups districts={@shown.districts} arrivals={@shown.arrivals}/>
+          <DistrictGroups districts={@shown.districts} in_transit={@shown.arrivals}/>
         </div>
         <div class="advice">
           <Suggestions advice={@suggested} shown={@shown} on.pick={@picked = value}/>

@@ -30,7 +30,7 @@ pub view OptionsDialog(crew: ShownCrew, on.pick: Plan, on.close) {
   </dialog.Dialog>
 }
 
-// The mark isn't part of the plan, so it can run out without refusing the request.
+// "Just moved" isn't part of the plan, so it can run out without refusing the request.
 pub view RequestDialog(plan: Plan, has_just_moved: Bool, on.close) {
   live decision = calls.deciding_on(plan)
 
