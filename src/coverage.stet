@@ -149,18 +149,14 @@ pub fn Valley.moves_of(self, crew: Size) -> List<Move> {
 
 // The moves whose benefit is above zero, with the best first.
 pub fn Valley.helpful_moves(self) -> List<Move> {
-  // Each is a move that a free crew could make, and none leaves the valley worse off.
-  claim every move in result { @allows(move) and @earned_by(move) > 0 }
-  claim every move in result { @covered_after(move) > @covered_now() }
-
-  // If any move would help, the first one here helps more, or as much and is no farther.
-  claim every move: Move {
-    if @allows(move) and @earned_by(move) > 0 { result.size > 0 and @is_as_good(result[0], move) }
-  }
-
-  // None is left out, and each is as good as those after it.
-  claim every move: Move { result.has(move) == (@allows(move) and @benefit(move) > 0) }
+  // These are just the moves that the spec's own count says would help, and each is as good as
+  // those after it.
+  claim every move: Move { result.has(move) == (@allows(move) and @earned_by(move) > 0) }
   claim @is_ranked(result)
+
+  // None leaves the valley worse off. This stays beside the first claim, which implies it, because
+  // it would catch a mistake in `earned_by`.
+  claim every move in result { @covered_after(move) > @covered_now() }
 
   var moves = List<Move>()
   for crew in 0..@crews.size {
@@ -191,7 +187,6 @@ pub fn Valley.could_cover_more(self) -> Bool {
 
 pub fn Valley.best_first(self, moves: [Move]) -> List<Move> {
   claim is_permutation(result, moves)
-  claim every move in result { @is_as_good(result[0], move) }
   claim @is_ranked(result)
 
   moves.sorted_by(move => (-@benefit(move), @drive(move).minutes, @drawbacks(move)))

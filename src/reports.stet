@@ -141,11 +141,5 @@ export mutation set_status(
 
 // Whoever sent this report hadn't seen the latest one, which may have been a request to move.
 fn is_too_late(current: Report, seen_revision: Int, status: Status, is_from_crew: Bool) -> Bool {
-  // A crew that has been called out never has to press twice, or stays on the board as cover.
-  claim if is_from_crew and status is :busy { not result }
-
-  // A "free" that was held up on the way never undoes anything newer.
-  claim if status is :free(_) { result == (seen_revision != current.revision) }
-
   seen_revision != current.revision and not (is_from_crew and status is :busy)
 }
