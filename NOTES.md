@@ -4,6 +4,7 @@
 There are none.
 
 ## Rules that always hold
+README.md's "Limits" has the known cases where a phone or an open board falls short of these.
 
 ### Who may see and do what
 - A visitor can only sign in, join or reset a password.
